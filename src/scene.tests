@@ -1,0 +1,32 @@
+// Helpers for the tests that run the real server on a simulated network, disk and clock.
+import json
+import server/scenarios { TestClient, anonymous, as_user }
+import ./main
+
+pub fn with_server(scene: fn()) {
+  scenarios.run(
+    main.main,
+    settings: ["AUTHORITY_NAME=authority", "AUTHORITY_PASSWORD=a long password"],
+    scene,
+  )
+}
+
+fn enter(path: Str, name: Str) -> TestClient {
+  as_user(name).with_login(anonymous().post(path, "name={name}&password=a+long+password", :form))
+}
+
+pub fn sign_up(name: Str) -> TestClient { enter("/join", name) }
+pub fn log_in(name: Str) -> TestClient { enter("/login", name) }
+
+pub fn new_account(owner: Str, high: Int, low: Int) -> Text {
+  json.object()
+    .put("name", "{owner}'s farm")
+    .put("owner", owner)
+    .object("entitlements", json.object().put("high", high).put("low", low))
+    .finish()
+}
+
+// Returns the new account's path.
+pub fn open_account(authority: TestClient, owner: Str, high: Int, low: Int = 0) -> Text {
+  "/accounts/{authority.post("/accounts", new_account(owner, high, low)).text_at("id")}"
+}
