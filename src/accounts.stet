@@ -1,21 +1,38 @@
 // The routes for the register of water accounts.
 import error
 import json { Json }
-import server/http { Created, Reply, Request, Response, Staff }
+import server/http { Created, Reply, Request, Response, SignedIn, Staff }
 import server/saved_state { Tx }
 import server/verbs { Verbs }
-import ./state { Account, AccountName, Person, database, max_accounts }
+import ./access
+import ./paging { PageQuery }
+import ./state { Account, AccountName, Person, database, max_accounts, max_brokers }
 import ./water { Entitlements }
 
-pub fn add_routes(edit router: http.Router<Text>) { router.write("POST /accounts", open) }
+pub fn add_routes(edit router: http.Router<Text>) {
+  router.write("POST /accounts", open)
+  router.read("GET /accounts", list)
+  router.read("GET /accounts/:id", show)
+  router.write("POST /accounts/:id/brokers", appoint_broker)
+  router.write("DELETE /accounts/:id/brokers/:broker_id", dismiss_broker)
+}
 
-data AccountView is Json { id: Text, name: Text, owner: Text, entitlements: Entitlements }
+data PersonView is Json { id: Text, name: Text }
+
+data AccountView is Json {
+  id: Text,
+  name: Text,
+  owner: Text,
+  brokers: List<PersonView>,
+  entitlements: Entitlements,
+}
 
 fn view(id: Str, account: Account) -> AccountView {
   AccountView {
     id,
     name: account.name,
     owner: account.owner.name,
+    brokers: account.brokers.map(broker => PersonView { id: broker.id, name: broker.name }),
     entitlements: account.entitlements,
   }
 }
@@ -46,5 +63,43 @@ fn open(caller: Staff<Text>, request: Request, new: NewAccount) -> Response {
 
     state.accounts.insert(id, account)
     Created(view(id, account)).respond()
+  })
+}
+
+data AccountList is Json { accounts: List<AccountView>, next: Text? }
+
+fn list(caller: SignedIn<Text>, request: Request, query: PageQuery) -> AccountList {
+  database.read(request, state => {
+    page = access.viewer_for(caller).visible_accounts(state, query.from, query.limit)
+    AccountList { accounts: page.items.map(((id, account)) => view(id, account)), next: page.next }
+  })
+}
+
+fn show(caller: SignedIn<Text>, request: Request, id: Str) -> AccountView {
+  database.read(request, state => view(id, access.viewer_for(caller).visible_account(state, id)))
+}
+
+data NewBroker is Json { name: Text }
+
+fn appoint_broker(caller: SignedIn<Text>, request: Request, id: Str, new: NewBroker) -> Response {
+  database.write(request, caller, (state, tx) => {
+    var account = access.writer_for(tx).own_account(state, id)
+    account.brokers.push_unique(person_named(tx, new.name))
+    if account.brokers.size > max_brokers {
+      fail error.conflict("An account can have {max_brokers} brokers.", code: "too_many_brokers")
+    }
+
+    state.accounts.put(id, account)
+    http.json_of(200, view(id, account))
+  })
+}
+
+fn dismiss_broker(caller: SignedIn<Text>, request: Request, id: Str, broker_id: Str) -> Response {
+  database.write(request, caller, (state, tx) => {
+    var account = access.writer_for(tx).own_account(state, id)
+    position = error.found(account.brokers.find_where(broker => broker.id == broker_id))
+    _ = account.brokers.remove(position)
+    state.accounts.put(id, account)
+    http.empty(204)
   })
 }

@@ -1,5 +1,5 @@
 import server/scenarios { anonymous }
-import ./scene { log_in, new_account, sign_up, with_server }
+import ./scene { appoint, log_in, new_account, open_account, sign_up, with_server }
 
 test "only the authority opens an account, and only for someone who has signed up" with scenarios {
   with_server(() => {
@@ -20,5 +20,50 @@ test "an entitlement that's out of range is refused" with scenarios {
     (authority, _) = (log_in("authority"), sign_up("ann"))
     expect authority.post("/accounts", new_account("ann", -1, 0)).status() == 400
     expect authority.post("/accounts", new_account("ann", 0, 1_000_000_001)).status() == 400
+  })
+}
+
+test "irrigators list their own accounts, and the authority pages through them all" with scenarios {
+  with_server(() => {
+    (authority, ann, bo) = (log_in("authority"), sign_up("ann"), sign_up("bo"))
+    farm = open_account(authority, "ann", 100)
+    _ = open_account(authority, "bo", 200)
+    expect ann.get(farm).int_at("entitlements.high") == 100
+    expect bo.get(farm).status() == 404
+    expect bo.get("/accounts").int_at("accounts.size") == 1
+
+    first = authority.get("/accounts?limit=1")
+    second = authority.get("/accounts?limit=1&from={first.text_at("next")}")
+    expect first.text_at("accounts.0.owner") == "ann" and second.text_at("accounts.0.owner") == "bo"
+  })
+}
+
+test "a broker sees an account from their appointment until their dismissal" with scenarios {
+  with_server(() => {
+    (authority, ann, bea) = (log_in("authority"), sign_up("ann"), sign_up("bea"))
+    farm = open_account(authority, "ann", 100)
+    expect appoint(bea, farm, "bea").status() == 404
+    expect appoint(authority, farm, "bea").status() == 403
+
+    broker_id = appoint(ann, farm, "bea").text_at("brokers.0.id")
+    expect appoint(ann, farm, "BEA").int_at("brokers.size") == 1
+    expect bea.get(farm).status() == 200 and bea.get("/accounts").int_at("accounts.size") == 1
+    expect appoint(bea, farm, "authority").status() == 403
+
+    expect ann.delete("{farm}/brokers/{broker_id}").status() == 204
+    expect bea.get(farm).status() == 404 and bea.get("/accounts").int_at("accounts.size") == 0
+  })
+}
+
+test "an account has at most 20 brokers, and is listed once if its owner is one" with scenarios {
+  with_server(() => {
+    (authority, ann) = (log_in("authority"), sign_up("ann"))
+    farm = open_account(authority, "ann", 100)
+    expect appoint(ann, farm, "ann").status() == 200
+    expect ann.get("/accounts").int_at("accounts.size") == 1
+    for number in 2..=21 {
+      _ = sign_up("broker{number}")
+      expect appoint(ann, farm, "broker{number}").status() == if number <= 20 { 200 } else { 409 }
+    }
   })
 }

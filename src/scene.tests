@@ -1,6 +1,6 @@
 // Helpers for the tests that run the real server on a simulated network, disk and clock.
 import json
-import server/scenarios { TestClient, anonymous, as_user }
+import server/scenarios { Reply, TestClient, anonymous, as_user }
 import ./main
 
 pub fn with_server(scene: fn()) {
@@ -29,4 +29,8 @@ pub fn new_account(owner: Str, high: Int, low: Int) -> Text {
 // Returns the new account's path.
 pub fn open_account(authority: TestClient, owner: Str, high: Int, low: Int = 0) -> Text {
   "/accounts/{authority.post("/accounts", new_account(owner, high, low)).text_at("id")}"
+}
+
+pub fn appoint(owner: TestClient, account: Str, broker: Str) -> Reply {
+  owner.post("{account}/brokers", json.object().put("name", broker).finish())
 }

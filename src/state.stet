@@ -15,9 +15,29 @@ pub data Person { id: Text, name: Text }
 
 pub type AccountName = Text where 1 <= it.char_count() <= 200
 
-pub data Account { name: AccountName, owner: Person, entitlements: Entitlements }
+pub const max_brokers = 20
 
-pub type State { pub accounts: store.Table<Text, Account> = store.Table() }
+pub data Account {
+  name: AccountName,
+  owner: Person,
+  brokers: List<Person> = [],
+  entitlements: Entitlements,
+}
+
+// `reader` finds the accounts that a member owns or is a broker for.
+pub data AccountIndexes { reader: store.Index<Text> }
+
+pub AccountIndexes is store.Indexes<Text, Account> {
+  fn add_keys(edit self, _id: Text, account: Account) {
+    @reader.add(account.owner.id)
+    for broker in account.brokers { @reader.add(broker.id) }
+  }
+}
+
+pub type State {
+  pub accounts: store.Table<Text, Account, store.InMemory, AccountIndexes> = store.Table(),
+}
+
 pub State is store.Tables
 
 pub const database = saved_state.Database<State>.new()
@@ -37,5 +57,12 @@ pub State is saved_state.Stored {
     })
 
     tx.guard_rule("the authority opens an account, and it stays with its owner", owners_stay)
+
+    owners_appoint = accounts.all_changes(before.accounts, (_, was, now) => {
+      later = now else return true
+      later.owner.id == tx.user_id or later.brokers == (was?.brokers else [])
+    })
+
+    tx.guard_rule("only an account's owner chooses its brokers", owners_appoint)
   }
 }
