@@ -6,5 +6,22 @@ pub const max_volume = 1_000_000_000
 
 pub type Megalitres = Int where 0 <= it <= max_volume
 
+// Water in one account, which holds at most a full carryover and a full allocation of each class.
+pub type Held = Int where 0 <= it <= 4 * max_volume
+
+pub type Percent = Int where 0 <= it <= 100
+
 // The volume that an account is entitled to in each class of reliability, at a full allocation.
 pub data Entitlements is Json { high: Megalitres, low: Megalitres }
+
+// The share of each class's entitlements that has been announced for a season.
+pub data Percentages { high: Percent = 0, low: Percent = 0 } where low == 0 or high == 100
+pub Percentages is Json
+
+// Each class is rounded down, so that rounding never allocates water that isn't there.
+pub fn Entitlements.yield_at(self, announced: Percentages) -> Held {
+  claim result * 100 <= @high * announced.high + @low * announced.low
+  claim result <= @high + @low
+
+  @high * announced.high / 100 + @low * announced.low / 100
+}
