@@ -5,6 +5,7 @@ import server/http { Created, Reply, Request, Response, SignedIn, Staff }
 import server/saved_state { Tx }
 import server/verbs { Verbs }
 import ./access
+import ./holding { Holding }
 import ./paging { PageQuery }
 import ./state { Account, AccountName, Person, database, max_accounts, max_brokers }
 import ./water { Entitlements }
@@ -19,21 +20,26 @@ pub fn add_routes(edit router: http.Router<Text>) {
 
 data PersonView is Json { id: Text, name: Text }
 
+data WaterView is Json { allocated: Int, balance: Int }
+
 data AccountView is Json {
   id: Text,
   name: Text,
   owner: Text,
   brokers: List<PersonView>,
   entitlements: Entitlements,
+  water: WaterView,
 }
 
 fn view(id: Str, account: Account) -> AccountView {
+  holding = account.holding
   AccountView {
     id,
     name: account.name,
     owner: account.owner.name,
     brokers: account.brokers.map(broker => PersonView { id: broker.id, name: broker.name }),
-    entitlements: account.entitlements,
+    entitlements: holding.entitlements,
+    water: WaterView { allocated: holding.allocated, balance: holding.balance() },
   }
 }
 
@@ -54,11 +60,15 @@ fn open(caller: Staff<Text>, request: Request, new: NewAccount) -> Response {
       )
     }
 
+    if state.announced.high > 0 {
+      fail error.conflict("This season's entitlements are fixed.", code: "entitlements_fixed")
+    }
+
     id = tx.new_id()
     account = Account {
       name: new.name,
       owner: person_named(tx, new.owner),
-      entitlements: new.entitlements,
+      holding: Holding(new.entitlements),
     }
 
     state.accounts.insert(id, account)

@@ -26,9 +26,7 @@ fn percentages_covered(water: Int, high_volume: Int, low_volume: Int) -> Percent
 // Raises the season's percentages as far as `supply` allows, credits every holding, and returns the
 // new percentages. The supply has to cover the water that's already in the holdings too.
 pub fn allocate(edit holdings: List<Holding>, announced: Percentages, supply: Int) -> Percentages {
-  require every holding in holdings {
-    holding.allocated == holding.entitlements.yield_at(announced)
-  }
+  require every holding in holdings { holding.is_allocated(announced) }
 
   claim result.high >= announced.high and result.low >= announced.low
 

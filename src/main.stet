@@ -11,11 +11,13 @@ import server/members
 import server/saved_state
 import ./accounts
 import ./people
+import ./seasons
 import ./state { authority_role, database }
 
 fn add_routes(edit router: http.Router<Text>) {
   people.add_routes(edit router)
   accounts.add_routes(edit router)
+  seasons.add_routes(edit router)
   router.health("/healthz", () => true)
 }
 

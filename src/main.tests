@@ -2,7 +2,7 @@
 import server/access_test { Customer }
 import server/request_search
 import server/scenarios
-import ./scene { appoint, log_in, open_account, sign_up, with_server }
+import ./scene { announce, appoint, log_in, open_account, set_rules, sign_up, with_server }
 
 // Creates an irrigator with an account and two brokers, and sends a request that works to each
 // route that needs one.
@@ -16,10 +16,13 @@ fn set_up_customer(name: Str) -> Customer {
   leaver_id = appoint(owner, account, "{name}-leaver").text_at("brokers.0.id")
   expect appoint(owner, account, "{name}-broker").status() == 200
 
+  set_rules(authority)
+  expect announce(authority, 0).status() == 201
+
   Customer {
     people: [owner, broker],
     staff: [authority],
-    staff_only: ["POST /accounts"],
+    staff_only: ["POST /accounts", "/rules", "/announcements"],
     refused: [(broker, "POST PUT DELETE /accounts/*")],
     leavers: [(leaver, owner.new_request("DELETE", "{account}/brokers/{leaver_id}", ""))],
   }
@@ -30,6 +33,9 @@ test "each route keeps irrigators apart" with scenarios {
   access_test.run(with_server, set_up_customer, [
     // A broker can serve many irrigators, so an owner may appoint any member.
     :shared_input("POST /accounts/:id/brokers", "name"),
+    // The season and its notices are public.
+    :shared("/season"),
+    :shared("/notices"),
   ])
 }
 

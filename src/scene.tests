@@ -2,6 +2,7 @@
 import json
 import server/scenarios { Reply, TestClient, anonymous, as_user }
 import ./main
+import ./policy { Policy }
 
 pub fn with_server(scene: fn()) {
   scenarios.run(
@@ -33,4 +34,15 @@ pub fn open_account(authority: TestClient, owner: Str, high: Int, low: Int = 0) 
 
 pub fn appoint(owner: TestClient, account: Str, broker: Str) -> Reply {
   owner.post("{account}/brokers", json.object().put("name", broker).finish())
+}
+
+pub fn set_rules(authority: TestClient, reserve: Int = 0, loss_percent: Int = 0) {
+  expect authority.put("/rules", json.encode(Policy { reserve, loss_percent })).status() == 200
+}
+
+pub fn announce(authority: TestClient, storage: Int, inflows: Int = 0) -> Reply {
+  authority.post(
+    "/announcements",
+    json.object().put("storage", storage).put("inflows", inflows).finish(),
+  )
 }

@@ -1,15 +1,30 @@
 // These tests break each rule in `State.rules` on purpose. The routes never do, so nothing else
 // would notice if a rule were weakened or removed.
 
+import ./basin
+import ./water { Entitlements }
+
+const plain_policy = Policy { reserve: 0, loss_percent: 0 }
+
 fn person(name: Str) -> Person { Person { id: name, name } }
 
 fn new_account(owner: Str) -> Account {
-  Account { name: "Farm", owner: person(owner), entitlements: Entitlements { high: 100, low: 0 } }
+  Account {
+    name: "Farm",
+    owner: person(owner),
+    holding: Holding(Entitlements { high: 100, low: 0 }),
+  }
 }
 
 // Returns whether the rules let `user` make this edit to a basin in which Ann has an account.
 fn is_allowed(user: Str, make_edit: fn(edit State)) -> Bool {
-  var before = State {}
+  var before = State { policy: plain_policy }
+  before.notices.insert("first", Notice {
+    season: 1,
+    at: Moment.epoch(),
+    event: :rules(plain_policy),
+  })
+
   before.accounts.insert("farm", new_account("ann"))
 
   role = if user == "authority" { authority_role } else { 0 }
@@ -26,4 +41,27 @@ test "the authority opens an account, and it stays with its owner" {
   expect not is_allowed("bo", state => state.accounts.insert("new", new_account("bo")))
   expect not is_allowed("authority", state => state.accounts.remove("farm"))
   expect not is_allowed("authority", state => state.edit_farm(farm => farm.owner = person("bo")))
+}
+
+fn State.announce(edit self, storage: Int) {
+  _ = basin.announce(edit self, Reading { storage, inflows: 0 }) catch e { panic("{e}") }
+}
+
+test "only the authority runs the basin" {
+  expect is_allowed("authority", state => state.announce(80))
+  expect not is_allowed("ann", state => state.announce(80))
+  expect not is_allowed("ann", state => state.policy = none)
+}
+
+test "history is never rewritten" {
+  expect not is_allowed("authority", state => state.notices.remove("first"))
+}
+
+test "every entitlement yields what's announced" {
+  more = Percentages { high: 80 }
+  expect not is_allowed("authority", state => state.announced = more)
+  expect not is_allowed(
+    "authority",
+    state => state.edit_farm(farm => farm.holding = farm.holding.topped_up(more)),
+  )
 }

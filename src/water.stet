@@ -14,6 +14,8 @@ pub type Percent = Int where 0 <= it <= 100
 // The volume that an account is entitled to in each class of reliability, at a full allocation.
 pub data Entitlements is Json { high: Megalitres, low: Megalitres }
 
+pub fn Entitlements.total(self) -> Int { @high + @low }
+
 // The share of each class's entitlements that has been announced for a season.
 pub data Percentages { high: Percent = 0, low: Percent = 0 } where low == 0 or high == 100
 pub Percentages is Json

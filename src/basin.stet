@@ -1,0 +1,46 @@
+// What the authority does to all of the accounts at once. Each function returns the event to
+// publish.
+import error
+import ./allocation
+import ./holding { Holding }
+import ./policy { Policy, Reading }
+import ./state { Account, Announcement, Event, State }
+
+fn required_policy(state: State) -> Policy {
+  state.policy else fail error.conflict("Set the basin's rules first.", code: "no_rules")
+}
+
+// Every account's holding, oldest account first.
+fn load_holdings(state: State) -> List<Holding> {
+  state.accounts.all().map(row => row.value().holding)
+}
+
+// Saves the holdings that have changed since `load_holdings` returned them.
+fn save_holdings(edit state: State, holdings: [Holding]) {
+  for position, (id, account) in state.accounts.all().to_list() {
+    holding = holdings[position]
+    if holding != account.holding { state.accounts.put(id, Account { ..account, holding }) }
+  }
+}
+
+pub fn announce(edit state: State, reading: Reading) -> Event {
+  supply = required_policy(state).supply(reading)
+  var holdings = load_holdings(state)
+
+  // Any water at all would cover an empty register in full, and fix that for the season.
+  if holdings.all(holding => holding.entitlements.total() == 0) {
+    fail error.conflict("No account has an entitlement yet.", code: "no_entitlements")
+  }
+
+  allocated_before = holdings.sum(holding => holding.allocated)
+  state.announced = allocation.allocate(edit holdings, state.announced, supply)
+  save_holdings(edit state, holdings)
+
+  :announcement(Announcement {
+    reading,
+    supply,
+    announced: state.announced,
+    credited: holdings.sum(holding => holding.allocated) - allocated_before,
+    unallocated: supply - holdings.sum(holding => holding.balance()),
+  })
+}

@@ -1,0 +1,23 @@
+// The authority's own rules, and the volumes that follow from them.
+import json { Json }
+import ./water { Megalitres, Percent }
+
+// No field has a default, since what's done under these rules can't be undone.
+pub data Policy is Json {
+  reserve: Megalitres,  // Kept back for dead storage, towns, the environment and next season.
+  // Of the water above the reserve, what's lost in storing and delivering it.
+  loss_percent: Percent,
+}
+
+// `inflows` is what's still expected this season, on top of what's in storage now.
+pub data Reading is Json { storage: Megalitres, inflows: Megalitres }
+
+// The water that can still reach irrigators this season, including what's already in their
+// accounts.
+pub fn Policy.supply(self, reading: Reading) -> Int {
+  // The reserve is never touched.
+  claim result == 0 or 0 < result <= reading.storage + reading.inflows - @reserve
+
+  above_reserve = max(reading.storage + reading.inflows - @reserve, 0)
+  above_reserve * (100 - @loss_percent) / 100
+}

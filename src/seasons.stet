@@ -1,0 +1,80 @@
+// The routes for the basin as a whole: the authority's rules, and what it does to every account in
+// the course of a season.
+import error
+import json { Json }
+import server/http { Anyone, Created, Reply, Request, Response, Staff }
+import server/saved_state { Tx }
+import server/verbs { Verbs }
+import ./basin
+import ./paging { PageQuery }
+import ./policy { Policy, Reading }
+import ./state { Event, Notice, State, database }
+import ./water { Percentages }
+
+pub fn add_routes(edit router: http.Router<Text>) {
+  router.read("GET /season", show_season)
+  router.read("GET /notices", list_notices)
+
+  // allow(mass-assignment): the authority sets every one of its rules.
+  router.write("PUT /rules", put_rules)
+  router.write("POST /announcements", post_announcement)
+}
+
+data SeasonView is Json { season: Int, announced: Percentages, rules: Policy? }
+
+fn show_season(_: Anyone) -> SeasonView {
+  state = database.state()
+  SeasonView { season: state.season, announced: state.announced, rules: state.policy }
+}
+
+data NoticeList is Json { notices: List<Notice>, next: Text? }
+
+fn list_notices(_: Anyone, request: Request, query: PageQuery) -> NoticeList {
+  database.read(request, state => {
+    page = state.notices.all().reversed().page(query.from, query.limit, (_, notice) => notice)
+    NoticeList { notices: page.items, next: page.next }
+  })
+}
+
+fn put_rules(caller: Staff<Text>, request: Request, policy: Policy) -> Response {
+  database.write(request, caller, (state, tx) => {
+    state.policy = policy
+    state.notices.insert(tx.new_id(), Notice {
+      season: state.season,
+      at: tx.now,
+      event: :rules(policy),
+    })
+
+    http.json_of(200, policy)
+  })
+}
+
+// With `?preview=true`, the authority sees the notice that it would publish, and nothing is saved.
+data Mode is http.Query { preview: Bool = false }
+
+// Does something that can't be undone, and publishes a notice of it in the same change.
+fn publish(
+  edit state: State,
+  edit tx: Tx,
+  mode: Mode,
+  act: fn(edit State) -> Event fails error.Error,
+) -> Response {
+  season = state.season
+  notice = Notice { season, at: tx.now, event: act(edit state) }
+  state.notices.insert(tx.new_id(), notice)
+  if not mode.preview { return Created(notice).respond() }
+
+  tx.dry_run()
+  http.json_of(200, notice)
+}
+
+fn post_announcement(
+  caller: Staff<Text>,
+  request: Request,
+  mode: Mode,
+  reading: Reading,
+) -> Response {
+  database.write(request, caller, (state, tx) => {
+    publish(edit state, edit tx, mode, draft => basin.announce(edit draft, reading))
+  })
+}
