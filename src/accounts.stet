@@ -14,6 +14,9 @@ pub fn add_routes(edit router: http.Router<Text>) {
   router.write("POST /accounts", open)
   router.read("GET /accounts", list)
   router.read("GET /accounts/:id", show)
+
+  // allow(mass-assignment): the authority sets the volume of every class.
+  router.write("PUT /accounts/:id/entitlements", put_entitlements)
   router.write("POST /accounts/:id/brokers", appoint_broker)
   router.write("DELETE /accounts/:id/brokers/:broker_id", dismiss_broker)
 }
@@ -28,6 +31,7 @@ data AccountView is Json {
   owner: Text,
   brokers: List<PersonView>,
   entitlements: Entitlements,
+  next_entitlements: Entitlements,
   water: WaterView,
 }
 
@@ -39,6 +43,7 @@ fn view(id: Str, account: Account) -> AccountView {
     owner: account.owner.name,
     brokers: account.brokers.map(broker => PersonView { id: broker.id, name: broker.name }),
     entitlements: holding.entitlements,
+    next_entitlements: holding.next_entitlements,
     water: WaterView { allocated: holding.allocated, balance: holding.balance() },
   }
 }
@@ -60,16 +65,11 @@ fn open(caller: Staff<Text>, request: Request, new: NewAccount) -> Response {
       )
     }
 
-    if state.announced.high > 0 {
-      fail error.conflict("This season's entitlements are fixed.", code: "entitlements_fixed")
-    }
+    var holding = Holding(Entitlements { high: 0, low: 0 })
+    holding.set_entitlements(new.entitlements, state.announced)
 
     id = tx.new_id()
-    account = Account {
-      name: new.name,
-      owner: person_named(tx, new.owner),
-      holding: Holding(new.entitlements),
-    }
+    account = Account { name: new.name, owner: person_named(tx, new.owner), holding }
 
     state.accounts.insert(id, account)
     Created(view(id, account)).respond()
@@ -87,6 +87,20 @@ fn list(caller: SignedIn<Text>, request: Request, query: PageQuery) -> AccountLi
 
 fn show(caller: SignedIn<Text>, request: Request, id: Str) -> AccountView {
   database.read(request, state => view(id, access.viewer_for(caller).visible_account(state, id)))
+}
+
+fn put_entitlements(
+  caller: Staff<Text>,
+  request: Request,
+  id: Str,
+  entitlements: Entitlements,
+) -> Response {
+  database.write(request, caller, (state, _) => {
+    var account = error.found(state.accounts.get(id))
+    account.holding.set_entitlements(entitlements, state.announced)
+    state.accounts.put(id, account)
+    http.json_of(200, view(id, account))
+  })
 }
 
 data NewBroker is Json { name: Text }

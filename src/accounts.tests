@@ -1,5 +1,7 @@
 import server/scenarios { anonymous }
-import ./scene { appoint, log_in, new_account, open_account, sign_up, with_server }
+import ./scene {
+  announce, appoint, log_in, new_account, open_account, set_rules, sign_up, with_server,
+}
 
 test "only the authority opens an account, and only for someone who has signed up" with scenarios {
   with_server(() => {
@@ -65,5 +67,25 @@ test "an account has at most 20 brokers, and is listed once if its owner is one"
       _ = sign_up("broker{number}")
       expect appoint(ann, farm, "broker{number}").status() == if number <= 20 { 200 } else { 409 }
     }
+  })
+}
+
+test "entitlements change at once until water is announced, and then wait a season" with scenarios {
+  with_server(() => {
+    (authority, ann) = (log_in("authority"), sign_up("ann"))
+    farm = open_account(authority, "ann", 100)
+    set_rules(authority)
+    expect announce(authority, 0).int_at("event.announced.high") == 0
+    expect ann.put("{farm}/entitlements", `{"high":200,"low":0}`).status() == 403
+    expect authority.put("{farm}/entitlements", `{"high":200,"low":0}`).status() == 200
+    expect announce(authority, 100).int_at("event.announced.high") == 50
+
+    cut = authority.put("{farm}/entitlements", `{"high":10,"low":0}`)
+    expect cut.int_at("entitlements.high") == 200 and cut.int_at("next_entitlements.high") == 10
+    late = open_account(authority, "ann", 190)
+    expect announce(authority, 200).int_at("event.announced.high") == 100
+    expect ann.get(farm).int_at("water.allocated") == 200
+    expect ann.get(late).int_at("water.allocated") == 0
+    expect ann.get(late).int_at("next_entitlements.high") == 190
   })
 }

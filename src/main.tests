@@ -17,12 +17,12 @@ fn set_up_customer(name: Str) -> Customer {
   expect appoint(owner, account, "{name}-broker").status() == 200
 
   set_rules(authority)
-  expect announce(authority, 0).status() == 201
+  expect announce(authority, 22).status() == 201
 
   Customer {
     people: [owner, broker],
     staff: [authority],
-    staff_only: ["POST /accounts", "/rules", "/announcements"],
+    staff_only: ["POST /accounts", "/accounts/:id/entitlements", "/rules", "/announcements"],
     refused: [(broker, "POST PUT DELETE /accounts/*")],
     leavers: [(leaver, owner.new_request("DELETE", "{account}/brokers/{leaver_id}", ""))],
   }
