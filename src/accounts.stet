@@ -23,7 +23,13 @@ pub fn add_routes(edit router: http.Router<Text>) {
 
 data PersonView is Json { id: Text, name: Text }
 
-data WaterView is Json { allocated: Int, balance: Int }
+data WaterView is Json {
+  allocated: Int,
+  delivered: Int,
+  balance: Int,
+  on_order: Int,
+  free_to_sell: Int,
+}
 
 data AccountView is Json {
   id: Text,
@@ -44,7 +50,13 @@ fn view(id: Str, account: Account) -> AccountView {
     brokers: account.brokers.map(broker => PersonView { id: broker.id, name: broker.name }),
     entitlements: holding.entitlements,
     next_entitlements: holding.next_entitlements,
-    water: WaterView { allocated: holding.allocated, balance: holding.balance() },
+    water: WaterView {
+      allocated: holding.allocated,
+      delivered: holding.delivered,
+      balance: holding.balance(),
+      on_order: holding.on_order,
+      free_to_sell: holding.free_to_sell(),
+    },
   }
 }
 

@@ -10,6 +10,7 @@ import server/http
 import server/members
 import server/saved_state
 import ./accounts
+import ./orders
 import ./people
 import ./seasons
 import ./state { authority_role, database }
@@ -17,6 +18,7 @@ import ./state { authority_role, database }
 fn add_routes(edit router: http.Router<Text>) {
   people.add_routes(edit router)
   accounts.add_routes(edit router)
+  orders.add_routes(edit router)
   seasons.add_routes(edit router)
   router.health("/healthz", () => true)
 }
@@ -29,7 +31,11 @@ fn main() {
   system.private_file_modes()  // so that this machine's other users can't read what it saves
   host = settings.host("HOST") else "127.0.0.1"
   port = settings.port("PORT") else 8080
-  http_config = http.Config { max_body: 65_536, staff_role: authority_role, logged_params: ["id"] }
+  http_config = http.Config {
+    max_body: 65_536,
+    staff_role: authority_role,
+    logged_params: ["id", "order_id"],
+  }
 
   // Check the settings first, since opening the data may upgrade it, and that can't be undone.
   http_config.validate(host)

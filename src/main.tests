@@ -22,7 +22,10 @@ fn set_up_customer(name: Str) -> Customer {
   Customer {
     people: [owner, broker],
     staff: [authority],
-    staff_only: ["POST /accounts", "/accounts/:id/entitlements", "/rules", "/announcements"],
+    staff_only: [
+      "POST /accounts", "/accounts/:id/entitlements", "/accounts/:id/orders/:order_id/deliver",
+      "/open-orders", "/rules", "/announcements",
+    ],
     refused: [(broker, "POST PUT DELETE /accounts/*")],
     leavers: [(leaver, owner.new_request("DELETE", "{account}/brokers/{leaver_id}", ""))],
   }

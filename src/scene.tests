@@ -46,3 +46,13 @@ pub fn announce(authority: TestClient, storage: Int, inflows: Int = 0) -> Reply 
     json.object().put("storage", storage).put("inflows", inflows).finish(),
   )
 }
+
+fn volume_body(volume: Int) -> Text { json.object().put("volume", volume).finish() }
+
+pub fn order_water(owner: TestClient, account: Str, volume: Int) -> Reply {
+  owner.post("{account}/orders", volume_body(volume))
+}
+
+pub fn deliver(authority: TestClient, account: Str, order_id: Str, volume: Int) -> Reply {
+  authority.post("{account}/orders/{order_id}/deliver", volume_body(volume))
+}

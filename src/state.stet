@@ -4,7 +4,7 @@ import server/saved_state { Tx }
 import server/store
 import ./holding { Holding }
 import ./policy { Policy, Reading }
-import ./water { Percentages }
+import ./water { Megalitres, Percentages, max_volume }
 
 // The role of the authority's staff. Irrigators and brokers have role 0.
 pub const authority_role = 1
@@ -32,6 +32,34 @@ pub AccountIndexes is store.Indexes<Text, Account> {
   }
 }
 
+pub const max_orders_per_season = 1_000
+
+pub type OrderVolume = Int where 1 <= it <= max_volume
+pub type Outcome = pending | canceled | delivered(Megalitres)
+
+pub data Order { season: Int, placed_at: Moment, volume: OrderVolume, outcome: Outcome = :pending }
+
+pub fn Order.is_open(self, current_season: Int) -> Bool {
+  @outcome is :pending and @season == current_season
+}
+
+pub fn Order.delivered(self) -> Megalitres {
+  if @outcome is :delivered(volume) { volume } else { 0 }
+}
+
+pub data OrderIndexes {
+  account_season: store.Index<(Text, Int)>,
+  pending: store.Index<(Int, Text)>,
+}
+
+pub OrderIndexes is store.Indexes<(Text, Text), Order> {
+  fn add_keys(edit self, key: (Text, Text), order: Order) {
+    (account_id, order_id) = key
+    @account_season.add((account_id, order.season))
+    if order.outcome is :pending { @pending.add((order.season, order_id)) }
+  }
+}
+
 pub data Announcement {
   reading: Reading,
   supply: Int,
@@ -52,6 +80,8 @@ pub type State {
   pub announced: Percentages = Percentages {},
   pub notices: store.Table<Text, Notice> = store.Table(),
   pub accounts: store.Table<Text, Account, store.InMemory, AccountIndexes> = store.Table(),
+  // By account and id.
+  pub orders: store.Table<(Text, Text), Order, store.InMemory, OrderIndexes> = store.Table(),
 }
 
 pub State is store.Tables
@@ -63,7 +93,7 @@ pub State is saved_state.Stored {
 
   fn rules(before: State, after: State, edit tx: Tx) {
     // A new table won't compile until it's listed here.
-    State { policy, season, announced, notices, accounts } = after
+    State { policy, season, announced, notices, accounts, orders } = after
     by_authority = tx.role >= authority_role
 
     owners_stay = accounts.all_changes(before.accounts, (_, was, now) => match (was, now) {
@@ -98,5 +128,20 @@ pub State is saved_state.Stored {
       and (announced == before.announced
         or accounts.all().values().all(account => account.holding.is_allocated(announced)))
     tx.guard_rule("every entitlement yields what's announced", yields_as_announced)
+
+    owners_order = orders.all_changes(before.orders, ((id, _), _, now) => {
+      if now?.outcome is some(:delivered(_)) { return by_authority }
+      accounts.get(id) is some(account) and account.owner.id == tx.user_id
+    })
+
+    tx.guard_rule("the owner places and cancels orders, and the authority delivers", owners_order)
+
+    deliveries_are_final = orders.all_old_rows(before.orders, order => order.is_open(before.season))
+      and accounts.all_changes(before.accounts, (_, was, now) => {
+        (some(earlier), some(later)) = (was, now) else return true
+        later.holding.delivered >= earlier.holding.delivered
+      })
+
+    tx.guard_rule("delivered water is never taken back", deliveries_are_final)
   }
 }

@@ -6,19 +6,22 @@ import ./water { Entitlements }
 
 const plain_policy = Policy { reserve: 0, loss_percent: 0 }
 
+const half = Percentages { high: 50 }
+
 fn person(name: Str) -> Person { Person { id: name, name } }
 
 fn new_account(owner: Str) -> Account {
   Account {
     name: "Farm",
     owner: person(owner),
-    holding: Holding(Entitlements { high: 100, low: 0 }),
+    holding: Holding(Entitlements { high: 100, low: 0 }).topped_up(half),
   }
 }
 
-// Returns whether the rules let `user` make this edit to a basin in which Ann has an account.
+// Returns whether the rules let `user` make this edit to a basin in which Ann has an account, with
+// one open order and one that has been delivered.
 fn is_allowed(user: Str, make_edit: fn(edit State)) -> Bool {
-  var before = State { policy: plain_policy }
+  var before = State { policy: plain_policy, announced: half }
   before.notices.insert("first", Notice {
     season: 1,
     at: Moment.epoch(),
@@ -26,6 +29,13 @@ fn is_allowed(user: Str, make_edit: fn(edit State)) -> Bool {
   })
 
   before.accounts.insert("farm", new_account("ann"))
+  before.edit_farm(farm => {
+    expect farm.holding.order(20)
+    farm.holding.settle_order(10, 10)
+  })
+
+  before.put_order("open", :pending)
+  before.put_order("done", :delivered(10))
 
   role = if user == "authority" { authority_role } else { 0 }
   var after = copy before, tx = saved_state.fake_tx(user, Moment.epoch(), role)
@@ -64,4 +74,26 @@ test "every entitlement yields what's announced" {
     "authority",
     state => state.edit_farm(farm => farm.holding = farm.holding.topped_up(more)),
   )
+}
+
+fn State.put_order(edit self, id: Str, outcome: Outcome) {
+  @orders.put(("farm", id), Order { season: 1, placed_at: Moment.epoch(), volume: 10, outcome })
+}
+
+test "the owner places and cancels orders, and the authority delivers" {
+  for user in ["ann", "bo", "authority"] {
+    expect is_allowed(user, state => state.put_order("new", :pending)) == (user == "ann")
+    expect is_allowed(user, state => state.put_order("open", :canceled)) == (user == "ann")
+    expect is_allowed(user, state => state.put_order("open", :delivered(0)))
+      == (user == "authority")
+  }
+}
+
+test "delivered water is never taken back" {
+  expect not is_allowed("ann", state => state.put_order("done", :canceled))
+  expect not is_allowed("ann", state => state.orders.remove(("farm", "done")))
+  expect not is_allowed("authority", state => state.put_order("done", :delivered(9)))
+
+  undelivered = new_account("ann").holding
+  expect not is_allowed("authority", state => state.edit_farm(farm => farm.holding = undelivered))
 }

@@ -1,0 +1,134 @@
+// The routes for ordering water. An order sets its water aside until the authority delivers it or
+// the owner cancels it.
+import error
+import json { Json }
+import server/http { Created, Reply, Request, Response, SignedIn, Staff }
+import server/verbs { Verbs }
+import ./access
+import ./paging { PageQuery }
+import ./state { Order, OrderVolume, State, database, max_orders_per_season }
+import ./water { Megalitres }
+
+pub fn add_routes(edit router: http.Router<Text>) {
+  router.write("POST /accounts/:id/orders", place_order)
+  router.read("GET /accounts/:id/orders", list_orders)
+  router.write("POST /accounts/:id/orders/:order_id/cancel", cancel_order)
+  router.write("POST /accounts/:id/orders/:order_id/deliver", deliver_order)
+  router.read("GET /open-orders", list_open_orders)
+}
+
+type Status = open | canceled | delivered
+
+data OrderView is Json {
+  id: Text,
+  account_id: Text,
+  season: Int,
+  placed_at: Moment,
+  volume: Int,
+  status: Status,
+  delivered: Int,
+}
+
+fn view(account_id: Str, id: Str, order: Order) -> OrderView {
+  status: Status = match order.outcome {
+    :pending => :open
+    :canceled => :canceled
+    :delivered(_) => :delivered
+  }
+
+  Order { season, placed_at, volume, .. } = order
+  OrderView { id, account_id, season, placed_at, volume, status, delivered: order.delivered() }
+}
+
+data NewOrder is Json { volume: OrderVolume }
+
+fn place_order(caller: SignedIn<Text>, request: Request, id: Str, new: NewOrder) -> Response {
+  database.write(request, caller, (state, tx) => {
+    var account = access.writer_for(tx).own_account(state, id)
+    if state.orders.count_by(it => it.account_season, (id, state.season)) >= max_orders_per_season {
+      fail error.conflict(
+        "An account can place {max_orders_per_season} orders in a season.",
+        code: "too_many_orders",
+      )
+    }
+
+    if not account.holding.order(new.volume) {
+      fail error.conflict(
+        "Only {account.holding.free_to_sell()} ML can be ordered.",
+        code: "not_enough_water",
+      )
+    }
+
+    order_id = tx.new_id()
+    order = Order { season: state.season, placed_at: tx.now, volume: new.volume }
+    state.orders.insert((id, order_id), order)
+    state.accounts.put(id, account)
+    Created(view(id, order_id, order)).respond()
+  })
+}
+
+fn open_order(state: State, id: Str, order_id: Str) -> Order {
+  order = error.found(state.orders.get((id, order_id)))
+  if not order.is_open(state.season) {
+    fail error.conflict("That order is no longer open.", code: "order_closed")
+  }
+
+  order
+}
+
+fn cancel_order(caller: SignedIn<Text>, request: Request, id: Str, order_id: Str) -> Response {
+  database.write(request, caller, (state, tx) => {
+    var account = access.writer_for(tx).own_account(state, id)
+    var order = open_order(state, id, order_id)
+    account.holding.settle_order(order.volume, delivered: 0)
+    order.outcome = :canceled
+    state.orders.put((id, order_id), order)
+    state.accounts.put(id, account)
+    http.json_of(200, view(id, order_id, order))
+  })
+}
+
+data Delivery is Json { volume: Megalitres }
+
+fn deliver_order(
+  caller: Staff<Text>,
+  request: Request,
+  id: Str,
+  order_id: Str,
+  delivery: Delivery,
+) -> Response {
+  database.write(request, caller, (state, _) => {
+    var account = error.found(state.accounts.get(id))
+    var order = open_order(state, id, order_id)
+    if delivery.volume > order.volume {
+      fail error.conflict("Only {order.volume} ML was ordered.", code: "more_than_ordered")
+    }
+
+    account.holding.settle_order(order.volume, delivery.volume)
+    order.outcome = :delivered(delivery.volume)
+    state.orders.put((id, order_id), order)
+    state.accounts.put(id, account)
+    http.json_of(200, view(id, order_id, order))
+  })
+}
+
+data OrderList is Json { orders: List<OrderView>, next: Text? }
+
+// One account's orders, newest first.
+fn list_orders(caller: SignedIn<Text>, request: Request, id: Str, query: PageQuery) -> OrderList {
+  database.read(request, state => {
+    _ = access.viewer_for(caller).visible_account(state, id)
+    rows = state.orders.all().under(id).reversed()
+    page = rows.page(query.from, query.limit, ((_, order_id), order) => view(id, order_id, order))
+    OrderList { orders: page.items, next: page.next }
+  })
+}
+
+// The orders that the authority has yet to deliver, oldest first.
+fn list_open_orders(_: Staff<Text>, request: Request, query: PageQuery) -> OrderList {
+  database.read(request, state => {
+    rows = state.orders.all_by(it => it.pending).under(state.season)
+    page = rows.page(query.from, query.limit, ((id, order_id), order) => view(id, order_id, order))
+    OrderList { orders: page.items, next: page.next }
+  })
+}
