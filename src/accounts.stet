@@ -5,7 +5,8 @@ import server/http { Created, Reply, Request, Response, SignedIn, Staff }
 import server/saved_state { Tx }
 import server/verbs { Verbs }
 import ./access
-import ./holding { Holding }
+import ./carryover { Carryover }
+import ./holding { Holding, Statement }
 import ./paging { PageQuery }
 import ./state { Account, AccountName, Person, database, max_accounts, max_brokers }
 import ./water { Entitlements }
@@ -14,6 +15,7 @@ pub fn add_routes(edit router: http.Router<Text>) {
   router.write("POST /accounts", open)
   router.read("GET /accounts", list)
   router.read("GET /accounts/:id", show)
+  router.read("GET /accounts/:id/statements", list_statements)
 
   // allow(mass-assignment): the authority sets the volume of every class.
   router.write("PUT /accounts/:id/entitlements", put_entitlements)
@@ -24,6 +26,7 @@ pub fn add_routes(edit router: http.Router<Text>) {
 data PersonView is Json { id: Text, name: Text }
 
 data WaterView is Json {
+  carried_in: Int,
   allocated: Int,
   delivered: Int,
   balance: Int,
@@ -51,6 +54,7 @@ fn view(id: Str, account: Account) -> AccountView {
     entitlements: holding.entitlements,
     next_entitlements: holding.next_entitlements,
     water: WaterView {
+      carried_in: holding.carried_in,
       allocated: holding.allocated,
       delivered: holding.delivered,
       balance: holding.balance(),
@@ -99,6 +103,35 @@ fn list(caller: SignedIn<Text>, request: Request, query: PageQuery) -> AccountLi
 
 fn show(caller: SignedIn<Text>, request: Request, id: Str) -> AccountView {
   database.read(request, state => view(id, access.viewer_for(caller).visible_account(state, id)))
+}
+
+data StatementView is Json {
+  season: Int,
+  carried_in: Int,
+  allocated: Int,
+  delivered: Int,
+  carryover: Carryover,
+}
+
+data StatementList is Json { statements: List<StatementView>, next: Text? }
+
+// The account's closed seasons, newest first.
+fn list_statements(
+  caller: SignedIn<Text>,
+  request: Request,
+  id: Str,
+  query: PageQuery,
+) -> StatementList {
+  database.read(request, state => {
+    _ = access.viewer_for(caller).visible_account(state, id)
+    rows = state.statements.all().under(id).reversed()
+    page = rows.page(query.from, query.limit, ((_, season), statement) => {
+      Statement { carried_in, allocated, delivered, carryover } = statement
+      StatementView { season, carried_in, allocated, delivered, carryover }
+    })
+
+    StatementList { statements: page.items, next: page.next }
+  })
 }
 
 fn put_entitlements(

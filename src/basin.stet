@@ -4,7 +4,8 @@ import error
 import ./allocation
 import ./holding { Holding }
 import ./policy { Policy, Reading }
-import ./state { Account, Announcement, Event, State }
+import ./state { Account, Announcement, Closing, Event, State }
+import ./water { Percentages }
 
 fn required_policy(state: State) -> Policy {
   state.policy else fail error.conflict("Set the basin's rules first.", code: "no_rules")
@@ -43,4 +44,28 @@ pub fn announce(edit state: State, reading: Reading) -> Event {
     credited: holdings.sum(holding => holding.allocated) - allocated_before,
     unallocated: supply - holdings.sum(holding => holding.balance()),
   })
+}
+
+// The caller names the season, so that a request that's sent twice can't close two.
+pub fn close_season(edit state: State, season: Int) -> Event {
+  if season != state.season {
+    fail error.conflict("The current season is {state.season}.", code: "wrong_season")
+  }
+
+  policy = required_policy(state)
+  var totals = Closing { over_limit: 0, evaporated: 0, carried: 0 }
+  for (id, account) in state.accounts.all().to_list() {
+    var holding = account.holding
+    statement = holding.close_season(policy)
+    state.accounts.put(id, Account { ..account, holding })
+    state.statements.insert((id, season), statement)
+
+    totals.over_limit += statement.carryover.over_limit
+    totals.evaporated += statement.carryover.evaporated
+    totals.carried += statement.carryover.carried
+  }
+
+  state.season += 1
+  state.announced = Percentages {}
+  :closing(totals)
 }

@@ -1,20 +1,24 @@
 // One account's water in the current season. Only this module can change a Holding.
 import server/store
-import ./water { Entitlements, Held, Megalitres, Percentages }
+import ./carryover { Carryover }
+import ./policy { Policy }
+import ./water { Entitlements, Held, Megalitres, Percentages, max_volume }
 
 pub type Holding {
   pub readonly entitlements: Entitlements,
   pub readonly next_entitlements: Entitlements,
   // What has come in and gone out this season. The balance is worked out from these, so it can't
   // disagree with them.
+  pub readonly carried_in: Held = 0,
   pub readonly allocated: Held = 0,
   pub readonly delivered: Held = 0,
   // Parts of the balance that are spoken for.
   pub readonly on_order: Held = 0,
 }
   claim @allocated <= @entitlements.high + @entitlements.low
+  claim @carried_in <= 2 * max_volume
   // No account is overdrawn, and no water is spoken for twice.
-  claim @on_order <= @allocated - @delivered
+  claim @on_order <= @carried_in + @allocated - @delivered
 
 pub Holding is store.Row
 
@@ -34,7 +38,7 @@ pub fn Holding.set_entitlements(edit self, entitlements: Entitlements, announced
 }
 
 // All the water that's in the account.
-pub fn Holding.balance(self) -> Int { @allocated - @delivered }
+pub fn Holding.balance(self) -> Int { @carried_in + @allocated - @delivered }
 
 // What's left to order or to sell.
 pub fn Holding.free_to_sell(self) -> Int {
@@ -71,4 +75,25 @@ pub fn Holding.settle_order(edit self, ordered: Megalitres, delivered: Megalitre
 
   @on_order -= ordered
   @delivered += delivered
+}
+
+// An account's totals for a season that has closed.
+pub data Statement { carried_in: Held, allocated: Held, delivered: Held, carryover: Carryover }
+
+// Starts the next season with what carries over. Water that's still on order counts as unused, so
+// that ordering it is no way around the limit or evaporation.
+pub fn Holding.close_season(edit self, policy: Policy) -> Statement {
+  claim result.delivered == old @delivered
+  claim result.carryover == carryover.carry((old self).balance(), old @entitlements, policy)
+  claim @balance() == result.carryover.carried and @balance() <= (old self).balance()
+
+  statement = Statement {
+    carried_in: @carried_in,
+    allocated: @allocated,
+    delivered: @delivered,
+    carryover: carryover.carry(@balance(), @entitlements, policy),
+  }
+
+  self = Holding { ..Holding(@next_entitlements), carried_in: statement.carryover.carried }
+  statement
 }

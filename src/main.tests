@@ -24,7 +24,7 @@ fn set_up_customer(name: Str) -> Customer {
     staff: [authority],
     staff_only: [
       "POST /accounts", "/accounts/:id/entitlements", "/accounts/:id/orders/:order_id/deliver",
-      "/open-orders", "/rules", "/announcements",
+      "/open-orders", "/rules", "/announcements", "/seasons/*",
     ],
     refused: [(broker, "POST PUT DELETE /accounts/*")],
     leavers: [(leaver, owner.new_request("DELETE", "{account}/brokers/{leaver_id}", ""))],

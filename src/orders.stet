@@ -1,5 +1,5 @@
-// The routes for ordering water. An order sets its water aside until the authority delivers it or
-// the owner cancels it.
+// The routes for ordering water. An order sets its water aside until the authority delivers it, the
+// owner cancels it or its season closes.
 import error
 import json { Json }
 import server/http { Created, Reply, Request, Response, SignedIn, Staff }
@@ -17,7 +17,7 @@ pub fn add_routes(edit router: http.Router<Text>) {
   router.read("GET /open-orders", list_open_orders)
 }
 
-type Status = open | canceled | delivered
+type Status = open | lapsed | canceled | delivered
 
 data OrderView is Json {
   id: Text,
@@ -29,9 +29,9 @@ data OrderView is Json {
   delivered: Int,
 }
 
-fn view(account_id: Str, id: Str, order: Order) -> OrderView {
+fn view(account_id: Str, id: Str, order: Order, current_season: Int) -> OrderView {
   status: Status = match order.outcome {
-    :pending => :open
+    :pending => if order.is_open(current_season) { :open } else { :lapsed }
     :canceled => :canceled
     :delivered(_) => :delivered
   }
@@ -63,7 +63,7 @@ fn place_order(caller: SignedIn<Text>, request: Request, id: Str, new: NewOrder)
     order = Order { season: state.season, placed_at: tx.now, volume: new.volume }
     state.orders.insert((id, order_id), order)
     state.accounts.put(id, account)
-    Created(view(id, order_id, order)).respond()
+    Created(view(id, order_id, order, state.season)).respond()
   })
 }
 
@@ -84,7 +84,7 @@ fn cancel_order(caller: SignedIn<Text>, request: Request, id: Str, order_id: Str
     order.outcome = :canceled
     state.orders.put((id, order_id), order)
     state.accounts.put(id, account)
-    http.json_of(200, view(id, order_id, order))
+    http.json_of(200, view(id, order_id, order, state.season))
   })
 }
 
@@ -108,7 +108,7 @@ fn deliver_order(
     order.outcome = :delivered(delivery.volume)
     state.orders.put((id, order_id), order)
     state.accounts.put(id, account)
-    http.json_of(200, view(id, order_id, order))
+    http.json_of(200, view(id, order_id, order, state.season))
   })
 }
 
@@ -119,7 +119,11 @@ fn list_orders(caller: SignedIn<Text>, request: Request, id: Str, query: PageQue
   database.read(request, state => {
     _ = access.viewer_for(caller).visible_account(state, id)
     rows = state.orders.all().under(id).reversed()
-    page = rows.page(query.from, query.limit, ((_, order_id), order) => view(id, order_id, order))
+    page = rows.page(
+      query.from,
+      query.limit,
+      ((_, order_id), order) => view(id, order_id, order, state.season),
+    )
     OrderList { orders: page.items, next: page.next }
   })
 }
@@ -128,7 +132,11 @@ fn list_orders(caller: SignedIn<Text>, request: Request, id: Str, query: PageQue
 fn list_open_orders(_: Staff<Text>, request: Request, query: PageQuery) -> OrderList {
   database.read(request, state => {
     rows = state.orders.all_by(it => it.pending).under(state.season)
-    page = rows.page(query.from, query.limit, ((id, order_id), order) => view(id, order_id, order))
+    page = rows.page(
+      query.from,
+      query.limit,
+      ((id, order_id), order) => view(id, order_id, order, state.season),
+    )
     OrderList { orders: page.items, next: page.next }
   })
 }

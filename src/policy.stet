@@ -4,9 +4,14 @@ import ./water { Megalitres, Percent }
 
 // No field has a default, since what's done under these rules can't be undone.
 pub data Policy is Json {
-  reserve: Megalitres,  // Kept back for dead storage, towns, the environment and next season.
+  // Kept back for dead storage, towns, the environment and next season.
+  reserve: Megalitres,
   // Of the water above the reserve, what's lost in storing and delivering it.
   loss_percent: Percent,
+  // Of an account's entitlements, the most that it can carry over.
+  carryover_limit_percent: Percent,
+  // Of the unused water within that limit, what's lost as the season closes.
+  evaporation_percent: Percent,
 }
 
 // `inflows` is what's still expected this season, on top of what's in storage now.

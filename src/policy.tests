@@ -1,4 +1,6 @@
-const policy = Policy { reserve: 200, loss_percent: 10 }
+import ./fixtures { lossless }
+
+const policy = Policy { ..lossless, reserve: 200, loss_percent: 10 }
 
 test "the supply is storage and inflows, less the reserve and then losses, rounded down" {
   expect policy.supply(Reading { storage: 900, inflows: 300 }) == 900

@@ -1,6 +1,7 @@
 // Helpers for the tests that run the real server on a simulated network, disk and clock.
 import json
 import server/scenarios { Reply, TestClient, anonymous, as_user }
+import ./fixtures { lossless }
 import ./main
 import ./policy { Policy }
 
@@ -36,8 +37,8 @@ pub fn appoint(owner: TestClient, account: Str, broker: Str) -> Reply {
   owner.post("{account}/brokers", json.object().put("name", broker).finish())
 }
 
-pub fn set_rules(authority: TestClient, reserve: Int = 0, loss_percent: Int = 0) {
-  expect authority.put("/rules", json.encode(Policy { reserve, loss_percent })).status() == 200
+pub fn set_rules(authority: TestClient, policy: Policy = lossless) {
+  expect authority.put("/rules", json.encode(policy)).status() == 200
 }
 
 pub fn announce(authority: TestClient, storage: Int, inflows: Int = 0) -> Reply {

@@ -18,6 +18,7 @@ pub fn add_routes(edit router: http.Router<Text>) {
   // allow(mass-assignment): the authority sets every one of its rules.
   router.write("PUT /rules", put_rules)
   router.write("POST /announcements", post_announcement)
+  router.write("POST /seasons/:season/close", close_season)
 }
 
 data SeasonView is Json { season: Int, announced: Percentages, rules: Policy? }
@@ -77,4 +78,17 @@ fn post_announcement(
   database.write(request, caller, (state, tx) => {
     publish(edit state, edit tx, mode, draft => basin.announce(edit draft, reading))
   })
+}
+
+fn close_season(caller: Staff<Text>, request: Request, mode: Mode, season: Int) -> Response {
+  database.write(
+    request,
+    caller,
+    (state, tx) => publish(
+      edit state,
+      edit tx,
+      mode,
+      draft => basin.close_season(edit draft, season),
+    ),
+  )
 }

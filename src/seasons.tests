@@ -1,5 +1,8 @@
 import server/scenarios { anonymous }
-import ./scene { announce, log_in, open_account, set_rules, sign_up, with_server }
+import ./fixtures { lossless }
+import ./scene {
+  announce, deliver, log_in, open_account, order_water, set_rules, sign_up, with_server,
+}
 
 test "announcements follow the authority's rules, and credit high reliability first"
     with scenarios {
@@ -7,7 +10,7 @@ test "announcements follow the authority's rules, and credit high reliability fi
     (authority, ann, bo) = (log_in("authority"), sign_up("ann"), sign_up("bo"))
     orchard = open_account(authority, "ann", 1000)
     paddock = open_account(authority, "bo", 0, 500)
-    set_rules(authority, reserve: 200, loss_percent: 10)
+    set_rules(authority, Policy { ..lossless, reserve: 200, loss_percent: 10 })
 
     expect announce(authority, 500, 200).json_at("event.announced") == `{"high":45,"low":0}`
     expect ann.get(orchard).int_at("water.allocated") == 450
@@ -54,5 +57,56 @@ test "a preview saves nothing" with scenarios {
     expect ann.get(farm).int_at("water.allocated") == 0
     expect ann.get("/season").int_at("announced.high") == 0
     expect ann.get("/notices").int_at("notices.size") == 1
+  })
+}
+
+test "closing a season carries unused water over, and open orders lapse" with scenarios {
+  with_server(() => {
+    (authority, ann) = (log_in("authority"), sign_up("ann"))
+    farm = open_account(authority, "ann", 1000)
+    set_rules(authority, Policy {
+      ..lossless,
+      carryover_limit_percent: 50,
+      evaporation_percent: 10,
+    })
+
+    _ = announce(authority, 1000)
+    _ = deliver(authority, farm, order_water(ann, farm, 300).text_at("id"), 300)
+    waiting = order_water(ann, farm, 100).text_at("id")
+
+    closed = authority.post("/seasons/1/close", "")
+    expect closed.int_at("season") == 1 and closed.int_at("event.carried") == 450
+    expect closed.int_at("event.over_limit") == 200 and closed.int_at("event.evaporated") == 50
+    expect ann.get(farm).int_at("water.free_to_sell") == 450
+    statements = ann.get("{farm}/statements")
+    expect statements.int_at("statements.0.delivered") == 300
+    expect statements.int_at("statements.0.carryover.evaporated") == 50
+
+    expect ann.get("{farm}/orders").text_at("orders.0.status") == "lapsed"
+    expect deliver(authority, farm, waiting, 100).text_at("error") == "order_closed"
+    expect authority.get("/open-orders").int_at("orders.size") == 0
+
+    // The carried water is still in the dam, and mustn't be allocated a second time.
+    expect announce(authority, 650).int_at("event.announced.high") == 20
+    expect ann.get(farm).int_at("water.balance") == 650
+  })
+}
+
+test "a season closes only once, and brings in the entitlements that were waiting" with scenarios {
+  with_server(() => {
+    (authority, ann) = (log_in("authority"), sign_up("ann"))
+    farm = open_account(authority, "ann", 100)
+    expect authority.post("/seasons/1/close", "").text_at("error") == "no_rules"
+    set_rules(authority)
+    _ = announce(authority, 100)
+    expect authority.put("{farm}/entitlements", `{"high":0,"low":30}`).status() == 200
+
+    expect authority.post("/seasons/2/close", "").text_at("error") == "wrong_season"
+    expect authority.post("/seasons/1/close", "").status() == 201
+    expect authority.post("/seasons/1/close", "").text_at("error") == "wrong_season"
+    expect ann.get("/season").int_at("season") == 2
+    expect ann.get("/season").json_at("announced") == `{"high":0,"low":0}`
+    expect ann.get(farm).json_at("entitlements") == `{"high":0,"low":30}`
+    expect ann.get(farm).int_at("water.carried_in") == 100
   })
 }

@@ -2,7 +2,7 @@
 import json { Json }
 import server/saved_state { Tx }
 import server/store
-import ./holding { Holding }
+import ./holding { Holding, Statement }
 import ./policy { Policy, Reading }
 import ./water { Megalitres, Percentages, max_volume }
 
@@ -39,6 +39,8 @@ pub type Outcome = pending | canceled | delivered(Megalitres)
 
 pub data Order { season: Int, placed_at: Moment, volume: OrderVolume, outcome: Outcome = :pending }
 
+// A pending order lapses with its season. That isn't stored, so closing a season needn't visit
+// orders.
 pub fn Order.is_open(self, current_season: Int) -> Bool {
   @outcome is :pending and @season == current_season
 }
@@ -68,7 +70,10 @@ pub data Announcement {
   unallocated: Int,  // This is negative if the accounts already hold more than the supply.
 }
 
-pub type Event = rules(Policy) | announcement(Announcement)
+// What became of all the accounts' unused water.
+pub data Closing { over_limit: Int, evaporated: Int, carried: Int }
+
+pub type Event = rules(Policy) | announcement(Announcement) | closing(Closing)
 pub Event is Json { tag = :member("type") }
 
 // A public record of something that the authority did. It mustn't name an account.
@@ -82,6 +87,8 @@ pub type State {
   pub accounts: store.Table<Text, Account, store.InMemory, AccountIndexes> = store.Table(),
   // By account and id.
   pub orders: store.Table<(Text, Text), Order, store.InMemory, OrderIndexes> = store.Table(),
+  // By account and season.
+  pub statements: store.Table<(Text, Int), Statement> = store.Table(),
 }
 
 pub State is store.Tables
@@ -93,7 +100,7 @@ pub State is saved_state.Stored {
 
   fn rules(before: State, after: State, edit tx: Tx) {
     // A new table won't compile until it's listed here.
-    State { policy, season, announced, notices, accounts, orders } = after
+    State { policy, season, announced, notices, accounts, orders, statements } = after
     by_authority = tx.role >= authority_role
 
     owners_stay = accounts.all_changes(before.accounts, (_, was, now) => match (was, now) {
@@ -115,9 +122,11 @@ pub State is saved_state.Stored {
       and season == before.season
       and announced == before.announced
       and notices.all_changes(before.notices, (_, _, _) => false)
+      and statements.all_changes(before.statements, (_, _, _) => false)
     tx.guard_rule("only the authority runs the basin", by_authority or basin_is_untouched)
 
     history_is_fixed = notices.all_old_rows(before.notices, _ => false)
+      and statements.all_old_rows(before.statements, _ => false)
     tx.guard_rule("history is never rewritten", history_is_fixed)
 
     yields_as_announced = accounts.all_new_values(
@@ -137,9 +146,10 @@ pub State is saved_state.Stored {
     tx.guard_rule("the owner places and cancels orders, and the authority delivers", owners_order)
 
     deliveries_are_final = orders.all_old_rows(before.orders, order => order.is_open(before.season))
-      and accounts.all_changes(before.accounts, (_, was, now) => {
+      and accounts.all_changes(before.accounts, (id, was, now) => {
         (some(earlier), some(later)) = (was, now) else return true
-        later.holding.delivered >= earlier.holding.delivered
+        if season == before.season { return later.holding.delivered >= earlier.holding.delivered }
+        statements.get((id, before.season))?.delivered == earlier.holding.delivered
       })
 
     tx.guard_rule("delivered water is never taken back", deliveries_are_final)

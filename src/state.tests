@@ -2,9 +2,8 @@
 // would notice if a rule were weakened or removed.
 
 import ./basin
+import ./fixtures { lossless }
 import ./water { Entitlements }
-
-const plain_policy = Policy { reserve: 0, loss_percent: 0 }
 
 const half = Percentages { high: 50 }
 
@@ -21,12 +20,8 @@ fn new_account(owner: Str) -> Account {
 // Returns whether the rules let `user` make this edit to a basin in which Ann has an account, with
 // one open order and one that has been delivered.
 fn is_allowed(user: Str, make_edit: fn(edit State)) -> Bool {
-  var before = State { policy: plain_policy, announced: half }
-  before.notices.insert("first", Notice {
-    season: 1,
-    at: Moment.epoch(),
-    event: :rules(plain_policy),
-  })
+  var before = State { policy: lossless, announced: half }
+  before.notices.insert("first", Notice { season: 1, at: Moment.epoch(), event: :rules(lossless) })
 
   before.accounts.insert("farm", new_account("ann"))
   before.edit_farm(farm => {
@@ -34,6 +29,7 @@ fn is_allowed(user: Str, make_edit: fn(edit State)) -> Bool {
     farm.holding.settle_order(10, 10)
   })
 
+  before.put_statement(0)
   before.put_order("open", :pending)
   before.put_order("done", :delivered(10))
 
@@ -57,7 +53,13 @@ fn State.announce(edit self, storage: Int) {
   _ = basin.announce(edit self, Reading { storage, inflows: 0 }) catch e { panic("{e}") }
 }
 
+fn State.put_statement(edit self, season: Int) {
+  var holding = new_account("ann").holding
+  @statements.put(("farm", season), holding.close_season(lossless))
+}
+
 test "only the authority runs the basin" {
+  expect not is_allowed("ann", state => state.put_statement(1))
   expect is_allowed("authority", state => state.announce(80))
   expect not is_allowed("ann", state => state.announce(80))
   expect not is_allowed("ann", state => state.policy = none)
@@ -65,6 +67,7 @@ test "only the authority runs the basin" {
 
 test "history is never rewritten" {
   expect not is_allowed("authority", state => state.notices.remove("first"))
+  expect not is_allowed("authority", state => state.statements.remove(("farm", 0)))
 }
 
 test "every entitlement yields what's announced" {
@@ -96,4 +99,21 @@ test "delivered water is never taken back" {
 
   undelivered = new_account("ann").holding
   expect not is_allowed("authority", state => state.edit_farm(farm => farm.holding = undelivered))
+}
+
+test "a closed season's deliveries stay on its statement" {
+  keeps_statement = each(true, false)
+  allowed = is_allowed("authority", state => {
+    _ = basin.close_season(edit state, 1) catch e { panic("{e}") }
+    if not keeps_statement { state.put_statement(1) }
+  })
+
+  expect allowed == keeps_statement
+}
+
+test "only an account's owner chooses its brokers" {
+  for user in ["ann", "bo", "authority"] {
+    allowed = is_allowed(user, state => state.edit_farm(farm => farm.brokers.push(person("bo"))))
+    expect allowed == (user == "ann")
+  }
 }

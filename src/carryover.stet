@@ -1,0 +1,26 @@
+// What becomes of an account's unused water when its season closes.
+import json { Json }
+import ./policy { Policy }
+import ./water { Entitlements, Held }
+
+pub data Carryover is Json { over_limit: Held, evaporated: Held, carried: Held }
+
+// The limit applies first, and evaporation is taken from what's within it.
+pub fn carry(unused: Held, entitlements: Entitlements, policy: Policy) -> Carryover {
+  // Every megalitre is accounted for.
+  claim result.over_limit + result.evaporated + result.carried == unused
+
+  // The limit is kept, and takes no more than it has to.
+  spec limit_hundredths = (entitlements.high + entitlements.low) * policy.carryover_limit_percent
+  claim (unused - result.over_limit) * 100 <= limit_hundredths
+  claim result.over_limit == 0 or (unused - result.over_limit + 1) * 100 > limit_hundredths
+
+  // Evaporation is the authority's rate, rounded up to a whole megalitre.
+  claim 0
+    <= result.evaporated * 100 - (unused - result.over_limit) * policy.evaporation_percent
+    < 100
+
+  within_limit = min(unused, entitlements.total() * policy.carryover_limit_percent / 100)
+  carried = within_limit * (100 - policy.evaporation_percent) / 100
+  Carryover { over_limit: unused - within_limit, evaporated: within_limit - carried, carried }
+}

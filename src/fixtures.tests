@@ -1,0 +1,9 @@
+import ./policy { Policy }
+
+// Rules that hold nothing back, for a test to vary.
+pub const lossless = Policy {
+  reserve: 0,
+  loss_percent: 0,
+  carryover_limit_percent: 100,
+  evaporation_percent: 0,
+}
