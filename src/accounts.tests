@@ -1,6 +1,7 @@
 import server/scenarios { anonymous }
 import ./scene {
-  announce, appoint, log_in, new_account, open_account, set_rules, sign_up, with_server,
+  announce, appoint, log_in, new_account, open_account, order_water, set_rules, sign_up,
+  with_server,
 }
 
 test "only the authority opens an account, and only for someone who has signed up" with scenarios {
@@ -87,5 +88,23 @@ test "entitlements change at once until water is announced, and then wait a seas
     expect ann.get(farm).int_at("water.allocated") == 200
     expect ann.get(late).int_at("water.allocated") == 0
     expect ann.get(late).int_at("next_entitlements.high") == 190
+  })
+}
+
+test "a broker can read an account's orders and statements, but only its owner can order"
+    with scenarios {
+  with_server(() => {
+    (authority, ann, bea, bo) = (log_in("authority"), sign_up("ann"), sign_up("bea"), sign_up("bo"))
+    farm = open_account(authority, "ann", 100)
+    _ = appoint(ann, farm, "bea")
+    for path in [farm, "{farm}/orders", "{farm}/statements"] {
+      statuses = [ann, bea, authority, bo, anonymous()].map(client => client.get(path).status())
+      expect statuses == [200, 200, 200, 404, 401]
+    }
+
+    set_rules(authority)
+    _ = announce(authority, 100)
+    statuses = [ann, bea, authority, bo].map(client => order_water(client, farm, 1).status())
+    expect statuses == [201, 403, 403, 404]
   })
 }

@@ -2,22 +2,44 @@
 import server/access_test { Customer }
 import server/request_search
 import server/scenarios
-import ./scene { announce, appoint, log_in, open_account, set_rules, sign_up, with_server }
+import ./scene {
+  announce, appoint, deliver, log_in, open_account, order_water, set_rules, sign_up, with_server,
+}
 
-// Creates an irrigator with an account and two brokers, and sends a request that works to each
-// route that needs one.
+// Runs a scene in a basin's second season. Every irrigator's account is opened here, since one
+// that's opened in mid-season has no water to order.
+fn with_basin(play: fn()) {
+  with_server(() => {
+    authority = log_in("authority")
+    for position, name in access_test.names {
+      _ = sign_up(name)
+      _ = open_account(authority, name, 20 + position * 7, 4)
+    }
+
+    set_rules(authority)
+    expect announce(authority, 20).status() == 201
+    expect authority.post("/seasons/1/close", "").status() == 201
+    expect announce(authority, 50).status() == 201
+    play()
+  })
+}
+
+// Gives an irrigator brokers and orders, and so sends a request that works to each route that needs
+// one.
 fn set_up_customer(name: Str) -> Customer {
-  (authority, owner) = (log_in("authority"), sign_up(name))
+  (authority, owner) = (log_in("authority"), log_in(name))
   (broker, leaver) = (sign_up("{name}-broker"), sign_up("{name}-leaver"))
-  account = open_account(authority, name, 10, 4)
+  account = "/accounts/{owner.get("/accounts").text_at("accounts.0.id")}"
+
   _ = sign_up("{name}-former")
   former_id = appoint(owner, account, "{name}-former").text_at("brokers.0.id")
   expect owner.delete("{account}/brokers/{former_id}").status() == 204
   leaver_id = appoint(owner, account, "{name}-leaver").text_at("brokers.0.id")
   expect appoint(owner, account, "{name}-broker").status() == 200
 
-  set_rules(authority)
-  expect announce(authority, 22).status() == 201
+  order_ids = [2, 1, 2].map(volume => order_water(owner, account, volume).text_at("id"))
+  expect deliver(authority, account, order_ids[0], 1).status() == 200
+  expect owner.post("{account}/orders/{order_ids[1]}/cancel", "").status() == 200
 
   Customer {
     people: [owner, broker],
@@ -33,7 +55,7 @@ fn set_up_customer(name: Str) -> Customer {
 
 test "each route keeps irrigators apart" with scenarios {
   set_time_limit(5m)
-  access_test.run(with_server, set_up_customer, [
+  access_test.run(with_basin, set_up_customer, [
     // A broker can serve many irrigators, so an owner may appoint any member.
     :shared_input("POST /accounts/:id/brokers", "name"),
     // The season and its notices are public.
@@ -43,5 +65,6 @@ test "each route keeps irrigators apart" with scenarios {
 }
 
 test "no sequence of requests breaks a rule" (seed: request_search.Seed) with scenarios {
-  request_search.run(with_server, seed, set_up_customer)
+  set_time_limit(5m)
+  request_search.run(with_basin, seed, set_up_customer)
 }
