@@ -30,6 +30,8 @@ data WaterView is Json {
   allocated: Int,
   delivered: Int,
   balance: Int,
+  at_risk: Int,
+  usable: Int,
   on_order: Int,
   free_to_sell: Int,
 }
@@ -58,6 +60,8 @@ fn view(id: Str, account: Account) -> AccountView {
       allocated: holding.allocated,
       delivered: holding.delivered,
       balance: holding.balance(),
+      at_risk: holding.at_risk,
+      usable: holding.usable(),
       on_order: holding.on_order,
       free_to_sell: holding.free_to_sell(),
     },

@@ -4,7 +4,7 @@ import error
 import ./allocation
 import ./holding { Holding }
 import ./policy { Policy, Reading }
-import ./state { Account, Announcement, Closing, Event, State }
+import ./state { Account, Announcement, Closing, Event, LowSpillRisk, State }
 import ./water { Percentages }
 
 fn required_policy(state: State) -> Policy {
@@ -46,6 +46,12 @@ pub fn announce(edit state: State, reading: Reading) -> Event {
   })
 }
 
+pub fn declare_low_spill_risk(edit state: State) -> Event {
+  holdings = load_holdings(state)
+  save_holdings(edit state, holdings.map(holding => holding.released()))
+  :low_spill_risk(LowSpillRisk { released: holdings.sum(holding => holding.at_risk) })
+}
+
 // The caller names the season, so that a request that's sent twice can't close two.
 pub fn close_season(edit state: State, season: Int) -> Event {
   if season != state.season {
@@ -53,7 +59,7 @@ pub fn close_season(edit state: State, season: Int) -> Event {
   }
 
   policy = required_policy(state)
-  var totals = Closing { over_limit: 0, evaporated: 0, carried: 0 }
+  var totals = Closing { over_limit: 0, evaporated: 0, carried: 0, at_risk: 0 }
   for (id, account) in state.accounts.all().to_list() {
     var holding = account.holding
     statement = holding.close_season(policy)
@@ -63,6 +69,7 @@ pub fn close_season(edit state: State, season: Int) -> Event {
     totals.over_limit += statement.carryover.over_limit
     totals.evaporated += statement.carryover.evaporated
     totals.carried += statement.carryover.carried
+    totals.at_risk += statement.carryover.at_risk
   }
 
   state.season += 1

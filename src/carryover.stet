@@ -3,7 +3,8 @@ import json { Json }
 import ./policy { Policy }
 import ./water { Entitlements, Held }
 
-pub data Carryover is Json { over_limit: Held, evaporated: Held, carried: Held }
+// `at_risk` is the part of `carried` that a spill can take.
+pub data Carryover is Json { over_limit: Held, evaporated: Held, carried: Held, at_risk: Held }
 
 // The limit applies first, and evaporation is taken from what's within it.
 pub fn carry(unused: Held, entitlements: Entitlements, policy: Policy) -> Carryover {
@@ -20,7 +21,15 @@ pub fn carry(unused: Held, entitlements: Entitlements, policy: Policy) -> Carryo
     <= result.evaporated * 100 - (unused - result.over_limit) * policy.evaporation_percent
     < 100
 
+  // What's at risk is the authority's share of what's carried, rounded down.
+  claim 0 <= result.carried * policy.at_risk_percent - result.at_risk * 100 < 100
+
   within_limit = min(unused, entitlements.total() * policy.carryover_limit_percent / 100)
   carried = within_limit * (100 - policy.evaporation_percent) / 100
-  Carryover { over_limit: unused - within_limit, evaporated: within_limit - carried, carried }
+  Carryover {
+    over_limit: unused - within_limit,
+    evaporated: within_limit - carried,
+    carried,
+    at_risk: carried * policy.at_risk_percent / 100,
+  }
 }

@@ -17,3 +17,8 @@ test "the limit counts both classes, and applies before evaporation" {
   expect split(1000, 1000, 200, 50) == (400, 30, 570)
   expect split(300, 0, 0, 100) == (300, 0, 0)
 }
+
+test "what's at risk is a share of what's left after evaporation, rounded down" {
+  policy = Policy { ..lossless, evaporation_percent: 5, at_risk_percent: 50 }
+  expect carry(100, Entitlements { high: 100, low: 0 }, policy).at_risk == 47
+}

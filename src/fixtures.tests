@@ -6,4 +6,5 @@ pub const lossless = Policy {
   loss_percent: 0,
   carryover_limit_percent: 100,
   evaporation_percent: 0,
+  at_risk_percent: 0,
 }

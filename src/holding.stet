@@ -14,11 +14,14 @@ pub type Holding {
   pub readonly delivered: Held = 0,
   // Parts of the balance that are spoken for.
   pub readonly on_order: Held = 0,
+  pub readonly at_risk: Held = 0,
 }
   claim @allocated <= @entitlements.high + @entitlements.low
   claim @carried_in <= 2 * max_volume
   // No account is overdrawn, and no water is spoken for twice.
-  claim @on_order <= @carried_in + @allocated - @delivered
+  claim @on_order + @at_risk <= @carried_in + @allocated - @delivered
+  // Only water that was carried over is ever at risk.
+  claim @at_risk <= @carried_in
 
 pub Holding is store.Row
 
@@ -40,11 +43,14 @@ pub fn Holding.set_entitlements(edit self, entitlements: Entitlements, announced
 // All the water that's in the account.
 pub fn Holding.balance(self) -> Int { @carried_in + @allocated - @delivered }
 
+// The water that no spill can take, including what's on order.
+pub fn Holding.usable(self) -> Int { @balance() - @at_risk }
+
 // What's left to order or to sell.
 pub fn Holding.free_to_sell(self) -> Int {
   claim result >= 0
 
-  @balance() - @on_order
+  @usable() - @on_order
 }
 
 // This holding, with the season's allocation topped up to what's now announced.
@@ -77,6 +83,13 @@ pub fn Holding.settle_order(edit self, ordered: Megalitres, delivered: Megalitre
   @delivered += delivered
 }
 
+// This holding, with its at-risk water made usable.
+pub fn Holding.released(self) -> Holding {
+  claim result.usable() == @balance() and result.balance() == @balance()
+
+  Holding { ..self, at_risk: 0 }
+}
+
 // An account's totals for a season that has closed.
 pub data Statement { carried_in: Held, allocated: Held, delivered: Held, carryover: Carryover }
 
@@ -86,6 +99,7 @@ pub fn Holding.close_season(edit self, policy: Policy) -> Statement {
   claim result.delivered == old @delivered
   claim result.carryover == carryover.carry((old self).balance(), old @entitlements, policy)
   claim @balance() == result.carryover.carried and @balance() <= (old self).balance()
+  claim @at_risk == result.carryover.at_risk
 
   statement = Statement {
     carried_in: @carried_in,
@@ -94,6 +108,11 @@ pub fn Holding.close_season(edit self, policy: Policy) -> Statement {
     carryover: carryover.carry(@balance(), @entitlements, policy),
   }
 
-  self = Holding { ..Holding(@next_entitlements), carried_in: statement.carryover.carried }
+  self = Holding {
+    ..Holding(@next_entitlements),
+    carried_in: statement.carryover.carried,
+    at_risk: statement.carryover.at_risk,
+  }
+
   statement
 }

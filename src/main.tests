@@ -2,6 +2,8 @@
 import server/access_test { Customer }
 import server/request_search
 import server/scenarios
+import ./fixtures { lossless }
+import ./policy { Policy }
 import ./scene {
   announce, appoint, deliver, log_in, open_account, order_water, set_rules, sign_up, with_server,
 }
@@ -16,7 +18,7 @@ fn with_basin(play: fn()) {
       _ = open_account(authority, name, 20 + position * 7, 4)
     }
 
-    set_rules(authority)
+    set_rules(authority, Policy { ..lossless, at_risk_percent: 50 })
     expect announce(authority, 20).status() == 201
     expect authority.post("/seasons/1/close", "").status() == 201
     expect announce(authority, 50).status() == 201
@@ -46,7 +48,7 @@ fn set_up_customer(name: Str) -> Customer {
     staff: [authority],
     staff_only: [
       "POST /accounts", "/accounts/:id/entitlements", "/accounts/:id/orders/:order_id/deliver",
-      "/open-orders", "/rules", "/announcements", "/seasons/*",
+      "/open-orders", "/rules", "/announcements", "/low-spill-risk", "/seasons/*",
     ],
     refused: [(broker, "POST PUT DELETE /accounts/*")],
     leavers: [(leaver, owner.new_request("DELETE", "{account}/brokers/{leaver_id}", ""))],

@@ -12,6 +12,8 @@ pub data Policy is Json {
   carryover_limit_percent: Percent,
   // Of the unused water within that limit, what's lost as the season closes.
   evaporation_percent: Percent,
+  // Of the water that's then carried over, what a spill can take.
+  at_risk_percent: Percent,
 }
 
 // `inflows` is what's still expected this season, on top of what's in storage now.

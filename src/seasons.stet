@@ -18,6 +18,7 @@ pub fn add_routes(edit router: http.Router<Text>) {
   // allow(mass-assignment): the authority sets every one of its rules.
   router.write("PUT /rules", put_rules)
   router.write("POST /announcements", post_announcement)
+  router.write("POST /low-spill-risk", declare_low_spill_risk)
   router.write("POST /seasons/:season/close", close_season)
 }
 
@@ -80,15 +81,14 @@ fn post_announcement(
   })
 }
 
+fn declare_low_spill_risk(caller: Staff<Text>, request: Request, mode: Mode) -> Response {
+  database.write(request, caller, (state, tx) => {
+    publish(edit state, edit tx, mode, basin.declare_low_spill_risk)
+  })
+}
+
 fn close_season(caller: Staff<Text>, request: Request, mode: Mode, season: Int) -> Response {
-  database.write(
-    request,
-    caller,
-    (state, tx) => publish(
-      edit state,
-      edit tx,
-      mode,
-      draft => basin.close_season(edit draft, season),
-    ),
-  )
+  database.write(request, caller, (state, tx) => {
+    publish(edit state, edit tx, mode, draft => basin.close_season(edit draft, season))
+  })
 }

@@ -1,7 +1,7 @@
 import server/scenarios { anonymous }
 import ./fixtures { lossless }
 import ./scene {
-  announce, deliver, log_in, open_account, order_water, set_rules, sign_up, with_server,
+  announce, appoint, deliver, log_in, open_account, order_water, set_rules, sign_up, with_server,
 }
 
 test "announcements follow the authority's rules, and credit high reliability first"
@@ -108,5 +108,24 @@ test "a season closes only once, and brings in the entitlements that were waitin
     expect ann.get("/season").json_at("announced") == `{"high":0,"low":0}`
     expect ann.get(farm).json_at("entitlements") == `{"high":0,"low":30}`
     expect ann.get(farm).int_at("water.carried_in") == 100
+  })
+}
+
+test "at-risk water can't be ordered or sold until the risk is declared low" with scenarios {
+  with_server(() => {
+    (authority, ann, broker) = (log_in("authority"), sign_up("ann"), sign_up("bea"))
+    farm = open_account(authority, "ann", 100)
+    _ = appoint(ann, farm, "bea")
+    set_rules(authority, Policy { ..lossless, at_risk_percent: 60 })
+    _ = announce(authority, 100)
+    expect authority.post("/seasons/1/close", "").int_at("event.at_risk") == 60
+
+    expect order_water(ann, farm, 41).text_at("error") == "not_enough_water"
+    expect order_water(ann, farm, 15).status() == 201
+    figures = ["water.usable", "water.at_risk", "water.free_to_sell"]
+    expect figures.map(figure => broker.get(farm).int_at(figure)) == [40, 60, 25]
+
+    expect authority.post("/low-spill-risk", "").int_at("event.released") == 60
+    expect figures.map(figure => broker.get(farm).int_at(figure)) == [100, 0, 85]
   })
 }

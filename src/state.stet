@@ -71,9 +71,16 @@ pub data Announcement {
 }
 
 // What became of all the accounts' unused water.
-pub data Closing { over_limit: Int, evaporated: Int, carried: Int }
+pub data Closing { over_limit: Int, evaporated: Int, carried: Int, at_risk: Int }
 
-pub type Event = rules(Policy) | announcement(Announcement) | closing(Closing)
+pub data LowSpillRisk { released: Int }
+
+pub type Event =
+  | rules(Policy)
+  | announcement(Announcement)
+  | closing(Closing)
+  | low_spill_risk(LowSpillRisk)
+
 pub Event is Json { tag = :member("type") }
 
 // A public record of something that the authority did. It mustn't name an account.
