@@ -29,6 +29,7 @@ data WaterView is Json {
   carried_in: Int,
   allocated: Int,
   delivered: Int,
+  spilled: Int,
   balance: Int,
   at_risk: Int,
   usable: Int,
@@ -59,6 +60,7 @@ fn view(id: Str, account: Account) -> AccountView {
       carried_in: holding.carried_in,
       allocated: holding.allocated,
       delivered: holding.delivered,
+      spilled: holding.spilled,
       balance: holding.balance(),
       at_risk: holding.at_risk,
       usable: holding.usable(),
@@ -114,6 +116,7 @@ data StatementView is Json {
   carried_in: Int,
   allocated: Int,
   delivered: Int,
+  spilled: Int,
   carryover: Carryover,
 }
 
@@ -130,8 +133,8 @@ fn list_statements(
     _ = access.viewer_for(caller).visible_account(state, id)
     rows = state.statements.all().under(id).reversed()
     page = rows.page(query.from, query.limit, ((_, season), statement) => {
-      Statement { carried_in, allocated, delivered, carryover } = statement
-      StatementView { season, carried_in, allocated, delivered, carryover }
+      Statement { carried_in, allocated, delivered, spilled, carryover } = statement
+      StatementView { season, carried_in, allocated, delivered, spilled, carryover }
     })
 
     StatementList { statements: page.items, next: page.next }

@@ -4,8 +4,9 @@ import error
 import ./allocation
 import ./holding { Holding }
 import ./policy { Policy, Reading }
-import ./state { Account, Announcement, Closing, Event, LowSpillRisk, State }
-import ./water { Percentages }
+import ./spill
+import ./state { Account, Announcement, Closing, Event, LowSpillRisk, Spill, State }
+import ./water { Megalitres, Percentages }
 
 fn required_policy(state: State) -> Policy {
   state.policy else fail error.conflict("Set the basin's rules first.", code: "no_rules")
@@ -44,6 +45,13 @@ pub fn announce(edit state: State, reading: Reading) -> Event {
     credited: holdings.sum(holding => holding.allocated) - allocated_before,
     unallocated: supply - holdings.sum(holding => holding.balance()),
   })
+}
+
+pub fn record_spill(edit state: State, volume: Megalitres) -> Event {
+  var holdings = load_holdings(state)
+  forfeited = spill.forfeit(edit holdings, volume)
+  save_holdings(edit state, holdings)
+  :spill(Spill { volume, forfeited })
 }
 
 pub fn declare_low_spill_risk(edit state: State) -> Event {

@@ -12,6 +12,7 @@ pub type Holding {
   pub readonly carried_in: Held = 0,
   pub readonly allocated: Held = 0,
   pub readonly delivered: Held = 0,
+  pub readonly spilled: Held = 0,
   // Parts of the balance that are spoken for.
   pub readonly on_order: Held = 0,
   pub readonly at_risk: Held = 0,
@@ -19,9 +20,9 @@ pub type Holding {
   claim @allocated <= @entitlements.high + @entitlements.low
   claim @carried_in <= 2 * max_volume
   // No account is overdrawn, and no water is spoken for twice.
-  claim @on_order + @at_risk <= @carried_in + @allocated - @delivered
-  // Only water that was carried over is ever at risk.
-  claim @at_risk <= @carried_in
+  claim @on_order + @at_risk <= @carried_in + @allocated - @delivered - @spilled
+  // Only water that was carried over is ever at risk or spilled.
+  claim @at_risk + @spilled <= @carried_in
 
 pub Holding is store.Row
 
@@ -41,7 +42,7 @@ pub fn Holding.set_entitlements(edit self, entitlements: Entitlements, announced
 }
 
 // All the water that's in the account.
-pub fn Holding.balance(self) -> Int { @carried_in + @allocated - @delivered }
+pub fn Holding.balance(self) -> Int { @carried_in + @allocated - @delivered - @spilled }
 
 // The water that no spill can take, including what's on order.
 pub fn Holding.usable(self) -> Int { @balance() - @at_risk }
@@ -83,6 +84,14 @@ pub fn Holding.settle_order(edit self, ordered: Megalitres, delivered: Megalitre
   @delivered += delivered
 }
 
+// Gives up this holding's share of a spill.
+pub fn Holding.forfeit(edit self, share: Int) {
+  proved require 0 <= share <= @at_risk
+
+  @at_risk -= share
+  @spilled += share
+}
+
 // This holding, with its at-risk water made usable.
 pub fn Holding.released(self) -> Holding {
   claim result.usable() == @balance() and result.balance() == @balance()
@@ -91,7 +100,13 @@ pub fn Holding.released(self) -> Holding {
 }
 
 // An account's totals for a season that has closed.
-pub data Statement { carried_in: Held, allocated: Held, delivered: Held, carryover: Carryover }
+pub data Statement {
+  carried_in: Held,
+  allocated: Held,
+  delivered: Held,
+  spilled: Held,
+  carryover: Carryover,
+}
 
 // Starts the next season with what carries over. Water that's still on order counts as unused, so
 // that ordering it is no way around the limit or evaporation.
@@ -105,6 +120,7 @@ pub fn Holding.close_season(edit self, policy: Policy) -> Statement {
     carried_in: @carried_in,
     allocated: @allocated,
     delivered: @delivered,
+    spilled: @spilled,
     carryover: carryover.carry(@balance(), @entitlements, policy),
   }
 

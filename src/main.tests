@@ -48,7 +48,7 @@ fn set_up_customer(name: Str) -> Customer {
     staff: [authority],
     staff_only: [
       "POST /accounts", "/accounts/:id/entitlements", "/accounts/:id/orders/:order_id/deliver",
-      "/open-orders", "/rules", "/announcements", "/low-spill-risk", "/seasons/*",
+      "/open-orders", "/rules", "/announcements", "/spills", "/low-spill-risk", "/seasons/*",
     ],
     refused: [(broker, "POST PUT DELETE /accounts/*")],
     leavers: [(leaver, owner.new_request("DELETE", "{account}/brokers/{leaver_id}", ""))],

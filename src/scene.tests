@@ -57,3 +57,7 @@ pub fn order_water(owner: TestClient, account: Str, volume: Int) -> Reply {
 pub fn deliver(authority: TestClient, account: Str, order_id: Str, volume: Int) -> Reply {
   authority.post("{account}/orders/{order_id}/deliver", volume_body(volume))
 }
+
+pub fn report_spill(authority: TestClient, volume: Int) -> Reply {
+  authority.post("/spills", volume_body(volume))
+}

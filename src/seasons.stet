@@ -9,7 +9,7 @@ import ./basin
 import ./paging { PageQuery }
 import ./policy { Policy, Reading }
 import ./state { Event, Notice, State, database }
-import ./water { Percentages }
+import ./water { Megalitres, Percentages }
 
 pub fn add_routes(edit router: http.Router<Text>) {
   router.read("GET /season", show_season)
@@ -18,6 +18,7 @@ pub fn add_routes(edit router: http.Router<Text>) {
   // allow(mass-assignment): the authority sets every one of its rules.
   router.write("PUT /rules", put_rules)
   router.write("POST /announcements", post_announcement)
+  router.write("POST /spills", record_spill)
   router.write("POST /low-spill-risk", declare_low_spill_risk)
   router.write("POST /seasons/:season/close", close_season)
 }
@@ -78,6 +79,14 @@ fn post_announcement(
 ) -> Response {
   database.write(request, caller, (state, tx) => {
     publish(edit state, edit tx, mode, draft => basin.announce(edit draft, reading))
+  })
+}
+
+data NewSpill is Json { volume: Megalitres }
+
+fn record_spill(caller: Staff<Text>, request: Request, mode: Mode, new: NewSpill) -> Response {
+  database.write(request, caller, (state, tx) => {
+    publish(edit state, edit tx, mode, draft => basin.record_spill(edit draft, new.volume))
   })
 }
 

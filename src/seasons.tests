@@ -1,7 +1,8 @@
 import server/scenarios { anonymous }
 import ./fixtures { lossless }
 import ./scene {
-  announce, appoint, deliver, log_in, open_account, order_water, set_rules, sign_up, with_server,
+  announce, appoint, deliver, log_in, open_account, order_water, report_spill, set_rules, sign_up,
+  with_server,
 }
 
 test "announcements follow the authority's rules, and credit high reliability first"
@@ -127,5 +128,30 @@ test "at-risk water can't be ordered or sold until the risk is declared low" wit
 
     expect authority.post("/low-spill-risk", "").int_at("event.released") == 60
     expect figures.map(figure => broker.get(farm).int_at(figure)) == [100, 0, 85]
+  })
+}
+
+test "a spill takes at-risk water, and leaves allocations, orders and deliveries" with scenarios {
+  with_server(() => {
+    (authority, ann, bo) = (log_in("authority"), sign_up("ann"), sign_up("bo"))
+    (orchard, paddock) =
+      (open_account(authority, "ann", 200), open_account(authority, "bo", 0, 100))
+    set_rules(authority, Policy { ..lossless, at_risk_percent: 50 })
+    _ = announce(authority, 300)
+    expect report_spill(authority, 1000).int_at("event.forfeited") == 0
+    _ = authority.post("/seasons/1/close", "")
+    _ = announce(authority, 400)
+    _ = deliver(authority, orchard, order_water(ann, orchard, 120).text_at("id"), 120)
+    waiting = order_water(ann, orchard, 80).text_at("id")
+
+    expect report_spill(authority, 100).int_at("event.forfeited") == 100
+    figures = ["water.spilled", "water.at_risk", "water.usable", "water.delivered"]
+    expect figures.map(figure => ann.get(orchard).int_at(figure)) == [67, 33, 80, 120]
+    expect figures.map(figure => bo.get(paddock).int_at(figure)) == [33, 17, 50, 0]
+
+    expect report_spill(authority, 1000).int_at("event.forfeited") == 50
+    expect deliver(authority, orchard, waiting, 80).status() == 200
+    _ = authority.post("/seasons/2/close", "")
+    expect ann.get("{orchard}/statements").int_at("statements.0.spilled") == 100
   })
 }

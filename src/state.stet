@@ -73,12 +73,16 @@ pub data Announcement {
 // What became of all the accounts' unused water.
 pub data Closing { over_limit: Int, evaporated: Int, carried: Int, at_risk: Int }
 
+// `volume` went over the spillway, and `forfeited` of it came out of accounts.
+pub data Spill { volume: Int, forfeited: Int }
+
 pub data LowSpillRisk { released: Int }
 
 pub type Event =
   | rules(Policy)
   | announcement(Announcement)
   | closing(Closing)
+  | spill(Spill)
   | low_spill_risk(LowSpillRisk)
 
 pub Event is Json { tag = :member("type") }
@@ -160,5 +164,13 @@ pub State is saved_state.Stored {
       })
 
     tx.guard_rule("delivered water is never taken back", deliveries_are_final)
+
+    usable_water_is_safe = season != before.season
+      or accounts.all_changes(before.accounts, (_, was, now) => {
+        (some(earlier), some(later)) = (was?.holding, now?.holding) else return true
+        later.usable() + later.delivered >= earlier.usable() + earlier.delivered
+      })
+
+    tx.guard_rule("within a season, usable water leaves only by delivery", usable_water_is_safe)
   }
 }

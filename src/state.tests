@@ -117,3 +117,17 @@ test "only an account's owner chooses its brokers" {
     expect allowed == (user == "ann")
   }
 }
+
+test "within a season, usable water leaves only by delivery" {
+  announced = Percentages { high: each(49, 50) }
+  allowed = is_allowed("authority", state => {
+    state.announced = announced
+    state.edit_farm(farm => {
+      farm.holding = Holding(farm.holding.entitlements).topped_up(announced)
+      expect farm.holding.order(20)
+      farm.holding.settle_order(10, 10)
+    })
+  })
+
+  expect allowed == (announced == half)
+}
