@@ -46,6 +46,15 @@ pub fn allocate(edit holdings: List<Holding>, announced: Percentages, supply: In
   claim holdings.sum(holding => holding.balance())
     <= max(supply, (old holdings).sum(holding => holding.balance()))
 
+  // Nor is water held back that would cover another percent.
+  spec water = supply
+    - (old holdings).sum(holding => holding.balance())
+    + (old holdings).sum(holding => holding.allocated)
+  spec high = (old holdings).sum(holding => holding.entitlements.high)
+  spec low = (old holdings).sum(holding => holding.entitlements.low)
+  claim if water > 0 and result.high < 100 { high * (result.high + 1) > water * 100 }
+  claim if water > high and result.low < 100 { low * (result.low + 1) > (water - high) * 100 }
+
   unallocated = supply - holdings.sum(holding => holding.balance())
   covered = percentages_covered(
     holdings.sum(holding => holding.allocated) + unallocated,
