@@ -1,11 +1,14 @@
-// Tests of the whole server, which find each route by themselves.
+// Tests of the whole server: who may send each request, whether any breaks a rule, and what
+// survives a failure.
+import tasks
 import server/access_test { Customer }
 import server/request_search
-import server/scenarios
+import server/scenarios { Reply, TestClient, power_loss, start }
 import ./fixtures { lossless }
 import ./policy { Policy }
 import ./scene {
-  announce, appoint, deliver, log_in, open_account, order_water, set_rules, sign_up, with_server,
+  announce, appoint, deliver, log_in, open_account, order_water, report_spill, set_rules, sign_up,
+  with_server,
 }
 
 // Runs a scene in a basin's second season. Every irrigator's account is opened here, since one
@@ -69,4 +72,44 @@ test "each route keeps irrigators apart" with scenarios {
 test "no sequence of requests breaks a rule" (seed: request_search.Seed) with scenarios {
   set_time_limit(5m)
   request_search.run(with_basin, seed, set_up_customer)
+}
+
+// Sends an order and a spill at the same time, each with an idempotency key.
+fn order_and_spill(authority: TestClient, owner: TestClient, account: Str) -> List<Reply> {
+  tasks.map_index(2, i => {
+    if i == 0 {
+      return order_water(owner.with_header("idempotency-key", "order"), account, 10)
+    }
+
+    report_spill(authority.with_header("idempotency-key", "spill"), 30)
+  })
+}
+
+fn of_both_accounts(owner: TestClient, figure: Str) -> List<Int> {
+  listed = owner.get("/accounts")
+  [0, 1].map(position => listed.int_at("accounts.{position}.water.{figure}"))
+}
+
+test "whatever fails, a spill is all or nothing, and nothing is lost or done twice" with scenarios {
+  set_time_limit(5m)
+  with_server(() => {
+    (authority, ann) = (log_in("authority"), sign_up("ann"))
+    farm = open_account(authority, "ann", 200)
+    _ = open_account(authority, "ann", 100)
+    set_rules(authority, Policy { ..lossless, at_risk_percent: 50 })
+    _ = announce(authority, 300)
+    _ = authority.post("/seasons/1/close", "")
+
+    replies = simulate(() => order_and_spill(authority, ann, farm))
+    if replies[0].end is :status(201) { expect of_both_accounts(ann, "on_order") == [10, 0] }
+    spilled = of_both_accounts(ann, "spilled")
+    expect spilled == [20, 10] or (spilled == [0, 0] and replies[1].end is not :status(201))
+
+    // A client that got no reply can't tell what was saved, so it tries again.
+    expect order_and_spill(authority, ann, farm).all(reply => reply.status() == 201)
+    power_loss()
+    start([])
+    expect of_both_accounts(ann, "on_order") == [10, 0]
+    expect of_both_accounts(ann, "spilled") == [20, 10]
+  })
 }
