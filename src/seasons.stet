@@ -17,10 +17,15 @@ pub fn add_routes(edit router: http.Router<Text>) {
 
   // allow(mass-assignment): the authority sets every one of its rules.
   router.write("PUT /rules", put_rules)
-  router.write("POST /announcements", post_announcement)
-  router.write("POST /spills", record_spill)
-  router.write("POST /low-spill-risk", declare_low_spill_risk)
-  router.write("POST /seasons/:season/close", close_season)
+
+  // These edit every account. In a full basin that takes over half of the second that a change
+  // usually gets.
+  router.with(http.Options { cpu: 10s }, group => {
+    group.write("POST /announcements", post_announcement)
+    group.write("POST /spills", record_spill)
+    group.write("POST /low-spill-risk", declare_low_spill_risk)
+    group.write("POST /seasons/:season/close", close_season)
+  })
 }
 
 data SeasonView is Json { season: Int, announced: Percentages, rules: Policy? }
