@@ -12,6 +12,8 @@ SPEC.md leaves these open. Each says what the service does until the owner decid
   nothing more is allocated until that's made up.
 - **Does an entitlement that's issued in mid-season share in that season?** No. Once a percentage above
   zero is announced, new and changed entitlements wait for the next season.
+- **When can an order no longer be canceled?** When the authority records its delivery. So the authority
+  should record that as it releases the water, and before it takes a reading or closes the season.
 
 ## Rules that must always hold
 1. Low-reliability entitlements get nothing new until high-reliability ones are fully allocated.
@@ -24,3 +26,23 @@ SPEC.md leaves these open. Each says what the service does until the owner decid
 6. When a season closes, every megalitre that I haven't used is carried over, evaporated or over the
    carryover limit, and I never gain any.
 7. Only I, my brokers and the authority can see my account, and only I can order from it.
+
+## Other rules
+- Seasons are numbered from 1, and end when the authority closes them, not on a date.
+- The rules have no defaults, so nothing is announced or closed until they're set. A change to them
+  applies from the next announcement or close.
+- The supply, allocations, the carryover limit and the at-risk share are rounded down, and evaporation up.
+- A spill's odd megalitres go to the largest remainders, and in a tie to the older account.
+- A class that nobody holds is announced at 100% as soon as any water reaches it. An announcement is
+  refused if nobody holds either class.
+- An announcement's `unallocated` is negative if the accounts already hold more than the supply.
+- The carryover limit counts both classes of the closing season's entitlements. Water that's still at
+  risk or on order counts as unused, and water that's carried twice evaporates twice.
+- An open order lapses when its season closes.
+- An order is delivered once. If less than was ordered is delivered, even none, the rest is free again.
+- Anyone may sign up, and sees no account until they own one or are appointed to it. Names aren't
+  verified, so confirm one with its holder before you name them as an owner or a broker.
+- Accounts and logins are never deleted, and an account never changes owner. To retire one, set its
+  entitlements to zero.
+- A basin has at most 10,000 accounts. Each has a name of up to 200 characters, at most 20 brokers, and at
+  most 1,000 orders in a season. No volume that's entered is over 1,000,000,000 ML.

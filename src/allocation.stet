@@ -68,6 +68,7 @@ pub fn allocate(edit holdings: List<Holding>, announced: Percentages, supply: In
   covered
 }
 
+// Topping up one holding at a time costs no more than the percentages of the two classes' totals.
 proof fn cost_of_topping_up(holdings: [Holding], to: Percentages) {
   require every holding in holdings { holding.allocated <= holding.entitlements.yield_at(to) }
   claim 100 * (
