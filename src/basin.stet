@@ -35,6 +35,8 @@ pub fn announce(edit state: State, reading: Reading) -> Event {
   }
 
   allocated_before = holdings.sum(holding => holding.allocated)
+
+  // allow(slow-guard): an announcement visits every holding anyway.
   state.announced = allocation.allocate(edit holdings, state.announced, supply)
   save_holdings(edit state, holdings)
 
