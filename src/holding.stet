@@ -27,6 +27,9 @@ pub type Holding {
 pub Holding is store.Row
 
 pub fn Holding.new(entitlements: Entitlements) -> Holding {
+  claim result.entitlements == entitlements and result.next_entitlements == entitlements
+  claim result.carried_in == 0 and result.allocated == 0
+
   Holding { entitlements, next_entitlements: entitlements }
 }
 
@@ -36,20 +39,33 @@ pub fn Holding.new(entitlements: Entitlements) -> Holding {
 pub fn Holding.set_entitlements(edit self, entitlements: Entitlements, announced: Percentages) {
   require @is_allocated(announced)
   claim @is_allocated(announced) and @balance() == (old self).balance()
+  claim @next_entitlements == entitlements
+  claim @entitlements == if announced == Percentages {} { entitlements } else { old @entitlements }
+  claim self == Holding { ..old self, entitlements: @entitlements, next_entitlements: entitlements }
 
   @next_entitlements = entitlements
   if announced.high == 0 { @entitlements = entitlements }
 }
 
 // All the water that's in the account.
-pub fn Holding.balance(self) -> Int { @carried_in + @allocated - @delivered - @spilled }
+pub fn Holding.balance(self) -> Int {
+  // Other claims and the rules are stated in terms of this figure and the next two, so only the
+  // claims here would notice a mistake in one.
+  claim result + @delivered + @spilled == @carried_in + @allocated
+
+  @carried_in + @allocated - @delivered - @spilled
+}
 
 // The water that no spill can take, including what's on order.
-pub fn Holding.usable(self) -> Int { @balance() - @at_risk }
+pub fn Holding.usable(self) -> Int {
+  claim result + @at_risk == @balance()
+
+  @balance() - @at_risk
+}
 
 // What's left to order or to sell.
 pub fn Holding.free_to_sell(self) -> Int {
-  claim result >= 0
+  claim result >= 0 and result + @on_order + @at_risk == @balance()
 
   @usable() - @on_order
 }
@@ -111,10 +127,15 @@ pub data Statement {
 // Starts the next season with what carries over. Water that's still on order counts as unused, so
 // that ordering it is no way around the limit or evaporation.
 pub fn Holding.close_season(edit self, policy: Policy) -> Statement {
-  claim result.delivered == old @delivered
+  claim result.carried_in == old @carried_in and result.allocated == old @allocated
+  claim result.delivered == old @delivered and result.spilled == old @spilled
   claim result.carryover == carryover.carry((old self).balance(), old @entitlements, policy)
   claim @balance() == result.carryover.carried and @balance() <= (old self).balance()
   claim @at_risk == result.carryover.at_risk
+
+  // The entitlements that were waiting come into force, and the new season's totals start at zero.
+  claim @entitlements == old @next_entitlements and @next_entitlements == @entitlements
+  claim @allocated == 0 and @delivered == 0 and @spilled == 0 and @on_order == 0
 
   statement = Statement {
     carried_in: @carried_in,

@@ -25,6 +25,12 @@ pub fn Policy.supply(self, reading: Reading) -> Int {
   // The reserve is never touched.
   claim result == 0 or 0 < result <= reading.storage + reading.inflows - @reserve
 
+  // It's all the water above the reserve, less the losses, rounded down.
+  spec spare = reading.storage + reading.inflows - @reserve
+  claim if spare > 0 {
+    0 <= spare * 100 - spare * @loss_percent - result * 100 < 100
+  }
+
   above_reserve = max(reading.storage + reading.inflows - @reserve, 0)
   above_reserve * (100 - @loss_percent) / 100
 }
