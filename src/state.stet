@@ -1,4 +1,6 @@
-// The stored data, and the rules that every change to it has to pass.
+// The stored data. rules.stet has the rules that every change to it has to pass.
+part rules
+
 import json { Json }
 import server/saved_state { Tx }
 import server/store
@@ -105,72 +107,3 @@ pub type State {
 pub State is store.Tables
 
 pub const database = saved_state.Database<State>.new()
-
-pub State is saved_state.Stored {
-  keeps_members = true
-
-  fn rules(before: State, after: State, edit tx: Tx) {
-    // A new table won't compile until it's listed here.
-    State { policy, season, announced, notices, accounts, orders, statements } = after
-    by_authority = tx.role >= authority_role
-
-    owners_stay = accounts.all_changes(before.accounts, (_, was, now) => match (was, now) {
-      (none, _) => by_authority
-      (some(_), none) => false
-      (some(earlier), some(later)) => later.owner == earlier.owner
-    })
-
-    tx.guard_rule("the authority opens an account, and it stays with its owner", owners_stay)
-
-    owners_appoint = accounts.all_changes(before.accounts, (_, was, now) => {
-      later = now else return true
-      later.owner.id == tx.user_id or later.brokers == (was?.brokers else [])
-    })
-
-    tx.guard_rule("only an account's owner chooses its brokers", owners_appoint)
-
-    basin_is_untouched = policy == before.policy
-      and season == before.season
-      and announced == before.announced
-      and notices.all_changes(before.notices, (_, _, _) => false)
-      and statements.all_changes(before.statements, (_, _, _) => false)
-    tx.guard_rule("only the authority runs the basin", by_authority or basin_is_untouched)
-
-    history_is_fixed = notices.all_old_rows(before.notices, _ => false)
-      and statements.all_old_rows(before.statements, _ => false)
-    tx.guard_rule("history is never rewritten", history_is_fixed)
-
-    yields_as_announced = accounts.all_new_values(
-      before.accounts,
-      account => account.holding,
-      holding => holding.is_allocated(announced),
-    )
-      and (announced == before.announced
-        or accounts.all().values().all(account => account.holding.is_allocated(announced)))
-    tx.guard_rule("every entitlement yields what's announced", yields_as_announced)
-
-    owners_order = orders.all_changes(before.orders, ((id, _), _, now) => {
-      if now?.outcome is some(:delivered(_)) { return by_authority }
-      accounts.get(id) is some(account) and account.owner.id == tx.user_id
-    })
-
-    tx.guard_rule("the owner places and cancels orders, and the authority delivers", owners_order)
-
-    deliveries_are_final = orders.all_old_rows(before.orders, order => order.is_open(before.season))
-      and accounts.all_changes(before.accounts, (id, was, now) => {
-        (some(earlier), some(later)) = (was, now) else return true
-        if season == before.season { return later.holding.delivered >= earlier.holding.delivered }
-        statements.get((id, before.season))?.delivered == earlier.holding.delivered
-      })
-
-    tx.guard_rule("delivered water is never taken back", deliveries_are_final)
-
-    usable_water_is_safe = season != before.season
-      or accounts.all_changes(before.accounts, (_, was, now) => {
-        (some(earlier), some(later)) = (was?.holding, now?.holding) else return true
-        later.usable() + later.delivered >= earlier.usable() + earlier.delivered
-      })
-
-    tx.guard_rule("within a season, usable water leaves only by delivery", usable_water_is_safe)
-  }
-}

@@ -1,0 +1,128 @@
+// The rules that every change to the stored data has to pass. Each is tested as a change is saved,
+// and one that has a `proved require` is also proved for every route, including any added later.
+part of state
+
+pub State is saved_state.Stored {
+  keeps_members = true
+
+  fn rules(before: State, after: State, edit tx: Tx) {
+    // A new table won't compile until it's listed here.
+    State {
+      policy: _,
+      season: _,
+      announced: _,
+      notices: _,
+      accounts: _,
+      orders: _,
+      statements: _,
+    } = after
+
+    by_authority = tx.role >= authority_role
+
+    kept_owners = tx.keeps_rule(
+      "the authority opens an account, and it stays with its owner",
+      owners_stay(before, after, by_authority),
+    )
+    proved require kept_owners
+
+    kept_brokers = tx.keeps_rule(
+      "only an account's owner chooses its brokers",
+      owners_appoint(before, after, tx.user_id),
+    )
+    proved require kept_brokers
+
+    kept_orders = tx.keeps_rule(
+      "the owner places and cancels orders, and the authority delivers",
+      owners_order(before, after, tx.user_id, by_authority),
+    )
+    proved require kept_orders
+
+    kept_basin = tx.keeps_rule(
+      "only the authority runs the basin",
+      by_authority or basin_is_untouched(before, after),
+    )
+    proved require kept_basin
+
+    kept_history = tx.keeps_rule("history is never rewritten", history_is_fixed(before, after))
+    proved require kept_history
+
+    tx.guard_rule("delivered water is never taken back", deliveries_are_final(before, after))
+
+    tx.guard_rule(
+      "within a season, usable water leaves only by delivery",
+      usable_water_is_safe(before, after),
+    )
+
+    tx.guard_rule("every entitlement yields what's announced", yields_as_announced(before, after))
+  }
+}
+
+// ## Who may do what
+
+fn owners_stay(before: State, after: State, by_authority: Bool) -> Bool {
+  after.accounts.all_changes(before.accounts, (_, was, now) => match (was, now) {
+    (none, _) => by_authority
+    (some(_), none) => false
+    (some(earlier), some(later)) => later.owner == earlier.owner
+  })
+}
+
+fn owners_appoint(before: State, after: State, user_id: Str) -> Bool {
+  after.accounts.all_changes(before.accounts, (_, was, now) => {
+    later = now else return true
+    later.owner.id == user_id or later.brokers == (was?.brokers else [])
+  })
+}
+
+fn owners_order(before: State, after: State, user_id: Str, by_authority: Bool) -> Bool {
+  after.orders.all_changes(before.orders, ((id, _), _, now) => {
+    if now?.outcome is some(:delivered(_)) { return by_authority }
+    after.accounts.get(id) is some(account) and account.owner.id == user_id
+  })
+}
+
+fn basin_is_untouched(before: State, after: State) -> Bool {
+  after.policy == before.policy
+    and after.season == before.season
+    and after.announced == before.announced
+    and after.notices.all_changes(before.notices, (_, _, _) => false)
+    and after.statements.all_changes(before.statements, (_, _, _) => false)
+}
+
+// ## What may happen to water
+
+fn history_is_fixed(before: State, after: State) -> Bool {
+  after.notices.all_old_rows(before.notices, _ => false)
+    and after.statements.all_old_rows(before.statements, _ => false)
+}
+
+fn deliveries_are_final(before: State, after: State) -> Bool {
+  after.orders.all_old_rows(before.orders, order => order.is_open(before.season))
+    and after.accounts.all_changes(before.accounts, (id, was, now) => {
+      (some(earlier), some(later)) = (was, now) else return true
+      if after.season == before.season {
+        return later.holding.delivered >= earlier.holding.delivered
+      }
+
+      after.statements.get((id, before.season))?.delivered == earlier.holding.delivered
+    })
+}
+
+fn usable_water_is_safe(before: State, after: State) -> Bool {
+  after.season != before.season or after.accounts.all_changes(before.accounts, (_, was, now) => {
+    (some(earlier), some(later)) = (was?.holding, now?.holding) else return true
+    later.usable() + later.delivered >= earlier.usable() + earlier.delivered
+  })
+}
+
+fn yields_as_announced(before: State, after: State) -> Bool {
+  after.accounts.all_new_values(
+    before.accounts,
+    account => account.holding,
+    holding => holding.is_allocated(after.announced),
+  )
+    and (after.announced == before.announced
+      or after.accounts.all()
+        .values()
+        .all(account => account.holding.is_allocated(after.announced)))
+}
