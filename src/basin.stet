@@ -14,12 +14,34 @@ fn required_policy(state: State) -> Policy {
 
 // Every account's holding, oldest account first.
 fn load_holdings(state: State) -> List<Holding> {
-  state.accounts.all().map(row => row.value().holding)
+  claim result == state.accounts.entries().map(entry => entry.1.holding)
+
+  state.accounts.all().values().map(account => account.holding)
 }
 
 // Saves the holdings that have changed since `load_holdings` returned them.
 fn save_holdings(edit state: State, holdings: [Holding]) {
+  spec rows = (old state).accounts.entries()
+  proved require holdings.size == state.accounts.entries().size
+  claim identical(state, State { ..old state, accounts: state.accounts })
+  claim every i in 0..rows.size {
+    state.accounts.row(rows[i].0) == Account { ..rows[i].1, holding: holdings[i] }
+  }
+
+  claim every id: Text {
+    (state.accounts.row(id) is none) == ((old state).accounts.row(id) is none)
+  }
+
   for position, (id, account) in state.accounts.all().to_list() {
+    invariant every i in 0..position {
+      state.accounts.row(rows[i].0) == Account { ..rows[i].1, holding: holdings[i] }
+    }
+
+    invariant every i in position..rows.size { state.accounts.row(rows[i].0) == rows[i].1 }
+    invariant every key: Text {
+      (state.accounts.row(key) is none) == ((old state).accounts.row(key) is none)
+    }
+
     holding = holdings[position]
     if holding != account.holding { state.accounts.put(id, Account { ..account, holding }) }
   }

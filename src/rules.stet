@@ -46,12 +46,15 @@ pub State is saved_state.Stored {
     kept_history = tx.keeps_rule("history is never rewritten", history_is_fixed(before, after))
     proved require kept_history
 
-    tx.guard_rule("delivered water is never taken back", deliveries_are_final(before, after))
+    kept_deliveries =
+      tx.keeps_rule("delivered water is never taken back", deliveries_are_final(before, after))
+    proved require kept_deliveries
 
-    tx.guard_rule(
+    kept_usable = tx.keeps_rule(
       "within a season, usable water leaves only by delivery",
       usable_water_is_safe(before, after),
     )
+    proved require kept_usable
 
     tx.guard_rule("every entitlement yields what's announced", yields_as_announced(before, after))
   }
