@@ -72,6 +72,8 @@ pub fn Holding.free_to_sell(self) -> Int {
 
 // This holding, with the season's allocation topped up to what's now announced.
 pub fn Holding.topped_up(self, announced: Percentages) -> Holding {
+  claim result == Holding { ..self, allocated: result.allocated } and result.allocated >= @allocated
+
   Holding { ..self, allocated: max(@allocated, @entitlements.yield_at(announced)) }
 }
 

@@ -24,6 +24,7 @@ pub Percentages is Json
 pub fn Entitlements.yield_at(self, announced: Percentages) -> Held {
   claim result * 100 <= @high * announced.high + @low * announced.low
   claim result <= @high + @low
+  claim result == @high * announced.high / 100 + @low * announced.low / 100
 
   @high * announced.high / 100 + @low * announced.low / 100
 }
