@@ -12,25 +12,27 @@ fn required_policy(state: State) -> Policy {
   state.policy else fail error.conflict("Set the basin's rules first.", code: "no_rules")
 }
 
-// Every account's holding, oldest account first.
 fn load_holdings(state: State) -> List<Holding> {
-  claim result == state.accounts.entries().map(entry => entry.1.holding)
+  claim result == state.holdings()
 
   state.accounts.all().values().map(account => account.holding)
 }
 
 // Saves the holdings that have changed since `load_holdings` returned them.
 fn save_holdings(edit state: State, holdings: [Holding]) {
-  spec rows = (old state).accounts.entries()
+  spec was = old state
+  spec rows = was.accounts.entries()
   proved require holdings.size == state.accounts.entries().size
-  claim identical(state, State { ..old state, accounts: state.accounts })
+  claim identical(state, State { ..was, accounts: state.accounts })
   claim every i in 0..rows.size {
     state.accounts.row(rows[i].0) == Account { ..rows[i].1, holding: holdings[i] }
   }
 
   claim every id: Text {
-    (state.accounts.row(id) is none) == ((old state).accounts.row(id) is none)
+    (state.accounts.row(id) is none) == (was.accounts.row(id) is none)
   }
+
+  claim totals_follow(was, state, was.holdings(), holdings)
 
   for position, (id, account) in state.accounts.all().to_list() {
     invariant every i in 0..position {
@@ -39,12 +41,22 @@ fn save_holdings(edit state: State, holdings: [Holding]) {
 
     invariant every i in position..rows.size { state.accounts.row(rows[i].0) == rows[i].1 }
     invariant every key: Text {
-      (state.accounts.row(key) is none) == ((old state).accounts.row(key) is none)
+      (state.accounts.row(key) is none) == (was.accounts.row(key) is none)
     }
+
+    invariant totals_follow(was, state, was.holdings()[..position], holdings[..position])
 
     holding = holdings[position]
     if holding != account.holding { state.accounts.put(id, Account { ..account, holding }) }
   }
+}
+
+// The saved accounts' totals have moved by as much as those of `earlier` differ from `later`'s.
+spec fn totals_follow(before: State, after: State, earlier: [Holding], later: [Holding]) -> Bool {
+  after.accounts.sum_change(before.accounts, Account.spilled)
+      == later.sum(holding => holding.spilled) - earlier.sum(holding => holding.spilled)
+    and after.accounts.sum_change(before.accounts, Account.at_risk)
+      == later.sum(holding => holding.at_risk) - earlier.sum(holding => holding.at_risk)
 }
 
 pub fn announce(edit state: State, reading: Reading) -> Event {

@@ -110,9 +110,22 @@ pub fn Holding.forfeit(edit self, share: Int) {
   @spilled += share
 }
 
+// Whether the only change since `was` is that some at-risk water has been spilled.
+pub spec fn Holding.only_forfeits(self, was: Holding) -> Bool {
+  0 <= @spilled - was.spilled
+    and @spilled - was.spilled == was.at_risk - @at_risk
+    and @carried_in == was.carried_in
+    and @allocated == was.allocated
+    and @delivered == was.delivered
+    and @on_order == was.on_order
+    and @entitlements == was.entitlements
+    and @next_entitlements == was.next_entitlements
+}
+
 // This holding, with its at-risk water made usable.
 pub fn Holding.released(self) -> Holding {
   claim result.usable() == @balance() and result.balance() == @balance()
+  claim result == Holding { ..self, at_risk: 0 }
 
   Holding { ..self, at_risk: 0 }
 }

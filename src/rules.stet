@@ -56,6 +56,12 @@ pub State is saved_state.Stored {
     )
     proved require kept_usable
 
+    kept_at_risk = tx.keeps_rule(
+      "within a season, at-risk water leaves only as a spill's or a release's notice says",
+      at_risk_water_is_accounted_for(before, after),
+    )
+    proved require kept_at_risk
+
     is_as_announced = yields_as_announced(before, after)
     tx.guard_rule("every entitlement yields what's announced", is_as_announced)
 
@@ -133,14 +139,43 @@ fn usable_water_is_safe(before: State, after: State) -> Bool {
   })
 }
 
+// If nothing is released, the totals can only agree when each account's at-risk water falls by just
+// what it forfeits.
+fn at_risk_water_is_accounted_for(before: State, after: State) -> Bool {
+  if after.season != before.season { return true }
+
+  only_at_risk_spills = after.accounts.all_changes(before.accounts, (_, was, now) => {
+    later = now?.holding else return true
+    earlier = was?.holding else return later.carried_in == 0
+    later.carried_in == earlier.carried_in
+      and 0 <= later.spilled - earlier.spilled <= earlier.at_risk - later.at_risk
+  })
+
+  forfeited = after.notices.total_change(before.notices, Notice.forfeited)
+  released = after.notices.total_change(before.notices, Notice.released)
+  spilled = after.accounts.total_change(before.accounts, Account.spilled)
+  at_risk = after.accounts.total_change(before.accounts, Account.at_risk)
+  only_at_risk_spills and spilled == forfeited and at_risk + forfeited + released == 0
+}
+
+fn Notice.forfeited(self) -> Int {
+  if @event is :spill(spill) { spill.forfeited } else { 0 }
+}
+
+fn Notice.released(self) -> Int {
+  if @event is :low_spill_risk(declared) { declared.released } else { 0 }
+}
+
 fn yields_as_announced(before: State, after: State) -> Bool {
   after.accounts.all_new_values(
     before.accounts,
     account => account.holding,
     holding => holding.is_allocated(after.announced),
-  )
-    and (after.announced == before.announced
-      or after.accounts.all()
-        .values()
-        .all(account => account.holding.is_allocated(after.announced)))
+  ) and (after.announced == before.announced or after.all_are_allocated())
+}
+
+fn State.all_are_allocated(self) -> Bool {
+  claim if @is_valid() { result }
+
+  @accounts.all().values().all(account => account.holding.is_allocated(@announced))
 }

@@ -44,6 +44,11 @@ pub fn forfeit(edit holdings: List<Holding>, volume: Megalitres) -> Int {
       and holdings[i].delivered == was[i].delivered
   }
 
+  // A share is recorded as spilled, and nothing else changes.
+  claim every i in 0..was.size { holdings[i].only_forfeits(was[i]) }
+  claim holdings.sum(holding => holding.spilled) == was.sum(holding => holding.spilled) + result
+  claim holdings.sum(holding => holding.at_risk) == stake - result
+
   stakes = holdings.map(holding => Int(holding.at_risk))
   loss = min(volume, stakes.sum())
   if loss == 0 { return 0 }

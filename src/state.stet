@@ -24,6 +24,10 @@ pub const max_brokers = 20
 
 pub data Account { name: AccountName, owner: Person, brokers: List<Person> = [], holding: Holding }
 
+// The figures that the rules add up over all accounts.
+pub fn Account.spilled(self) -> Int { @holding.spilled }
+pub fn Account.at_risk(self) -> Int { @holding.at_risk }
+
 // `reader` finds the accounts that a member owns or is a broker for.
 pub data AccountIndexes { reader: store.Index<Text> }
 
@@ -105,5 +109,8 @@ pub type State {
 }
 
 pub State is store.Tables
+
+// Every account's holding, oldest account first.
+pub spec fn State.holdings(self) -> [Holding] { @accounts.entries().map(entry => entry.1.holding) }
 
 pub const database = saved_state.Database<State>.new()

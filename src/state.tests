@@ -17,36 +17,56 @@ fn new_account(owner: Str) -> Account {
   }
 }
 
-// Returns whether the rules let `user` make this edit to a basin in which Ann has an account, with
-// one open order and one that has been delivered.
-fn is_allowed(user: Str, make_edit: fn(edit State)) -> Bool {
-  var before = State { policy: lossless, announced: half }
-  before.notices.insert("first", Notice { season: 1, at: Moment.epoch(), event: :rules(lossless) })
+// A basin in which Ann has an account, with one open order and one that has been delivered.
+fn first_season() -> State {
+  var state = State { policy: lossless, announced: half }
+  state.notices.insert("first", Notice { season: 1, at: Moment.epoch(), event: :rules(lossless) })
 
-  before.accounts.insert("farm", new_account("ann"))
-  before.edit_farm(farm => {
+  state.accounts.insert("farm", new_account("ann"))
+  state.edit_farm(farm => {
     expect farm.holding.order(20)
     farm.holding.settle_order(10, 10)
   })
 
-  before.put_statement(0)
-  before.put_order("open", :pending)
-  before.put_order("done", :delivered(10))
+  state.put_statement(0)
+  state.put_order("open", :pending)
+  state.put_order("done", :delivered(10))
+  state
+}
 
+// Returns the name of the first rule that `user` would break by making this edit.
+fn broken_rule(before: State, user: Str, make_edit: fn(edit State)) -> Text? {
   role = if user == "authority" { authority_role } else { 0 }
   var after = copy before, tx = saved_state.fake_tx(user, Moment.epoch(), role)
   make_edit(edit after)
   saved_state.run_rules(before, after, edit tx)
-  tx.broken_rule is none
+  tx.broken_rule.map(refusal => "{refusal}")
+}
+
+// Returns whether the rules let `user` make this edit in the first season. If they don't, it has to
+// be `rule` that refuses it, so that one rule can't cover for another.
+fn is_allowed(rule: Str, user: Str, make_edit: fn(edit State)) -> Bool {
+  is_allowed_in(first_season(), rule, user, make_edit)
+}
+
+fn is_allowed_in(before: State, rule: Str, user: Str, make_edit: fn(edit State)) -> Bool {
+  broken = broken_rule(before, user, make_edit) else return true
+  expect broken.contains(rule)
+  false
 }
 
 fn State.edit_farm(edit self, change: fn(edit Account)) { expect @accounts.update("farm", change) }
 
 test "the authority opens an account, and it stays with its owner" {
-  expect is_allowed("authority", state => state.accounts.insert("new", new_account("bo")))
-  expect not is_allowed("bo", state => state.accounts.insert("new", new_account("bo")))
-  expect not is_allowed("authority", state => state.accounts.remove("farm"))
-  expect not is_allowed("authority", state => state.edit_farm(farm => farm.owner = person("bo")))
+  rule = "the authority opens an account, and it stays with its owner"
+  expect is_allowed(rule, "authority", state => state.accounts.insert("new", new_account("bo")))
+  expect not is_allowed(rule, "bo", state => state.accounts.insert("new", new_account("bo")))
+  expect not is_allowed(rule, "authority", state => state.accounts.remove("farm"))
+  expect not is_allowed(
+    rule,
+    "authority",
+    state => state.edit_farm(farm => farm.owner = person("bo")),
+  )
 }
 
 fn State.announce(edit self, storage: Int) {
@@ -59,21 +79,25 @@ fn State.put_statement(edit self, season: Int) {
 }
 
 test "only the authority runs the basin" {
-  expect not is_allowed("ann", state => state.put_statement(1))
-  expect is_allowed("authority", state => state.announce(80))
-  expect not is_allowed("ann", state => state.announce(80))
-  expect not is_allowed("ann", state => state.policy = none)
+  rule = "only the authority runs the basin"
+  expect not is_allowed(rule, "ann", state => state.put_statement(1))
+  expect is_allowed(rule, "authority", state => state.announce(80))
+  expect not is_allowed(rule, "ann", state => state.announce(80))
+  expect not is_allowed(rule, "ann", state => state.policy = none)
 }
 
 test "history is never rewritten" {
-  expect not is_allowed("authority", state => state.notices.remove("first"))
-  expect not is_allowed("authority", state => state.statements.remove(("farm", 0)))
+  rule = "history is never rewritten"
+  expect not is_allowed(rule, "authority", state => state.notices.remove("first"))
+  expect not is_allowed(rule, "authority", state => state.statements.remove(("farm", 0)))
 }
 
 test "every entitlement yields what's announced" {
+  rule = "every entitlement yields what's announced"
   more = Percentages { high: 80 }
-  expect not is_allowed("authority", state => state.announced = more)
+  expect not is_allowed(rule, "authority", state => state.announced = more)
   expect not is_allowed(
+    rule,
     "authority",
     state => state.edit_farm(farm => farm.holding = farm.holding.topped_up(more)),
   )
@@ -84,26 +108,33 @@ fn State.put_order(edit self, id: Str, outcome: Outcome) {
 }
 
 test "the owner places and cancels orders, and the authority delivers" {
+  rule = "the owner places and cancels orders, and the authority delivers"
   for user in ["ann", "bo", "authority"] {
-    expect is_allowed(user, state => state.put_order("new", :pending)) == (user == "ann")
-    expect is_allowed(user, state => state.put_order("open", :canceled)) == (user == "ann")
-    expect is_allowed(user, state => state.put_order("open", :delivered(0)))
+    expect is_allowed(rule, user, state => state.put_order("new", :pending)) == (user == "ann")
+    expect is_allowed(rule, user, state => state.put_order("open", :canceled)) == (user == "ann")
+    expect is_allowed(rule, user, state => state.put_order("open", :delivered(0)))
       == (user == "authority")
   }
 }
 
 test "delivered water is never taken back" {
-  expect not is_allowed("ann", state => state.put_order("done", :canceled))
-  expect not is_allowed("ann", state => state.orders.remove(("farm", "done")))
-  expect not is_allowed("authority", state => state.put_order("done", :delivered(9)))
+  rule = "delivered water is never taken back"
+  expect not is_allowed(rule, "ann", state => state.put_order("done", :canceled))
+  expect not is_allowed(rule, "ann", state => state.orders.remove(("farm", "done")))
+  expect not is_allowed(rule, "authority", state => state.put_order("done", :delivered(9)))
 
   undelivered = new_account("ann").holding
-  expect not is_allowed("authority", state => state.edit_farm(farm => farm.holding = undelivered))
+  expect not is_allowed(
+    rule,
+    "authority",
+    state => state.edit_farm(farm => farm.holding = undelivered),
+  )
 }
 
 test "a closed season's deliveries stay on its statement" {
+  rule = "delivered water is never taken back"
   keeps_statement = each(true, false)
-  allowed = is_allowed("authority", state => {
+  allowed = is_allowed(rule, "authority", state => {
     _ = basin.close_season(edit state, 1) catch e { panic("{e}") }
     if not keeps_statement { state.put_statement(1) }
   })
@@ -112,15 +143,18 @@ test "a closed season's deliveries stay on its statement" {
 }
 
 test "only an account's owner chooses its brokers" {
+  rule = "only an account's owner chooses its brokers"
   for user in ["ann", "bo", "authority"] {
-    allowed = is_allowed(user, state => state.edit_farm(farm => farm.brokers.push(person("bo"))))
+    allowed =
+      is_allowed(rule, user, state => state.edit_farm(farm => farm.brokers.push(person("bo"))))
     expect allowed == (user == "ann")
   }
 }
 
 test "within a season, usable water leaves only by delivery" {
+  rule = "within a season, usable water leaves only by delivery"
   announced = Percentages { high: each(49, 50) }
-  allowed = is_allowed("authority", state => {
+  allowed = is_allowed(rule, "authority", state => {
     state.announced = announced
     state.edit_farm(farm => {
       farm.holding = Holding(farm.holding.entitlements).topped_up(announced)
@@ -130,4 +164,83 @@ test "within a season, usable water leaves only by delivery" {
   })
 
   expect allowed == (announced == half)
+}
+
+// Ann's and Bo's accounts have each carried in 50 ML, of which 20 ML is at risk.
+fn second_season() -> State {
+  var state = State { policy: Policy { ..lossless, at_risk_percent: 40 }, announced: half }
+  state.accounts.insert("farm", new_account("ann"))
+  state.accounts.insert("paddock", new_account("bo"))
+  _ = state.close()
+  state
+}
+
+fn State.close(edit self) -> Event {
+  basin.close_season(edit self, @season) catch e { panic("{e}") }
+}
+
+fn State.publish(edit self, event: Event) {
+  @notices.insert("new", Notice { season: @season, at: Moment.epoch(), event })
+}
+
+fn State.forfeit(edit self, volume: Int) { @edit_farm(farm => farm.holding.forfeit(volume)) }
+
+fn at_risk_rule_allows(make_edit: fn(edit State)) -> Bool {
+  is_allowed_in(second_season(), "at-risk water leaves only", "authority", make_edit)
+}
+
+test "the accounts lose just what a spill's notice says" {
+  (lost, published) = (each(0, 5, 6), each(0, 5, 6))
+  allowed = at_risk_rule_allows(state => {
+    state.forfeit(lost)
+    if published > 0 {
+      state.publish(:spill(Spill { volume: 9, forfeited: published }))
+    }
+  })
+
+  expect allowed == (lost == published)
+}
+
+test "at-risk water is made usable only as a release's notice says" {
+  published = each(0, 39, 40, 41)
+  allowed = at_risk_rule_allows(state => {
+    _ = basin.declare_low_spill_risk(edit state)
+    if published > 0 {
+      state.publish(:low_spill_risk(LowSpillRisk { released: published }))
+    }
+  })
+
+  expect allowed == (published == 40)
+}
+
+// A holding that has carried in `volume`, with `at_risk_percent` of it at risk.
+fn carrying(volume: Int, at_risk_percent: Int) -> Holding {
+  var holding = new_account("ann").holding.topped_up(Percentages { high: 100 })
+  expect holding.order(100 - volume)
+  holding.settle_order(100 - volume, 100 - volume)
+  _ = holding.close_season(Policy { ..lossless, at_risk_percent })
+  holding
+}
+
+test "at-risk water can't vanish, move to a neighbour or come with a new account" {
+  expect not at_risk_rule_allows(state => {
+    state.edit_farm(farm => farm.holding = carrying(30, 0))
+    state.publish(:low_spill_risk(LowSpillRisk { released: 20 }))
+  })
+
+  expect not at_risk_rule_allows(state => {
+    state.edit_farm(farm => farm.holding = carrying(30, 0))
+    expect state.accounts.update("paddock", paddock => paddock.holding = carrying(70, 58))
+  })
+
+  expect not at_risk_rule_allows(state => {
+    state.accounts.insert("new", Account { ..new_account("bo"), holding: carrying(30, 0) })
+  })
+}
+
+test "a spill can't be passed off as a release" {
+  expect not at_risk_rule_allows(state => {
+    state.forfeit(5)
+    state.publish(:low_spill_risk(LowSpillRisk { released: 5 }))
+  })
 }
