@@ -5,7 +5,9 @@ import ./allocation
 import ./holding { Holding }
 import ./policy { Policy, Reading }
 import ./spill
-import ./state { Account, Announcement, Closing, Event, LowSpillRisk, Spill, State }
+import ./state {
+  Account, Announcement, Closing, Event, LowSpillRisk, Spill, State, is_carried_over,
+}
 import ./water { Megalitres, Percentages }
 
 fn required_policy(state: State) -> Policy {
@@ -98,13 +100,35 @@ pub fn declare_low_spill_risk(edit state: State) -> Event {
 
 // The caller names the season, so that a request that's sent twice can't close two.
 pub fn close_season(edit state: State, season: Int) -> Event {
+  spec was = old state
+  spec rows = was.accounts.entries()
+  claim if succeeds {
+    every id: Text {
+      if was.accounts.row(id) is none {
+        state.accounts.row(id) is none
+      } else {
+        is_closed(was, state, id)
+      }
+    }
+  }
+
+  claim if succeeds { only_adds_statements(was, state) }
+
   if season != state.season {
     fail error.conflict("The current season is {state.season}.", code: "wrong_season")
   }
 
   policy = required_policy(state)
   var totals = Closing { over_limit: 0, evaporated: 0, carried: 0, at_risk: 0 }
-  for (id, account) in state.accounts.all().to_list() {
+  for position, (id, account) in state.accounts.all().to_list() {
+    invariant every i in 0..position { is_closed(was, state, rows[i].0) }
+    invariant every i in position..rows.size { state.accounts.row(rows[i].0) == rows[i].1 }
+    invariant every key: Text {
+      (state.accounts.row(key) is none) == (was.accounts.row(key) is none)
+    }
+
+    invariant only_adds_statements(was, state)
+
     var holding = account.holding
     statement = holding.close_season(policy)
     state.accounts.put(id, Account { ..account, holding })
@@ -119,4 +143,21 @@ pub fn close_season(edit state: State, season: Int) -> Event {
   state.season += 1
   state.announced = Percentages {}
   :closing(totals)
+}
+
+spec fn is_closed(before: State, after: State, id: Str) -> Bool {
+  before.accounts.row(id) is some(earlier)
+    and after.accounts.row(id) is some(later)
+    and later == Account { ..earlier, holding: later.holding }
+    and later.holding.allocated == 0
+    and is_carried_over(before, after, id)
+}
+
+spec fn only_adds_statements(before: State, after: State) -> Bool {
+  every key: (Text, Int) {
+    after.statements.row(key) == before.statements.row(key)
+      or (before.statements.row(key) is none
+        and key.1 == before.season
+        and before.accounts.row(key.0) is not none)
+  }
 }

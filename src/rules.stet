@@ -62,6 +62,12 @@ pub State is saved_state.Stored {
     )
     proved require kept_at_risk
 
+    kept_carryover = tx.keeps_rule(
+      "a season starts with what the last one's statements carry over",
+      carryover_follows_statements(before, after),
+    )
+    proved require kept_carryover
+
     is_as_announced = yields_as_announced(before, after)
     tx.guard_rule("every entitlement yields what's announced", is_as_announced)
 
@@ -164,6 +170,52 @@ fn Notice.forfeited(self) -> Int {
 
 fn Notice.released(self) -> Int {
   if @event is :low_spill_risk(declared) { declared.released } else { 0 }
+}
+
+fn carryover_follows_statements(before: State, after: State) -> Bool {
+  is_closing = after.season != before.season
+  only_of_this_close = after.statements.all_changes(before.statements, ((id, season), _, _) => {
+    is_closing and season == before.season and before.accounts.has(id)
+  })
+
+  if not is_closing { return only_of_this_close }
+
+  only_of_this_close
+    and after.season == before.season + 1
+    and after.announced == Percentages {}
+    and all_are_carried_over(before, after)
+}
+
+// This visits every account, since one that a close leaves unchanged may have been missed.
+fn all_are_carried_over(before: State, after: State) -> Bool {
+  claim if every id: Text {
+    after.accounts.row(id) is none or is_carried_over(before, after, id)
+  } {
+    result
+  }
+
+  after.accounts.all().keys().all(id => is_carried_over(before, after, id))
+}
+
+pub fn is_carried_over(before: State, after: State, id: Str) -> Bool {
+  policy = before.policy else return false
+  earlier = before.accounts.get(id)?.holding else return false
+  later = after.accounts.get(id)?.holding else return false
+  statement = after.statements.get((id, before.season)) else return false
+  Carryover { over_limit, evaporated, carried, at_risk } = statement.carryover
+
+  is_true_record = statement.carried_in == earlier.carried_in
+    and statement.allocated == earlier.allocated
+    and statement.delivered == earlier.delivered
+    and statement.spilled == earlier.spilled
+    and over_limit + evaporated + carried == earlier.balance()
+    and statement.carryover == carryover.carry(earlier.balance(), earlier.entitlements, policy)
+
+  is_true_record
+    and later.carried_in == carried
+    and later.balance() == carried
+    and later.at_risk == at_risk
+    and later.entitlements == earlier.next_entitlements
 }
 
 fn yields_as_announced(before: State, after: State) -> Bool {

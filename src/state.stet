@@ -4,6 +4,7 @@ part rules
 import json { Json }
 import server/saved_state { Tx }
 import server/store
+import ./carryover { Carryover }
 import ./holding { Holding, Statement }
 import ./policy { Policy, Reading }
 import ./water { Megalitres, Percentages, max_volume }

@@ -244,3 +244,52 @@ test "a spill can't be passed off as a release" {
     state.publish(:low_spill_risk(LowSpillRisk { released: 5 }))
   })
 }
+
+fn carryover_rule_allows(make_edit: fn(edit State)) -> Bool {
+  is_allowed_in(second_season(), "statements carry over", "authority", make_edit)
+}
+
+test "a season starts with just the water that each statement carries over" {
+  (volume, at_risk_percent) = (each(49, 50, 51), each(38, 40, 42))
+  allowed = carryover_rule_allows(state => {
+    _ = state.close()
+    state.edit_farm(farm => farm.holding = carrying(volume, at_risk_percent))
+  })
+
+  expect allowed == (volume == 50 and at_risk_percent == 40)
+}
+
+test "a statement follows the account, and the rules that were in force" {
+  expect not carryover_rule_allows(state => {
+    state.edit_farm(farm => farm.holding = carrying(60, 40))
+    _ = state.close()
+  })
+
+  expect not carryover_rule_allows(state => {
+    state.policy = Policy { ..lossless, evaporation_percent: 10 }
+    _ = state.close()
+  })
+}
+
+test "a close brings in the entitlements that were waiting" {
+  expect not carryover_rule_allows(state => {
+    _ = state.close()
+    state.edit_farm(farm => {
+      farm.holding.set_entitlements(Entitlements { high: 1, low: 0 }, Percentages {})
+    })
+  })
+}
+
+test "every account gets a statement when its season closes, and at no other time" {
+  expect not carryover_rule_allows(state => state.season += 1)
+  expect not carryover_rule_allows(state => state.put_statement(2))
+  expect not carryover_rule_allows(state => {
+    _ = state.close()
+    state.statements.remove(("paddock", 2))
+  })
+
+  expect not carryover_rule_allows(state => {
+    _ = state.close()
+    state.season += 1
+  })
+}
