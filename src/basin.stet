@@ -55,7 +55,9 @@ fn save_holdings(edit state: State, holdings: [Holding]) {
 
 // The saved accounts' totals have moved by as much as those of `earlier` differ from `later`'s.
 spec fn totals_follow(before: State, after: State, earlier: [Holding], later: [Holding]) -> Bool {
-  after.accounts.sum_change(before.accounts, Account.spilled)
+  after.accounts.sum_change(before.accounts, Account.allocated)
+      == later.sum(holding => holding.allocated) - earlier.sum(holding => holding.allocated)
+    and after.accounts.sum_change(before.accounts, Account.spilled)
       == later.sum(holding => holding.spilled) - earlier.sum(holding => holding.spilled)
     and after.accounts.sum_change(before.accounts, Account.at_risk)
       == later.sum(holding => holding.at_risk) - earlier.sum(holding => holding.at_risk)

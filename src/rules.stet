@@ -43,6 +43,12 @@ pub State is saved_state.Stored {
     )
     proved require kept_basin
 
+    kept_entitlements = tx.keeps_rule(
+      "only the authority sets entitlements, which wait once water is announced",
+      entitlements_wait(before, after, by_authority),
+    )
+    proved require kept_entitlements
+
     kept_history = tx.keeps_rule("history is never rewritten", history_is_fixed(before, after))
     proved require kept_history
 
@@ -70,6 +76,12 @@ pub State is saved_state.Stored {
 
     is_as_announced = yields_as_announced(before, after)
     tx.guard_rule("every entitlement yields what's announced", is_as_announced)
+
+    kept_credits = tx.keeps_rule(
+      "within a season, allocations only rise, and as an announcement's notice says",
+      allocations_are_announced(before, after),
+    )
+    proved require kept_credits
 
     // These proofs need to know about the rows that a change doesn't read.
     if not tx.skips_proof {
@@ -119,6 +131,16 @@ fn basin_is_untouched(before: State, after: State) -> Bool {
     and after.statements.all_changes(before.statements, (_, _, _) => false)
 }
 
+fn entitlements_wait(before: State, after: State, by_authority: Bool) -> Bool {
+  may_take_effect = before.announced == Percentages {} or after.season != before.season
+  after.accounts.all_changes(before.accounts, (_, was, now) => {
+    later = now?.holding else return true
+    earlier = was?.holding else Holding(Entitlements { high: 0, low: 0 })
+    (later.next_entitlements == earlier.next_entitlements or by_authority)
+      and (later.entitlements == earlier.entitlements or (by_authority and may_take_effect))
+  })
+}
+
 // ## What may happen to water
 
 fn history_is_fixed(before: State, after: State) -> Bool {
@@ -162,6 +184,19 @@ fn at_risk_water_is_accounted_for(before: State, after: State) -> Bool {
   spilled = after.accounts.total_change(before.accounts, Account.spilled)
   at_risk = after.accounts.total_change(before.accounts, Account.at_risk)
   only_at_risk_spills and spilled == forfeited and at_risk + forfeited + released == 0
+}
+
+fn allocations_are_announced(before: State, after: State) -> Bool {
+  if after.season != before.season { return true }
+
+  credited = after.notices.total_change(before.notices, Notice.credited)
+  after.accounts.total_change(before.accounts, Account.allocated) == credited
+    and after.announced.high >= before.announced.high
+    and after.announced.low >= before.announced.low
+}
+
+fn Notice.credited(self) -> Int {
+  if @event is :announcement(announcement) { announcement.credited } else { 0 }
 }
 
 fn Notice.forfeited(self) -> Int {

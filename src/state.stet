@@ -7,7 +7,7 @@ import server/store
 import ./carryover { Carryover }
 import ./holding { Holding, Statement }
 import ./policy { Policy, Reading }
-import ./water { Megalitres, Percentages, max_volume }
+import ./water { Entitlements, Megalitres, Percentages, max_volume }
 
 // The role of the authority's staff. Irrigators and brokers have role 0.
 pub const authority_role = 1
@@ -26,6 +26,7 @@ pub const max_brokers = 20
 pub data Account { name: AccountName, owner: Person, brokers: List<Person> = [], holding: Holding }
 
 // The figures that the rules add up over all accounts.
+pub fn Account.allocated(self) -> Int { @holding.allocated }
 pub fn Account.spilled(self) -> Int { @holding.spilled }
 pub fn Account.at_risk(self) -> Int { @holding.at_risk }
 

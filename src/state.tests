@@ -59,8 +59,9 @@ fn State.edit_farm(edit self, change: fn(edit Account)) { expect @accounts.updat
 
 test "the authority opens an account, and it stays with its owner" {
   rule = "the authority opens an account, and it stays with its owner"
-  expect is_allowed(rule, "authority", state => state.accounts.insert("new", new_account("bo")))
-  expect not is_allowed(rule, "bo", state => state.accounts.insert("new", new_account("bo")))
+  unallocated = Account { ..new_account("bo"), holding: Holding(Entitlements { high: 0, low: 0 }) }
+  expect is_allowed(rule, "authority", state => state.accounts.insert("new", unallocated))
+  expect not is_allowed(rule, "bo", state => state.accounts.insert("new", unallocated))
   expect not is_allowed(rule, "authority", state => state.accounts.remove("farm"))
   expect not is_allowed(
     rule,
@@ -70,7 +71,8 @@ test "the authority opens an account, and it stays with its owner" {
 }
 
 fn State.announce(edit self, storage: Int) {
-  _ = basin.announce(edit self, Reading { storage, inflows: 0 }) catch e { panic("{e}") }
+  event = basin.announce(edit self, Reading { storage, inflows: 0 }) catch e { panic("{e}") }
+  @publish(event)
 }
 
 fn State.put_statement(edit self, season: Int) {
@@ -292,4 +294,43 @@ test "every account gets a statement when its season closes, and at no other tim
     _ = state.close()
     state.season += 1
   })
+}
+
+test "water is allocated only as an announcement's notice says" {
+  rule = "as an announcement's notice says"
+  expect not is_allowed(rule, "authority", state => {
+    state.announce(80)
+    state.notices.remove("new")
+  })
+
+  expect not is_allowed(rule, "authority", state => {
+    state.announce(80)
+    state.notices.remove("new")
+    state.announce(81)
+  })
+}
+
+test "a percentage never falls within a season, even one that yields nothing" {
+  low = each(9, 10)
+  before = State { announced: Percentages { high: 100, low: 10 } }
+  allowed = is_allowed_in(before, "allocations only rise", "authority", state => {
+    state.announced = Percentages { high: 100, low }
+  })
+
+  expect allowed == (low == 10)
+}
+
+test "only the authority sets entitlements, which wait once water is announced" {
+  rule = "only the authority sets entitlements"
+  more = Entitlements { high: 100, low: 7 }
+  user = each("ann", "authority")
+  for before in [first_season(), second_season()] {
+    allowed = is_allowed_in(before, rule, user, state => {
+      state.edit_farm(farm => farm.holding.set_entitlements(more, before.announced))
+    })
+
+    expect allowed == (user == "authority")
+  }
+
+  expect not is_allowed(rule, "authority", state => state.accounts.insert("new", new_account("bo")))
 }
