@@ -42,6 +42,11 @@ pub fn allocate(edit holdings: List<Holding>, announced: Percentages, supply: In
     if short.allocated < short.entitlements.high { result.low == 0 }
   }
 
+  // The holdings gain just what's allocated to them.
+  claim holdings.sum(holding => holding.balance())
+      - (old holdings).sum(holding => holding.balance())
+    == holdings.sum(holding => holding.allocated) - (old holdings).sum(holding => holding.allocated)
+
   // No water is allocated that the supply doesn't cover.
   claim holdings.sum(holding => holding.balance())
     <= max(supply, (old holdings).sum(holding => holding.balance()))

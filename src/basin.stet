@@ -6,7 +6,7 @@ import ./holding { Holding }
 import ./policy { Policy, Reading }
 import ./spill
 import ./state {
-  Account, Announcement, Closing, Event, LowSpillRisk, Spill, State, is_carried_over,
+  Account, Announcement, Closing, Event, LowSpillRisk, Spill, State, is_carried_over, is_true,
 }
 import ./water { Megalitres, Percentages }
 
@@ -64,6 +64,8 @@ spec fn totals_follow(before: State, after: State, earlier: [Holding], later: [H
 }
 
 pub fn announce(edit state: State, reading: Reading) -> Event {
+  claim if succeeds { is_true(result, old state, state) }
+
   supply = required_policy(state).supply(reading)
   var holdings = load_holdings(state)
 
@@ -115,6 +117,7 @@ pub fn close_season(edit state: State, season: Int) -> Event {
   }
 
   claim if succeeds { only_adds_statements(was, state) }
+  claim if succeeds { is_true(result, was, state) }
 
   if season != state.season {
     fail error.conflict("The current season is {state.season}.", code: "wrong_season")
@@ -130,6 +133,7 @@ pub fn close_season(edit state: State, season: Int) -> Event {
     }
 
     invariant only_adds_statements(was, state)
+    invariant totals.adds_up(was, state)
 
     var holding = account.holding
     statement = holding.close_season(policy)

@@ -86,18 +86,10 @@ pub State is saved_state.Stored {
     // These proofs need to know about the rows that a change doesn't read.
     if not tx.skips_proof {
       proved require if before.is_valid() { is_as_announced and after.is_valid() }
+      proved require notices_are_true(before, after)
     }
   }
 }
-
-// What's true of a new basin, and stays true after every change.
-spec fn State.is_valid(self) -> Bool {
-  every id: Text {
-    if @accounts.row(id) is some(account) { account.holding.is_allocated(@announced) }
-  }
-}
-
-pub proof fn new_state_is_valid() { claim State {}.is_valid() }
 
 // ## Who may do what
 

@@ -1,5 +1,6 @@
-// The stored data. rules.stet has the rules that every change to it has to pass.
-part rules
+// The stored data. rules.stet has the rules that every change to it has to pass, and audit.stet has
+// those that are proved but never run.
+part rules, audit
 
 import json { Json }
 import server/saved_state { Tx }

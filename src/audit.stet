@@ -1,0 +1,77 @@
+// Rules that would have to read every row, so they're proved for every change and never run.
+part of state
+
+// What's true of a new basin, and stays true after every change.
+spec fn State.is_valid(self) -> Bool {
+  every id: Text {
+    if @accounts.row(id) is some(account) { account.holding.is_allocated(@announced) }
+  }
+}
+
+pub proof fn new_state_is_valid() { claim State {}.is_valid() }
+
+// Each notice that a change publishes says what that change did to the accounts.
+spec fn notices_are_true(before: State, after: State) -> Bool {
+  every id: Text {
+    if before.notices.row(id) is none and after.notices.row(id) is some(notice) {
+      notice.season == before.season and is_true(notice.event, before, after)
+    }
+  }
+}
+
+pub spec fn is_true(event: Event, before: State, after: State) -> Bool {
+  match event {
+    :rules(policy) => after.policy == policy
+    :announcement(announcement) => announcement.is_covered(before, after)
+    :spill(spill) => spill.is_shared_fairly(before, after)
+    :low_spill_risk(declared) =>
+      declared.released == before.holdings().sum(holding => holding.at_risk)
+    :closing(closing) => closing.adds_up(before, after)
+  }
+}
+
+spec fn Announcement.is_covered(self, before: State, after: State) -> Bool {
+  policy = before.policy else return false
+  holdings = before.holdings()
+  held = holdings.sum(holding => holding.balance())
+  has_true_figures = @supply == policy.supply(@reading)
+    and @announced == after.announced
+    and after.accounts.sum_change(before.accounts, Account.allocated) == @credited
+    and @unallocated == @supply - held - @credited
+
+  // No whole percent is held back that the season's water would cover.
+  water = @supply - held + holdings.sum(holding => holding.allocated)
+  high = holdings.sum(holding => holding.entitlements.high)
+  low = holdings.sum(holding => holding.entitlements.low)
+  holds_none_back = (water <= 0
+      or @announced.high == 100
+      or high * (@announced.high + 1) > water * 100)
+    and (water <= high
+      or @announced.low == 100
+      or low * (@announced.low + 1) > (water - high) * 100)
+
+  has_true_figures and (@credited <= 0 or held + @credited <= @supply) and holds_none_back
+}
+
+// The accounts lose all that they can of the spill, each less than 1 ML from its exact proportion.
+spec fn Spill.is_shared_fairly(self, before: State, after: State) -> Bool {
+  stake = before.holdings().sum(holding => holding.at_risk)
+  @forfeited == min(@volume, stake) and every id: Text {
+    if before.accounts.row(id) is some(earlier) and after.accounts.row(id) is some(later) {
+      share = later.holding.spilled - earlier.holding.spilled
+      stake == 0 or (share * stake - @forfeited * earlier.holding.at_risk).abs() < stake
+    }
+  }
+}
+
+pub spec fn Closing.adds_up(self, before: State, after: State) -> Bool {
+  after.statements.sum_change(before.statements, over_limit_in) == @over_limit
+    and after.statements.sum_change(before.statements, evaporated_in) == @evaporated
+    and after.statements.sum_change(before.statements, carried_in) == @carried
+    and after.statements.sum_change(before.statements, at_risk_in) == @at_risk
+}
+
+spec fn over_limit_in(statement: Statement) -> Int { statement.carryover.over_limit }
+spec fn evaporated_in(statement: Statement) -> Int { statement.carryover.evaporated }
+spec fn carried_in(statement: Statement) -> Int { statement.carryover.carried }
+spec fn at_risk_in(statement: Statement) -> Int { statement.carryover.at_risk }
