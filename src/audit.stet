@@ -8,7 +8,43 @@ spec fn State.is_valid(self) -> Bool {
   }
 }
 
-pub proof fn new_state_is_valid() { claim State {}.is_valid() }
+pub proof fn new_state_is_valid() { claim State {}.is_valid() and State {}.orders_add_up() }
+
+// Each account's `on_order` is the total of its open orders, and its `delivered` is the total of
+// this season's deliveries. Closing a season keeps that true because no order is for a later one.
+spec fn State.orders_add_up(self) -> Bool {
+  (every key: (Text, Text) {
+    if @orders.row(key) is some(order) { order.season <= @season }
+  })
+    and every id: Text {
+      on_order = @accounts.row(id)?.holding.on_order else 0
+      delivered = @accounts.row(id)?.holding.delivered else 0
+      on_order == total_open(@orders.entries(), id, @season)
+        and delivered == total_delivered(@orders.entries(), id, @season)
+    }
+}
+
+spec fn total_open(orders: [((Text, Text), Order)], id: Text, season: Int) -> Int {
+  orders.sum(
+    ((key, order)) => if key.0 == id and order.season == season and order.outcome is :pending {
+      order.volume
+    } else {
+      0
+    }
+  )
+}
+
+spec fn total_delivered(orders: [((Text, Text), Order)], id: Text, season: Int) -> Int {
+  orders.sum(
+    ((key, order)) => if key.0 == id
+        and order.season == season
+        and order.outcome is :delivered(volume) {
+      volume
+    } else {
+      0
+    }
+  )
+}
 
 // Each notice that a change publishes says what that change did to the accounts.
 spec fn notices_are_true(before: State, after: State) -> Bool {

@@ -86,6 +86,7 @@ pub State is saved_state.Stored {
     // These proofs need to know about the rows that a change doesn't read.
     if not tx.skips_proof {
       proved require if before.is_valid() { is_as_announced and after.is_valid() }
+      proved require if before.orders_add_up() { after.orders_add_up() }
       proved require notices_are_true(before, after)
     }
   }
@@ -242,6 +243,7 @@ pub fn is_carried_over(before: State, after: State, id: Str) -> Bool {
     and later.carried_in == carried
     and later.balance() == carried
     and later.at_risk == at_risk
+    and later.on_order == 0
     and later.entitlements == earlier.next_entitlements
 }
 
