@@ -6,6 +6,15 @@ import server/saved_state { Tx }
 import server/store { Page }
 import ./state { Account, State, authority_role }
 
+// The rule that the claims about replies are stated in. It doesn't call `Viewer.may_see`, or a
+// mistake there would change the rule along with the code.
+pub spec fn is_shown_to(state: State, id: Str, user_id: Str, role: Int) -> Bool {
+  account = state.accounts.row(id) else return false
+  role >= authority_role
+    or account.owner.id == user_id
+    or any broker in account.brokers { broker.id == user_id }
+}
+
 // Who is asking. The fields are private, so that handlers can't test them themselves.
 pub check Viewer { id: Text, is_authority: Bool }
 

@@ -4,11 +4,11 @@ import json { Json }
 import server/http { Created, Reply, Request, Response, SignedIn, Staff }
 import server/saved_state { Tx }
 import server/verbs { Verbs }
-import ./access
+import ./access { is_shown_to }
 import ./carryover { Carryover }
 import ./holding { Holding, Statement }
 import ./paging { PageQuery }
-import ./state { Account, AccountName, Person, database, max_accounts, max_brokers }
+import ./state { Account, AccountName, Person, State, database, max_accounts, max_brokers }
 import ./water { Entitlements }
 
 pub fn add_routes(edit router: http.Router<Text>) {
@@ -101,14 +101,32 @@ fn open(caller: Staff<Text>, request: Request, new: NewAccount) -> Response {
 data AccountList is Json { accounts: List<AccountView>, next: Text? }
 
 fn list(caller: SignedIn<Text>, request: Request, query: PageQuery) -> AccountList {
-  database.read(request, state => {
-    page = access.viewer_for(caller).visible_accounts(state, query.from, query.limit)
-    AccountList { accounts: page.items.map(((id, account)) => view(id, account)), next: page.next }
-  })
+  database.read(request, state => list_reply(state, caller, query))
+}
+
+fn list_reply(state: State, caller: SignedIn<Text>, query: PageQuery) -> AccountList {
+  claim every shown in result.accounts {
+    is_shown_to(state, shown.id, caller.id, caller.role)
+      and state.accounts.row(shown.id) is some(account)
+      and shown == view(shown.id, account)
+  }
+
+  page = access.viewer_for(caller).visible_accounts(state, query.from, query.limit)
+  AccountList { accounts: page.items.map(((id, account)) => view(id, account)), next: page.next }
 }
 
 fn show(caller: SignedIn<Text>, request: Request, id: Str) -> AccountView {
-  database.read(request, state => view(id, access.viewer_for(caller).visible_account(state, id)))
+  database.read(request, state => show_reply(state, caller, id))
+}
+
+fn show_reply(state: State, caller: SignedIn<Text>, id: Str) -> AccountView {
+  claim succeeds == is_shown_to(state, id, caller.id, caller.role)
+  claim if fails refusal { identical(refusal, error.not_found()) }
+  claim if succeeds {
+    state.accounts.row(id) is some(account) and result == view(id, account)
+  }
+
+  view(id, access.viewer_for(caller).visible_account(state, id))
 }
 
 data StatementView is Json {
@@ -120,6 +138,11 @@ data StatementView is Json {
   carryover: Carryover,
 }
 
+fn statement_view(season: Int, statement: Statement) -> StatementView {
+  Statement { carried_in, allocated, delivered, spilled, carryover } = statement
+  StatementView { season, carried_in, allocated, delivered, spilled, carryover }
+}
+
 data StatementList is Json { statements: List<StatementView>, next: Text? }
 
 // The account's closed seasons, newest first.
@@ -129,16 +152,35 @@ fn list_statements(
   id: Str,
   query: PageQuery,
 ) -> StatementList {
-  database.read(request, state => {
-    _ = access.viewer_for(caller).visible_account(state, id)
-    rows = state.statements.all().under(id).reversed()
-    page = rows.page(query.from, query.limit, ((_, season), statement) => {
-      Statement { carried_in, allocated, delivered, spilled, carryover } = statement
-      StatementView { season, carried_in, allocated, delivered, spilled, carryover }
-    })
+  database.read(request, state => statements_reply(state, caller, id, query))
+}
 
-    StatementList { statements: page.items, next: page.next }
-  })
+fn statements_reply(
+  state: State,
+  caller: SignedIn<Text>,
+  id: Str,
+  query: PageQuery,
+) -> StatementList {
+  claim succeeds == is_shown_to(state, id, caller.id, caller.role)
+  claim if fails refusal { identical(refusal, error.not_found()) }
+  claim if succeeds {
+    every shown in result.statements {
+      any key: (Text, Int) {
+        key.0 == id
+          and state.statements.row(key) is some(statement)
+          and shown == statement_view(key.1, statement)
+      }
+    }
+  }
+
+  _ = access.viewer_for(caller).visible_account(state, id)
+  rows = state.statements.all().under(id).reversed()
+  page = rows.page(
+    query.from,
+    query.limit,
+    ((_, season), statement) => statement_view(season, statement),
+  )
+  StatementList { statements: page.items, next: page.next }
 }
 
 fn put_entitlements(
@@ -159,6 +201,10 @@ data NewBroker is Json { name: Text }
 
 fn appoint_broker(caller: SignedIn<Text>, request: Request, id: Str, new: NewBroker) -> Response {
   database.write(request, caller, (state, tx) => {
+    claim if not is_shown_to(old state, id, tx.user_id, tx.role) {
+      fails refusal and identical(refusal, error.not_found())
+    }
+
     var account = access.writer_for(tx).own_account(state, id)
     account.brokers.push_unique(person_named(tx, new.name))
     if account.brokers.size > max_brokers {
@@ -172,6 +218,10 @@ fn appoint_broker(caller: SignedIn<Text>, request: Request, id: Str, new: NewBro
 
 fn dismiss_broker(caller: SignedIn<Text>, request: Request, id: Str, broker_id: Str) -> Response {
   database.write(request, caller, (state, tx) => {
+    claim if not is_shown_to(old state, id, tx.user_id, tx.role) {
+      fails refusal and identical(refusal, error.not_found())
+    }
+
     var account = access.writer_for(tx).own_account(state, id)
     position = error.found(account.brokers.find_where(broker => broker.id == broker_id))
     _ = account.brokers.remove(position)

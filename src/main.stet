@@ -15,6 +15,18 @@ import ./people
 import ./seasons
 import ./state { authority_role, database }
 
+// Only these routes read the saved data. The first four have claims about whom they show it to, the
+// fifth is for the authority, and the last two read no account. Give a new one a claim like theirs.
+claim never uses saved_state.Database.state except [
+  accounts.list,
+  accounts.show,
+  accounts.list_statements,
+  orders.list_orders,
+  orders.list_open_orders,
+  seasons.show_season,
+  seasons.list_notices,
+]
+
 fn add_routes(edit router: http.Router<Text>) {
   people.add_routes(edit router)
   accounts.add_routes(edit router)

@@ -3,12 +3,13 @@
 import tasks
 import server/access_test { Customer }
 import server/request_search
-import server/scenarios { Reply, TestClient, power_loss, start }
+import server/scenarios { Reply, TestClient, anonymous, power_loss, start }
+import server/two_worlds
 import ./fixtures { lossless }
 import ./policy { Policy }
 import ./scene {
-  announce, appoint, deliver, log_in, open_account, order_water, report_spill, set_rules, sign_up,
-  with_server,
+  announce, appoint, deliver, log_in, new_account, open_account, order_water, report_spill,
+  set_rules, sign_up, with_server,
 }
 
 // Runs a scene in a basin's second season. Every irrigator's account is opened here, since one
@@ -72,6 +73,39 @@ test "each route keeps irrigators apart" with scenarios {
 test "no sequence of requests breaks a rule" (seed: request_search.Seed) with scenarios {
   set_time_limit(5m)
   request_search.run(with_basin, seed, set_up_customer)
+}
+
+type Secret = order | delivery | broker | entitlements | account
+
+test "an outsider can't tell what happens in an account" with scenarios {
+  set_time_limit(5m)
+  secret = each(Secret.all)
+  two_worlds.run(with_server, worlds => {
+    (authority, ann, bo, bea) = (log_in("authority"), sign_up("ann"), sign_up("bo"), sign_up("bea"))
+    _ = sign_up("cy")
+
+    // Ann's rows lie between Bo's, so that a page or a cursor that strays reaches them.
+    farms = ["bo", "ann", "bo"].map(owner => open_account(authority, owner, 100))
+    _ = appoint(bo, farms[0], "bea")
+    set_rules(authority)
+    _ = announce(authority, 300)
+    _ = authority.post("/seasons/1/close", "")
+    _ = announce(authority, 450)
+    _ = order_water(bo, farms[0], 5)
+    _ = order_water(bo, farms[2], 5)
+    waiting = order_water(ann, farms[1], 20).text_at("id")
+
+    _ = worlds.secretly(owner: ann, outsiders: [bo, bea, anonymous()], () => match secret {
+      :order => order_water(ann, farms[1], 30)
+      :delivery => deliver(authority, farms[1], waiting, 15)
+      :broker => appoint(ann, farms[1], "cy")
+      :entitlements => authority.put("{farms[1]}/entitlements", `{"high":7,"low":9}`)
+      :account => authority.post("/accounts", new_account("ann", 7, 9))
+    })
+
+    worlds.also_get(["/accounts?limit=1", "/accounts?limit=2"])
+    worlds.also_get(farms.map(farm => "{farm}/orders?limit=1"))
+  })
 }
 
 // Sends an order and a spill at the same time, each with an idempotency key.

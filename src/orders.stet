@@ -4,7 +4,7 @@ import error
 import json { Json }
 import server/http { Created, Reply, Request, Response, SignedIn, Staff }
 import server/verbs { Verbs }
-import ./access
+import ./access { is_shown_to }
 import ./paging { PageQuery }
 import ./state { Order, OrderVolume, State, database, max_orders_per_season }
 import ./water { Megalitres }
@@ -44,6 +44,10 @@ data NewOrder is Json { volume: OrderVolume }
 
 fn place_order(caller: SignedIn<Text>, request: Request, id: Str, new: NewOrder) -> Response {
   database.write(request, caller, (state, tx) => {
+    claim if not is_shown_to(old state, id, tx.user_id, tx.role) {
+      fails refusal and identical(refusal, error.not_found())
+    }
+
     var account = access.writer_for(tx).own_account(state, id)
     if state.orders.count_by(it => it.account_season, (id, state.season)) >= max_orders_per_season {
       fail error.conflict(
@@ -78,6 +82,10 @@ fn open_order(state: State, id: Str, order_id: Str) -> Order {
 
 fn cancel_order(caller: SignedIn<Text>, request: Request, id: Str, order_id: Str) -> Response {
   database.write(request, caller, (state, tx) => {
+    claim if not is_shown_to(old state, id, tx.user_id, tx.role) {
+      fails refusal and identical(refusal, error.not_found())
+    }
+
     var account = access.writer_for(tx).own_account(state, id)
     var order = open_order(state, id, order_id)
     account.holding.settle_order(order.volume, delivered: 0)
@@ -116,16 +124,30 @@ data OrderList is Json { orders: List<OrderView>, next: Text? }
 
 // One account's orders, newest first.
 fn list_orders(caller: SignedIn<Text>, request: Request, id: Str, query: PageQuery) -> OrderList {
-  database.read(request, state => {
-    _ = access.viewer_for(caller).visible_account(state, id)
-    rows = state.orders.all().under(id).reversed()
-    page = rows.page(
-      query.from,
-      query.limit,
-      ((_, order_id), order) => view(id, order_id, order, state.season),
-    )
-    OrderList { orders: page.items, next: page.next }
-  })
+  database.read(request, state => orders_reply(state, caller, id, query))
+}
+
+fn orders_reply(state: State, caller: SignedIn<Text>, id: Str, query: PageQuery) -> OrderList {
+  claim succeeds == is_shown_to(state, id, caller.id, caller.role)
+  claim if fails refusal { identical(refusal, error.not_found()) }
+  claim if succeeds {
+    every shown in result.orders {
+      any key: (Text, Text) {
+        key.0 == id
+          and state.orders.row(key) is some(order)
+          and shown == view(id, key.1, order, state.season)
+      }
+    }
+  }
+
+  _ = access.viewer_for(caller).visible_account(state, id)
+  rows = state.orders.all().under(id).reversed()
+  page = rows.page(
+    query.from,
+    query.limit,
+    ((_, order_id), order) => view(id, order_id, order, state.season),
+  )
+  OrderList { orders: page.items, next: page.next }
 }
 
 // The orders that the authority has yet to deliver, oldest first.

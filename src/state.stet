@@ -36,6 +36,13 @@ pub data AccountIndexes { reader: store.Index<Text> }
 
 pub AccountIndexes is store.Indexes<Text, Account> {
   fn add_keys(edit self, _id: Text, account: Account) {
+    claim every id: Text {
+      @reader.has(id)
+        == ((old @reader).has(id)
+          or account.owner.id == id
+          or account.brokers.any(broker => broker.id == id))
+    }
+
     @reader.add(account.owner.id)
     for broker in account.brokers { @reader.add(broker.id) }
   }
