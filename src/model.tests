@@ -12,9 +12,9 @@ import ./scene {
 // The model keeps water in three separate buckets: `free`, `orders` and `at_risk`.
 data Farm {
   path: Text,
-  high: Int,
-  low: Int,
-  next: (Int, Int),
+  high: Int = 0,
+  low: Int = 0,
+  next: (Int, Int) = (0, 0),
   credited: Int = 0,
   free: Int = 0,
   orders: List<(Text, Int)> = [],
@@ -24,8 +24,17 @@ data Farm {
 
 fn Farm.unused(self) -> Int { @free + @at_risk + @orders.sum(order => order.1) }
 
+// The classes that a run issues. With `sparse`, either may empty or fill as the run goes on.
+type Classes = both | only_high | only_low | sparse
+
 // `level` counts up through high reliability's 100 percent, and then through low reliability's.
-data Model { farms: List<Farm>, rules: Policy, season: Int = 1, level: Int = 0 }
+data Model {
+  classes: Classes,
+  farms: List<Farm> = [],
+  rules: Policy,
+  season: Int = 1,
+  level: Int = 0,
+}
 
 fn percentages(level: Int) -> (Int, Int) { (min(level, 100), max(level - 100, 0)) }
 
@@ -35,6 +44,10 @@ fn Model.allocate(edit self, water: Int) {
   while @level < 200 {
     (high, low) = percentages(@level + 1)
     if @farms.sum(farm => farm.high * high + farm.low * low) > for_season * 100 { break }
+
+    // A class that nobody holds costs nothing, but some water still has to reach it.
+    served_first = if low > 0 { @farms.sum(farm => farm.high) } else { 0 }
+    if for_season <= served_first { break }
     @level += 1
   }
 
@@ -71,20 +84,63 @@ fn Model.close(edit self) {
   @level = 0
 }
 
-// Volumes are small, so that rounding matters. Neither class is ever empty, since the model doesn't
-// say what percentage an empty one shows.
-fn some_entitlements() -> (Int, Int) { (1 + Sim.below(40), 1 + Sim.below(40)) }
+fn Model.issue(edit self, at: Int, high: Int, low: Int) {
+  @farms[at].next = (high, low)
+  if @level == 0 { @farms[at] = Farm { ..@farms[at], high, low } }
+}
 
-type Step = announce | order | cancel | deliver | spill | release | close | reissue
+// Volumes are small, so that rounding matters.
+fn Model.some_entitlements(self) -> (Int, Int) {
+  (high, low) = (1 + Sim.below(40), 1 + Sim.below(40))
+  match @classes {
+    :both => (high, low)
+    :only_high => (high, 0)
+    :only_low => (0, low)
+    :sparse => sim.one_of([(0, 0), (0, 0), (high, 0), (0, low)])
+  }
+}
+
+fn some_rules() -> Policy {
+  Policy {
+    reserve: Sim.below(30),
+    loss_percent: Sim.below(30),
+    carryover_limit_percent: 100 - Sim.below(101),
+    evaporation_percent: Sim.below(30),
+    at_risk_percent: 100 - Sim.below(101),
+  }
+}
+
+fn Model.open_farm(edit self, authority: TestClient) {
+  (high, low) = @some_entitlements()
+  @farms.push(Farm { path: open_account(authority, "ann", high, low) })
+  @issue(@farms.size - 1, high, low)
+}
+
+type Step =
+  | announce
+  | order
+  | cancel
+  | deliver
+  | spill
+  | release
+  | close
+  | reissue
+  | open
+  | change_rules
 
 fn Model.take_step(edit self, step: Step, authority: TestClient, owner: TestClient) {
   (at, volume) = (Sim.below(@farms.size), 1 + Sim.below(25))
   path = copy @farms[at].path
   match step {
     :announce => {
-      storage = Sim.below(300)
-      @allocate(storage + volume)
+      storage = Sim.below(sim.one_of([10, 100 * @farms.size, 100 * @farms.size]))
       reply = announce(authority, storage, volume)
+      if @farms.all(farm => farm.high == 0 and farm.low == 0) {
+        expect reply.text_at("error") == "no_entitlements"
+        return
+      }
+
+      @allocate(storage + volume)
       expect (reply.int_at("event.announced.high"), reply.int_at("event.announced.low"))
         == percentages(@level)
     }
@@ -121,11 +177,15 @@ fn Model.take_step(edit self, step: Step, authority: TestClient, owner: TestClie
       @close()
     }
     :reissue => {
-      (high, low) = some_entitlements()
+      (high, low) = @some_entitlements()
       body = json.object().put("high", high).put("low", low).finish()
       expect authority.put("{path}/entitlements", body).status() == 200
-      @farms[at].next = (high, low)
-      if @level == 0 { @farms[at] = Farm { ..@farms[at], high, low } }
+      @issue(at, high, low)
+    }
+    :open => @open_farm(authority)
+    :change_rules => {
+      @rules = some_rules()
+      set_rules(authority, @rules)
     }
   }
 }
@@ -134,24 +194,11 @@ test "the server agrees with a slow model" (_run: u32) with scenarios {
   set_time_limit(5m)
   with_server(() => {
     (authority, owner) = (log_in("authority"), sign_up("ann"))
-    rules = Policy {
-      reserve: Sim.below(30),
-      loss_percent: Sim.below(30),
-      carryover_limit_percent: 100 - Sim.below(101),
-      evaporation_percent: Sim.below(30),
-      at_risk_percent: 100 - Sim.below(101),
-    }
+    var model = Model { classes: sim.one_of(Classes.all), rules: some_rules() }
+    set_rules(authority, model.rules)
+    for _ in 0..3 { model.open_farm(authority) }
 
-    set_rules(authority, rules)
-
-    var model = Model { farms: [], rules }
-    for _ in 0..3 {
-      (high, low) = some_entitlements()
-      path = open_account(authority, "ann", high, low)
-      model.farms.push(Farm { path, high, low, next: (high, low) })
-    }
-
-    for _ in 0..60 {
+    for _ in 0..75 {
       model.take_step(Step.all[Sim.below(Step.all.size)], authority, owner)
       accounts = owner.get("/accounts")
       for at, farm in model.farms {
