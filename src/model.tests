@@ -1,12 +1,23 @@
 // Runs generated seasons through the real server and through a slow model, which calls none of the
-// server's code, and compares every account after each step.
-import json
+// server's code, and compares their notices, accounts and statements after each step.
+import json { Json }
 import sim
-import server/scenarios { TestClient }
+import server/scenarios { Reply, TestClient, anonymous }
 import ./policy { Policy }
 import ./scene {
   announce, deliver, log_in, open_account, order_water, report_spill, set_rules, sign_up,
   with_server,
+}
+
+data Carryover { over_limit: Int, evaporated: Int, carried: Int, at_risk: Int }
+
+data Statement is Json {
+  season: Int,
+  carried_in: Int,
+  allocated: Int,
+  delivered: Int,
+  spilled: Int,
+  carryover: Carryover,
 }
 
 // The model keeps water in three separate buckets: `free`, `orders` and `at_risk`.
@@ -20,7 +31,11 @@ data Farm {
   orders: List<(Text, Int)> = [],
   at_risk: Int = 0,
   delivered: Int = 0,
+  spilled: Int = 0,
+  statements: List<Statement> = [],  // Newest first.
 }
+
+fn Farm.carried_in(self) -> Int { @statements.first()?.carryover.carried else 0 }
 
 fn Farm.unused(self) -> Int { @free + @at_risk + @orders.sum(order => order.1) }
 
@@ -38,8 +53,11 @@ data Model {
 
 fn percentages(level: Int) -> (Int, Int) { (min(level, 100), max(level - 100, 0)) }
 
-fn Model.allocate(edit self, water: Int) {
-  supply = max(water - @rules.reserve, 0) * (100 - @rules.loss_percent) / 100
+// The numbers that an account or a notice's event should show, each with its path in the JSON.
+type Figures = List<(Text, Int)>
+
+fn Model.allocate(edit self, storage: Int, inflows: Int) -> Figures {
+  supply = max(storage + inflows - @rules.reserve, 0) * (100 - @rules.loss_percent) / 100
   for_season = supply + @farms.sum(farm => farm.credited - farm.unused())
   while @level < 200 {
     (high, low) = percentages(@level + 1)
@@ -52,15 +70,26 @@ fn Model.allocate(edit self, water: Int) {
   }
 
   (high, low) = percentages(@level)
+  held = @farms.sum(Farm.unused)
   for edit farm in @farms {
     due = farm.high * high / 100 + farm.low * low / 100
     farm.free += due - farm.credited
     farm.credited = due
   }
+
+  [
+    ("reading.storage", storage),
+    ("reading.inflows", inflows),
+    ("supply", supply),
+    ("announced.high", high),
+    ("announced.low", low),
+    ("credited", @farms.sum(Farm.unused) - held),
+    ("unallocated", supply - @farms.sum(Farm.unused)),
+  ]
 }
 
 // Takes one megalitre at a time, from whoever is furthest short of their exact share.
-fn Model.spill(edit self, volume: Int) {
+fn Model.spill(edit self, volume: Int) -> Figures {
   stake = @farms.sum(farm => farm.at_risk)
   loss = min(volume, stake)
   var owed = @farms.map(farm => farm.at_risk * loss)
@@ -68,20 +97,49 @@ fn Model.spill(edit self, volume: Int) {
     next = owed.find(owed.max() else panic("there are farms")) else panic("it's in the list")
     owed[next] -= stake
     @farms[next].at_risk -= 1
+    @farms[next].spilled += 1
   }
+
+  [("volume", volume), ("forfeited", loss)]
 }
 
-fn Model.close(edit self) {
-  for edit farm in @farms {
-    kept = min(farm.unused(), (farm.high + farm.low) * @rules.carryover_limit_percent / 100)
-    carried = kept - (kept * @rules.evaporation_percent).ceil_div(100)
-    at_risk = carried * @rules.at_risk_percent / 100
-    (high, low) = farm.next
-    farm = Farm { path: farm.path, high, low, next: farm.next, free: carried - at_risk, at_risk }
-  }
+fn Model.release(edit self) -> Figures {
+  released = @farms.sum(farm => farm.at_risk)
+  for edit farm in @farms { farm.free += replace(edit farm.at_risk, 0) }
+  [("released", released)]
+}
 
+fn Farm.close(edit self, season: Int, rules: Policy) {
+  kept = min(@unused(), (@high + @low) * rules.carryover_limit_percent / 100)
+  evaporated = (kept * rules.evaporation_percent).ceil_div(100)
+  carried = kept - evaporated
+  at_risk = carried * rules.at_risk_percent / 100
+  @statements.insert(0, Statement {
+    season,
+    carried_in: @carried_in(),
+    allocated: @credited,
+    delivered: @delivered,
+    spilled: @spilled,
+    carryover: Carryover { over_limit: @unused() - kept, evaporated, carried, at_risk },
+  })
+
+  Farm { path, next, statements, .. } = self
+  (high, low) = next
+  self = Farm { path, high, low, next, free: carried - at_risk, at_risk, statements }
+}
+
+fn Model.close(edit self) -> Figures {
+  for edit farm in @farms { farm.close(@season, @rules) }
   @season += 1
   @level = 0
+
+  carryovers = @farms.map(farm => farm.statements[0].carryover)
+  [
+    ("over_limit", carryovers.sum(it => it.over_limit)),
+    ("evaporated", carryovers.sum(it => it.evaporated)),
+    ("carried", carryovers.sum(it => it.carried)),
+    ("at_risk", carryovers.sum(it => it.at_risk)),
+  ]
 }
 
 fn Model.issue(edit self, at: Int, high: Int, low: Int) {
@@ -128,9 +186,16 @@ type Step =
   | open
   | change_rules
 
+// Checks that the reply is this season's notice with these figures, and that it was published.
+fn expect_notice(reply: Reply, season: Int, figures: Figures) {
+  expect reply.status() == 201 and reply.int_at("season") == season
+  expect figures.map(((name, _)) => (name, reply.int_at("event.{name}"))) == figures
+  expect anonymous().get("/notices?limit=1").json_at("notices.0") == reply.body
+}
+
 fn Model.take_step(edit self, step: Step, authority: TestClient, owner: TestClient) {
   (at, volume) = (Sim.below(@farms.size), 1 + Sim.below(25))
-  path = copy @farms[at].path
+  (path, season) = (copy @farms[at].path, @season)
   match step {
     :announce => {
       storage = Sim.below(sim.one_of([10, 100 * @farms.size, 100 * @farms.size]))
@@ -140,9 +205,7 @@ fn Model.take_step(edit self, step: Step, authority: TestClient, owner: TestClie
         return
       }
 
-      @allocate(storage + volume)
-      expect (reply.int_at("event.announced.high"), reply.int_at("event.announced.low"))
-        == percentages(@level)
+      expect_notice(reply, season, @allocate(storage, volume))
     }
     :order => {
       reply = order_water(owner, path, volume)
@@ -164,18 +227,9 @@ fn Model.take_step(edit self, step: Step, authority: TestClient, owner: TestClie
       @farms[at].delivered += sent
       @farms[at].free += ordered - sent
     }
-    :spill => {
-      expect report_spill(authority, volume).status() == 201
-      @spill(volume)
-    }
-    :release => {
-      expect authority.post("/low-spill-risk", "").status() == 201
-      for edit farm in @farms { farm.free += replace(edit farm.at_risk, 0) }
-    }
-    :close => {
-      expect authority.post("/seasons/{@season}/close", "").status() == 201
-      @close()
-    }
+    :spill => expect_notice(report_spill(authority, volume), season, @spill(volume))
+    :release => expect_notice(authority.post("/low-spill-risk", ""), season, @release())
+    :close => expect_notice(authority.post("/seasons/{season}/close", ""), season, @close())
     :reissue => {
       (high, low) = @some_entitlements()
       body = json.object().put("high", high).put("low", low).finish()
@@ -190,6 +244,28 @@ fn Model.take_step(edit self, step: Step, authority: TestClient, owner: TestClie
   }
 }
 
+fn Farm.expect_shown(self, owner: TestClient) {
+  figures: Figures = [
+    ("entitlements.high", @high),
+    ("entitlements.low", @low),
+    ("next_entitlements.high", @next.0),
+    ("next_entitlements.low", @next.1),
+    ("water.carried_in", @carried_in()),
+    ("water.allocated", @credited),
+    ("water.delivered", @delivered),
+    ("water.spilled", @spilled),
+    ("water.balance", @unused()),
+    ("water.at_risk", @at_risk),
+    ("water.usable", @unused() - @at_risk),
+    ("water.on_order", @orders.sum(order => order.1)),
+    ("water.free_to_sell", @free),
+  ]
+
+  account = owner.get(@path)
+  expect figures.map(((name, _)) => (name, account.int_at(name))) == figures
+  expect owner.get("{@path}/statements?limit=200").json_at("statements") == json.encode(@statements)
+}
+
 test "the server agrees with a slow model" (_run: u32) with scenarios {
   set_time_limit(5m)
   with_server(() => {
@@ -200,13 +276,7 @@ test "the server agrees with a slow model" (_run: u32) with scenarios {
 
     for _ in 0..75 {
       model.take_step(Step.all[Sim.below(Step.all.size)], authority, owner)
-      accounts = owner.get("/accounts")
-      for at, farm in model.farms {
-        shown = ["usable", "at_risk", "free_to_sell", "delivered"].map(
-          figure => accounts.int_at("accounts.{at}.water.{figure}")
-        )
-        expect shown == [farm.unused() - farm.at_risk, farm.at_risk, farm.free, farm.delivered]
-      }
+      for farm in model.farms { farm.expect_shown(owner) }
     }
   })
 }
