@@ -56,6 +56,12 @@ pub State is saved_state.Stored {
       tx.keeps_rule("delivered water is never taken back", deliveries_are_final(before, after))
     proved require kept_deliveries
 
+    kept_as_ordered = tx.keeps_rule(
+      "an order starts open and keeps its terms, and no more is delivered",
+      orders_keep_their_terms(before, after),
+    )
+    proved require kept_as_ordered
+
     kept_usable = tx.keeps_rule(
       "within a season, usable water leaves only by delivery",
       usable_water_is_safe(before, after),
@@ -151,6 +157,16 @@ fn deliveries_are_final(before: State, after: State) -> Bool {
 
       after.statements.get((id, before.season))?.delivered == earlier.holding.delivered
     })
+}
+
+// Otherwise the authority could take anyone's water, by recording a delivery that they never
+// ordered.
+fn orders_keep_their_terms(before: State, after: State) -> Bool {
+  after.orders.all_changes(before.orders, (_, was, now) => {
+    later = now else return false
+    earlier = was else return later.is_open(after.season)
+    later == Order { ..earlier, outcome: later.outcome } and later.delivered() <= earlier.volume
+  })
 }
 
 fn usable_water_is_safe(before: State, after: State) -> Bool {

@@ -133,6 +133,24 @@ test "delivered water is never taken back" {
   )
 }
 
+test "nothing is delivered that the owner didn't order" {
+  rule = "an order starts open and keeps its terms"
+  expect is_allowed(rule, "authority", state => state.put_order("open", :delivered(10)))
+  expect not is_allowed(rule, "authority", state => state.put_order("open", :delivered(11)))
+  expect not is_allowed(rule, "authority", state => state.put_order("new", :delivered(10)))
+
+  larger = Order { season: 1, placed_at: Moment.epoch(), volume: 11, outcome: :delivered(10) }
+  expect not is_allowed(rule, "authority", state => state.orders.put(("farm", "open"), larger))
+}
+
+test "an order is placed in the current season, and is never removed" {
+  rule = "an order starts open and keeps its terms"
+  order = Order { season: each(0, 1, 2), placed_at: Moment.epoch(), volume: 10 }
+  allowed = is_allowed(rule, "ann", state => state.orders.put(("farm", "new"), order))
+  expect allowed == (order.season == 1)
+  expect not is_allowed(rule, "ann", state => state.orders.remove(("farm", "open")))
+}
+
 test "a closed season's deliveries stay on its statement" {
   rule = "delivered water is never taken back"
   keeps_statement = each(true, false)
