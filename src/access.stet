@@ -15,6 +15,10 @@ pub spec fn is_shown_to(state: State, id: Str, user_id: Str, role: Int) -> Bool 
     or any broker in account.brokers { broker.id == user_id }
 }
 
+pub spec fn is_owned_by(state: State, id: Str, user_id: Str) -> Bool {
+  state.accounts.row(id) is some(account) and account.owner.id == user_id
+}
+
 // Who is asking. The fields are private, so that handlers can't test them themselves.
 pub check Viewer { id: Text, is_authority: Bool }
 

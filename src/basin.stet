@@ -64,7 +64,14 @@ spec fn totals_follow(before: State, after: State, earlier: [Holding], later: [H
 }
 
 pub fn announce(edit state: State, reading: Reading) -> Event {
-  claim if succeeds { is_true(result, old state, state) }
+  spec was = old state
+  claim succeeds
+    == (was.policy is not none and any holding in was.holdings() {
+      holding.entitlements.high > 0 or holding.entitlements.low > 0
+    })
+
+  claim if succeeds { result is :announcement(made) and made.reading == reading }
+  claim if succeeds { is_true(result, was, state) }
 
   supply = required_policy(state).supply(reading)
   var holdings = load_holdings(state)
@@ -90,6 +97,8 @@ pub fn announce(edit state: State, reading: Reading) -> Event {
 }
 
 pub fn record_spill(edit state: State, volume: Megalitres) -> Event {
+  claim result is :spill(recorded) and recorded.volume == volume
+
   var holdings = load_holdings(state)
   forfeited = spill.forfeit(edit holdings, volume)
   save_holdings(edit state, holdings)
@@ -106,6 +115,8 @@ pub fn declare_low_spill_risk(edit state: State) -> Event {
 pub fn close_season(edit state: State, season: Int) -> Event {
   spec was = old state
   spec rows = was.accounts.entries()
+  claim succeeds == (season == was.season and was.policy is not none)
+  claim if succeeds { state.season == season + 1 and result is :closing(_) }
   claim if succeeds {
     every id: Text {
       if was.accounts.row(id) is none {

@@ -4,7 +4,7 @@ import error
 import json { Json }
 import server/http { Created, Reply, Request, Response, SignedIn, Staff }
 import server/verbs { Verbs }
-import ./access { is_shown_to }
+import ./access { is_owned_by, is_shown_to }
 import ./paging { PageQuery }
 import ./state { Order, OrderVolume, State, database, max_orders_per_season }
 import ./water { Megalitres }
@@ -40,6 +40,14 @@ fn view(account_id: Str, id: Str, order: Order, current_season: Int) -> OrderVie
   OrderView { id, account_id, season, placed_at, volume, status, delivered: order.delivered() }
 }
 
+spec fn on_order(state: State, id: Str) -> Int { state.accounts.row(id)?.holding.on_order else 0 }
+
+spec fn can_order(state: State, id: Str, volume: Int) -> Bool {
+  account = state.accounts.row(id) else return false
+  placed = state.orders.rows_with(it => it.account_season, (id, state.season)).size()
+  volume <= account.holding.free_to_sell() and placed < max_orders_per_season
+}
+
 data NewOrder is Json { volume: OrderVolume }
 
 fn place_order(caller: SignedIn<Text>, request: Request, id: Str, new: NewOrder) -> Response {
@@ -47,6 +55,10 @@ fn place_order(caller: SignedIn<Text>, request: Request, id: Str, new: NewOrder)
     claim if not is_shown_to(old state, id, tx.user_id, tx.role) {
       fails refusal and identical(refusal, error.not_found())
     }
+
+    claim succeeds
+      == (is_owned_by(old state, id, tx.user_id) and can_order(old state, id, new.volume))
+    claim if succeeds { on_order(state, id) == on_order(old state, id) + new.volume }
 
     var account = access.writer_for(tx).own_account(state, id)
     if state.orders.count_by(it => it.account_season, (id, state.season)) >= max_orders_per_season {
@@ -71,6 +83,11 @@ fn place_order(caller: SignedIn<Text>, request: Request, id: Str, new: NewOrder)
   })
 }
 
+spec fn can_settle(state: State, id: Str, order_id: Str, delivered: Int) -> Bool {
+  order = state.orders.row((id, order_id)) else return false
+  state.accounts.row(id) is not none and order.is_open(state.season) and delivered <= order.volume
+}
+
 fn open_order(state: State, id: Str, order_id: Str) -> Order {
   order = error.found(state.orders.get((id, order_id)))
   if not order.is_open(state.season) {
@@ -85,6 +102,10 @@ fn cancel_order(caller: SignedIn<Text>, request: Request, id: Str, order_id: Str
     claim if not is_shown_to(old state, id, tx.user_id, tx.role) {
       fails refusal and identical(refusal, error.not_found())
     }
+
+    claim succeeds
+      == (is_owned_by(old state, id, tx.user_id) and can_settle(old state, id, order_id, 0))
+    claim if succeeds { state.orders.row((id, order_id))?.outcome is some(:canceled) }
 
     var account = access.writer_for(tx).own_account(state, id)
     var order = open_order(state, id, order_id)
@@ -106,6 +127,12 @@ fn deliver_order(
   delivery: Delivery,
 ) -> Response {
   database.write(request, caller, (state, _) => {
+    claim succeeds == can_settle(old state, id, order_id, delivery.volume)
+    claim if succeeds {
+      state.orders.row((id, order_id))?.outcome is some(:delivered(sent))
+        and sent == delivery.volume
+    }
+
     var account = error.found(state.accounts.get(id))
     var order = open_order(state, id, order_id)
     if delivery.volume > order.volume {
