@@ -72,6 +72,28 @@ test "when a cancellation races a delivery, only one of them happens" with scena
   })
 }
 
+test "when a delivery races a close, its water is either delivered or carried over" with scenarios {
+  with_farm(100, (authority, ann, farm) => {
+    id = order_water(ann, farm, 60).text_at("id")
+    statuses = simulate(only: [], () => tasks.map_index(3, i => {
+      if i == 0 {
+        deliver(authority, farm, id, 60).status()
+      } else {
+        authority.post("/seasons/1/close", "").status()
+      }
+    }))
+
+    expect statuses[1..].sorted() == [201, 409]
+    outcome = (
+      statuses[0],
+      ann.get("{farm}/orders").text_at("orders.0.status"),
+      ann.get("{farm}/statements").int_at("statements.0.delivered"),
+      ann.get(farm).int_at("water.free_to_sell"),
+    )
+    expect outcome == (200, "delivered", 60, 40) or outcome == (409, "lapsed", 0, 100)
+  })
+}
+
 test "an account can place 1,000 orders in a season" with scenarios {
   set_time_limit(120s)
   with_farm(2000, (_, ann, farm) => {

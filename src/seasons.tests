@@ -61,6 +61,30 @@ test "a preview saves nothing" with scenarios {
   })
 }
 
+test "each preview shows the notice that would be published, and changes nothing" with scenarios {
+  (path, body) = each(
+    ("/announcements", `{"storage":150,"inflows":0}`),
+    ("/spills", `{"volume":20}`),
+    ("/low-spill-risk", ""),
+    ("/seasons/2/close", ""),
+  )
+  with_server(() => {
+    (authority, ann) = (log_in("authority"), sign_up("ann"))
+    farm = open_account(authority, "ann", 100)
+    set_rules(authority, Policy { ..lossless, at_risk_percent: 50 })
+    _ = announce(authority, 100)
+    _ = authority.post("/seasons/1/close", "")
+
+    pages: List<Text> = [farm, "{farm}/statements", "/season", "/notices"]
+    before = pages.map(page => ann.get(page).body)
+    preview = authority.post("{path}?preview=true", body)
+    expect preview.status() == 200 and pages.map(page => ann.get(page).body) == before
+
+    expect authority.post(path, body).json_at("event") == preview.json_at("event")
+    expect ann.get(farm).body != before[0] or ann.get("/season").int_at("season") == 3
+  })
+}
+
 test "closing a season carries unused water over, and open orders lapse" with scenarios {
   with_server(() => {
     (authority, ann) = (log_in("authority"), sign_up("ann"))
