@@ -14,6 +14,8 @@ SPEC.md leaves these open. Each says what the service does until the owner decid
   zero is announced, new and changed entitlements wait for the next season.
 - **When can an order no longer be canceled?** When the authority records its delivery. So the authority
   should record that as it releases the water, and before it takes a reading or closes the season.
+- **May the totals in notices be public?** They are, and they name no account. But if only one or two
+  accounts hold water, or have any at risk, a total gives their figures away, despite rule 7.
 
 ## Rules that must always hold
 1. Low-reliability entitlements get nothing new until high-reliability ones are fully allocated.
@@ -21,7 +23,7 @@ SPEC.md leaves these open. Each says what the service does until the owner decid
    figures don't cover.
 3. A spill takes only water that's marked at risk. My share is proportional and in whole megalitres,
    and the shares add up to the loss.
-4. Water that's been delivered to me is never taken back.
+4. Water that's been delivered to me is never taken back, and none is delivered that I didn't order.
 5. Nobody can order water that they don't have, or that's at risk or already on order.
 6. When a season closes, every megalitre that I haven't used is carried over, evaporated or over the
    carryover limit, and I never gain any.

@@ -88,25 +88,64 @@ NOTES.md has the finer rules, and the questions that the specification leaves op
 
 ## What's proved, checked and tested
 
-**Proved,** of the functions that work out the water:
+**Proved of the arithmetic:**
+- The supply is the water above the reserve, less the losses, rounded down.
 - An announcement gives low reliability nothing while any high-reliability entitlement is short.
-- It gives each entitlement exactly the announced percentage, rounded down, and never lowers a
-  percentage. It allocates nothing that the supply doesn't cover, and holds back no whole percent that
-  it covers before rounding. The supply never includes the reserve.
-- A spill's shares add up to the loss, and each is within 1 ML of its exact proportion. It leaves
-  usable, ordered and delivered water alone.
-- No account is overdrawn, and no more is at risk or spilled than it carried in. Water is set aside for
-  an order exactly when that much is free.
+- No account is overdrawn, and no more is at risk or spilled than it carried in. Its `balance`,
+  `usable` and `free_to_sell` follow the formulas above.
 - At a season's close, what's over the limit, evaporated and carried adds up to what was unused. Each
   of those, and what's at risk, follows the authority's rate.
+- New entitlements are in force at once if no percentage above zero is announced, and otherwise wait.
 
-**Checked on every change,** which is refused otherwise: deliveries are never reduced, usable water
-leaves only by delivery within a season, every account has what's announced, and history isn't
-rewritten. Only the owner orders or picks brokers, and only the authority delivers, sets the rules,
-announces or closes a season.
+**Proved of the saved data, for every route,** including any that's added later. Each change is also
+checked against these as it's saved (src/rules.stet).
+- Every entitlement yields exactly the announced percentage, rounded down. Within a season, no
+  percentage falls, and the accounts are credited just what announcements' notices say.
+- Delivered water is never taken back, and nothing is delivered beyond what the owner ordered.
+- Within a season, usable water leaves only by delivery. At-risk water is spilled or made usable only
+  with a notice, and the accounts' shares add up to that notice's figure.
+- A close gives every account a statement of what it held. The account starts the next season with
+  just what that carries over, and with the entitlements that were waiting.
+- No notice or statement is ever changed or removed.
+- Only the owner places or cancels orders, or picks brokers. Only the authority delivers, opens accounts,
+  sets entitlements or rules, publishes notices or closes a season. An account never changes owner.
 
-**Only tested:** the three formulas for an account's figures, in whose terms the proofs are stated; the
-deduction for losses; who takes a spill's odd megalitres; loading and saving the accounts around the
-proved functions; that `on_order` matches the open orders; the replies; and who may read an account.
-The tests compare the server with a slow model, race requests, simulate crashes and disk faults, and
-run the built server with 10,000 accounts.
+**Proved for every route, and never checked at run time** (src/audit.stet):
+- An account's `on_order` is the total of its open orders, and its `delivered` is the total of this
+  season's deliveries.
+- An announcement allocates nothing that its reading's supply doesn't cover, and holds back no whole
+  percent that it covers before rounding.
+- A spill takes its volume, or all the water at risk if that's less. Each account's share is within
+  1 ML of its exact proportion.
+- The totals in each notice are those of the accounts or statements that were saved with it.
+
+**Proved of who sees an account:**
+- An account, its orders and its statements are shown exactly to its owner, its brokers and the
+  authority, and the list of accounts has no others. Any other member gets the same 404 as for an account
+  that doesn't exist, and so does their attempt to order, cancel or change its brokers.
+- A new route can't read the saved data outside a change until it's listed in src/main.stet.
+
+**Proved of what's accepted,** once a request has reached the saved data:
+- The owner's order is accepted exactly when that much is free and the account is under its limit of
+  orders, and sets that much aside. An open order can be canceled, or delivered up to its volume.
+- An announcement is refused only if there are no rules or no entitlements, and a close only if there are
+  no rules or it names another season.
+
+**Where the proofs stop.** They trust the server library to store rows and to say who's calling. They
+don't rule out a panic, which fails that request and saves nothing. That `on_order`, `delivered` and
+the allocations are right is proved of a new basin, and of each change from a basin where they're
+right. Nothing audits the data that an earlier version saved.
+
+**Only tested:**
+- Who takes a spill's odd megalitres, and how the limits on accounts, brokers and orders are counted.
+- Reading requests, which figure goes in which field of a reply, and that a list is complete and in order.
+- That opening an account, and setting rules, entitlements or brokers, saves what was sent. That the
+  reading, volume or season that was sent is the one that's announced, spilled or closed.
+- That a preview saves nothing, and that a close or a change of rules publishes a notice.
+- That the authority's routes, such as `GET /open-orders`, answer nobody else. That nothing else gives an
+  account away, such as a page's cursor or `GET /season`. Timing isn't tested, and the totals in
+  notices are public (see NOTES.md).
+
+The tests compare the server's accounts, statements and notices with a slow model, and what outsiders
+see with and without a secret. They also break each rule in src/rules.stet that's checked at run time,
+race requests, simulate crashes and disk faults, and run the built server with 10,000 accounts.
