@@ -85,6 +85,17 @@ test "each preview shows the notice that would be published, and changes nothing
   })
 }
 
+test "a preview that's misspelled or sent in the body doesn't close the season" with scenarios {
+  (query, body) = each(("", `{"preview":true}`), ("?preveiw=true", ""))
+  with_server(() => {
+    authority = log_in("authority")
+    set_rules(authority)
+
+    reply = authority.post("/seasons/1/close{query}", body)
+    expect (reply.status(), authority.get("/season").int_at("season")) == (400, 1)
+  })
+}
+
 test "closing a season carries unused water over, and open orders lapse" with scenarios {
   with_server(() => {
     (authority, ann) = (log_in("authority"), sign_up("ann"))
