@@ -1,9 +1,12 @@
 // Tests of the whole server: who may send each request, whether any breaks a rule, and what
 // survives a failure.
+import json
 import tasks
 import server/access_test { Customer }
 import server/request_search
-import server/scenarios { Reply, TestClient, anonymous, power_loss, start }
+import server/scenarios {
+  Call, Reply, TestClient, anonymous, power_loss, served_routes, start, stored_rows,
+}
 import server/two_worlds
 import ./fixtures { lossless }
 import ./policy { Policy }
@@ -105,6 +108,90 @@ test "an outsider can't tell what happens in an account" with scenarios {
 
     worlds.also_get(["/accounts?limit=1", "/accounts?limit=2"])
     worlds.also_get(farms.map(farm => "{farm}/orders?limit=1"))
+  })
+}
+
+// A request that works for each route that changes the basin, in an order in which they all do.
+fn valid_writes() -> List<(Text, Call)> {
+  (authority, ann, _) = (log_in("authority"), sign_up("ann"), sign_up("bea"))
+  farm = open_account(authority, "ann", 100)
+  broker = "{farm}/brokers/{appoint(ann, farm, "bea").text_at("brokers.0.id")}"
+  set_rules(authority)
+  _ = announce(authority, 50)
+  orders = [10, 10].map(volume => "{farm}/orders/{order_water(ann, farm, volume).text_at("id")}")
+
+  volume = `{"volume":5}`
+  [
+    ("/accounts", authority.new_request("POST", "/accounts", new_account("ann", 1, 1))),
+    (
+      "/accounts/:id/entitlements",
+      authority.new_request("PUT", "{farm}/entitlements", `{"high":1,"low":1}`),
+    ),
+    ("/accounts/:id/brokers/:broker_id", ann.new_request("DELETE", broker, "")),
+    ("/accounts/:id/brokers", ann.new_request("POST", "{farm}/brokers", `{"name":"bea"}`)),
+    ("/accounts/:id/orders", ann.new_request("POST", "{farm}/orders", volume)),
+    ("/accounts/:id/orders/:order_id/cancel", ann.new_request("POST", "{orders[0]}/cancel", "")),
+    (
+      "/accounts/:id/orders/:order_id/deliver",
+      authority.new_request("POST", "{orders[1]}/deliver", volume),
+    ),
+    ("/rules", authority.new_request("PUT", "/rules", json.encode(lossless))),
+    (
+      "/announcements",
+      authority.new_request("POST", "/announcements", `{"storage":80,"inflows":0}`),
+    ),
+    ("/spills", authority.new_request("POST", "/spills", volume)),
+    ("/low-spill-risk", authority.new_request("POST", "/low-spill-risk", "")),
+    ("/seasons/:season/close", authority.new_request("POST", "/seasons/1/close", "")),
+  ]
+}
+
+test "every route that changes the basin has a valid write" with scenarios {
+  with_server(() => {
+    listed = valid_writes().map(((pattern, call)) => "{call.method} {pattern}")
+    served = served_routes().filter_map(((method, pattern)) => {
+      if method == "GET" or pattern is "/join" | "/login" | "/logout" { return none }
+      "{method} {pattern}"
+    })
+
+    expect listed.sorted() == served.sorted()
+  })
+}
+
+type Place = query | json_body | form_body
+
+// This request, with `name` also set to true.
+fn with_extra(call: Call, place: Place, name: Str) -> Call {
+  match place {
+    :query => Call { ..call, path: "{call.path}?{name.percent_encode()}=true" }
+    :json_body => {
+      rest = if call.body.is_empty() { "\}" } else { ",{call.body[1..]}" }
+      Call { ..call, body: "\{{json.quote(name)}:true{rest}" }
+    }
+    :form_body => Call { ..call, body: "{name.percent_encode()}=true", body_type: :form }
+  }
+}
+
+type Name = Text where it.size <= 20
+
+test "a write is refused whole if it has anything that its route doesn't take" (drawn: Name)
+    with scenarios {
+  set_time_limit(5m)
+  names: List<Text> = [drawn, "preview", "Preview", "?preview", "dry_run", "volume"]
+  previewed = ["/announcements", "/spills", "/low-spill-risk", "/seasons/:season/close"]
+  with_server(() => {
+    for (pattern, call) in valid_writes() {
+      before = stored_rows()
+      for place in Place.all {
+        for name in names {
+          is_preview = place is :query and name == "preview" and previewed.has(pattern)
+          expect with_extra(call, place, name).send().status() == if is_preview { 200 } else { 400 }
+        }
+      }
+
+      expect stored_rows() == before
+      expect call.send().status() is 200 | 201 | 204
+    }
   })
 }
 
