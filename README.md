@@ -81,7 +81,10 @@ The last reply ends with:
 | `DELETE /accounts/:id/brokers/:broker_id` | Owner | Dismisses a broker |
 
 An announcement, a spill, a declaration and a close can't be undone, so each takes `?preview=true`,
-which shows its notice and saves nothing. Send an `idempotency-key` header with an order, a spill or a
+which shows its notice and saves nothing. A change to the basin gets 400 if its query or body has
+anything that its route doesn't take, such as a misspelled `preview`.
+
+Send an `idempotency-key` header with an order, a spill or a
 new account, and a retry won't repeat it. A list takes `limit` (up to 200), and the last page's `next` as
 `from`. A refusal looks like `{"error":"not_enough_water","message":"Only 40 ML can be ordered."}`.
 NOTES.md has the finer rules, and the questions that the specification leaves open.

@@ -7,6 +7,7 @@ import server/verbs { Verbs }
 import ./access { is_shown_to }
 import ./carryover { Carryover }
 import ./holding { Holding, Statement }
+import ./inputs { NoBody, NoQuery }
 import ./paging { PageQuery }
 import ./state { Account, AccountName, Person, State, database, max_accounts, max_brokers }
 import ./water { Entitlements }
@@ -78,7 +79,7 @@ fn person_named(tx: Tx, name: Str) -> Person {
 
 data NewAccount is Json { name: AccountName, owner: Text, entitlements: Entitlements }
 
-fn open(caller: Staff<Text>, request: Request, new: NewAccount) -> Response {
+fn open(caller: Staff<Text>, request: Request, _: NoQuery, new: NewAccount) -> Response {
   database.write(request, caller, (state, tx) => {
     if state.accounts.size() >= max_accounts {
       fail error.conflict(
@@ -187,6 +188,7 @@ fn put_entitlements(
   caller: Staff<Text>,
   request: Request,
   id: Str,
+  _: NoQuery,
   entitlements: Entitlements,
 ) -> Response {
   database.write(request, caller, (state, _) => {
@@ -199,7 +201,13 @@ fn put_entitlements(
 
 data NewBroker is Json { name: Text }
 
-fn appoint_broker(caller: SignedIn<Text>, request: Request, id: Str, new: NewBroker) -> Response {
+fn appoint_broker(
+  caller: SignedIn<Text>,
+  request: Request,
+  id: Str,
+  _: NoQuery,
+  new: NewBroker,
+) -> Response {
   database.write(request, caller, (state, tx) => {
     claim if not is_shown_to(old state, id, tx.user_id, tx.role) {
       fails refusal and identical(refusal, error.not_found())
@@ -216,7 +224,14 @@ fn appoint_broker(caller: SignedIn<Text>, request: Request, id: Str, new: NewBro
   })
 }
 
-fn dismiss_broker(caller: SignedIn<Text>, request: Request, id: Str, broker_id: Str) -> Response {
+fn dismiss_broker(
+  caller: SignedIn<Text>,
+  request: Request,
+  id: Str,
+  broker_id: Str,
+  _: NoQuery,
+  _: NoBody,
+) -> Response {
   database.write(request, caller, (state, tx) => {
     claim if not is_shown_to(old state, id, tx.user_id, tx.role) {
       fails refusal and identical(refusal, error.not_found())

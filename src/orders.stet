@@ -5,6 +5,7 @@ import json { Json }
 import server/http { Created, Reply, Request, Response, SignedIn, Staff }
 import server/verbs { Verbs }
 import ./access { is_owned_by, is_shown_to }
+import ./inputs { NoBody, NoQuery }
 import ./paging { PageQuery }
 import ./state { Order, OrderVolume, State, database, max_orders_per_season }
 import ./water { Megalitres }
@@ -50,7 +51,13 @@ spec fn can_order(state: State, id: Str, volume: Int) -> Bool {
 
 data NewOrder is Json { volume: OrderVolume }
 
-fn place_order(caller: SignedIn<Text>, request: Request, id: Str, new: NewOrder) -> Response {
+fn place_order(
+  caller: SignedIn<Text>,
+  request: Request,
+  id: Str,
+  _: NoQuery,
+  new: NewOrder,
+) -> Response {
   database.write(request, caller, (state, tx) => {
     claim if not is_shown_to(old state, id, tx.user_id, tx.role) {
       fails refusal and identical(refusal, error.not_found())
@@ -97,7 +104,14 @@ fn open_order(state: State, id: Str, order_id: Str) -> Order {
   order
 }
 
-fn cancel_order(caller: SignedIn<Text>, request: Request, id: Str, order_id: Str) -> Response {
+fn cancel_order(
+  caller: SignedIn<Text>,
+  request: Request,
+  id: Str,
+  order_id: Str,
+  _: NoQuery,
+  _: NoBody,
+) -> Response {
   database.write(request, caller, (state, tx) => {
     claim if not is_shown_to(old state, id, tx.user_id, tx.role) {
       fails refusal and identical(refusal, error.not_found())
@@ -124,6 +138,7 @@ fn deliver_order(
   request: Request,
   id: Str,
   order_id: Str,
+  _: NoQuery,
   delivery: Delivery,
 ) -> Response {
   database.write(request, caller, (state, _) => {

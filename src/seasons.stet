@@ -6,6 +6,7 @@ import server/http { Anyone, Created, Reply, Request, Response, Staff }
 import server/saved_state { Tx }
 import server/verbs { Verbs }
 import ./basin
+import ./inputs { Mode, NoBody, NoQuery }
 import ./paging { PageQuery }
 import ./policy { Policy, Reading }
 import ./state { Event, Notice, State, database }
@@ -44,7 +45,7 @@ fn list_notices(_: Anyone, request: Request, query: PageQuery) -> NoticeList {
   })
 }
 
-fn put_rules(caller: Staff<Text>, request: Request, policy: Policy) -> Response {
+fn put_rules(caller: Staff<Text>, request: Request, _: NoQuery, policy: Policy) -> Response {
   database.write(request, caller, (state, tx) => {
     state.policy = policy
     state.notices.insert(tx.new_id(), Notice {
@@ -56,9 +57,6 @@ fn put_rules(caller: Staff<Text>, request: Request, policy: Policy) -> Response 
     http.json_of(200, policy)
   })
 }
-
-// With `?preview=true`, the authority sees the notice that it would publish, and nothing is saved.
-data Mode is http.Query { preview: Bool = false }
 
 // Does something that can't be undone, and publishes a notice of it in the same change.
 fn publish(
@@ -95,13 +93,24 @@ fn record_spill(caller: Staff<Text>, request: Request, mode: Mode, new: NewSpill
   })
 }
 
-fn declare_low_spill_risk(caller: Staff<Text>, request: Request, mode: Mode) -> Response {
+fn declare_low_spill_risk(
+  caller: Staff<Text>,
+  request: Request,
+  mode: Mode,
+  _: NoBody,
+) -> Response {
   database.write(request, caller, (state, tx) => {
     publish(edit state, edit tx, mode, basin.declare_low_spill_risk)
   })
 }
 
-fn close_season(caller: Staff<Text>, request: Request, mode: Mode, season: Int) -> Response {
+fn close_season(
+  caller: Staff<Text>,
+  request: Request,
+  season: Int,
+  mode: Mode,
+  _: NoBody,
+) -> Response {
   database.write(request, caller, (state, tx) => {
     publish(edit state, edit tx, mode, draft => basin.close_season(edit draft, season))
   })
