@@ -102,6 +102,8 @@ fn open(caller: Staff<Text>, request: Request, _: NoQuery, new: NewAccount) -> R
 data AccountList is Json { accounts: List<AccountView>, next: Text? }
 
 fn list(caller: SignedIn<Text>, request: Request, query: PageQuery) -> AccountList {
+  claim if succeeds { list_reply(_, caller, query) returned result }
+
   database.read(request, state => list_reply(state, caller, query))
 }
 
@@ -117,6 +119,8 @@ fn list_reply(state: State, caller: SignedIn<Text>, query: PageQuery) -> Account
 }
 
 fn show(caller: SignedIn<Text>, request: Request, id: Str) -> AccountView {
+  claim if succeeds { show_reply(_, caller, id) returned result }
+
   database.read(request, state => show_reply(state, caller, id))
 }
 
@@ -153,6 +157,8 @@ fn list_statements(
   id: Str,
   query: PageQuery,
 ) -> StatementList {
+  claim if succeeds { statements_reply(_, caller, id, query) returned result }
+
   database.read(request, state => statements_reply(state, caller, id, query))
 }
 

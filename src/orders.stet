@@ -166,6 +166,8 @@ data OrderList is Json { orders: List<OrderView>, next: Text? }
 
 // One account's orders, newest first.
 fn list_orders(caller: SignedIn<Text>, request: Request, id: Str, query: PageQuery) -> OrderList {
+  claim if succeeds { orders_reply(_, caller, id, query) returned result }
+
   database.read(request, state => orders_reply(state, caller, id, query))
 }
 

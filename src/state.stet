@@ -13,6 +13,9 @@ import ./water { Entitlements, Megalitres, Percentages, max_volume }
 // The role of the authority's staff. Irrigators and brokers have role 0.
 pub const authority_role = 1
 
+// Every claim about the authority would still be true if anyone who signed up had its role.
+claim authority_role > 0
+
 // An announcement, a spill and a season's close each edit every account in a single change, which
 // has to stay short.
 pub const max_accounts = 10_000
