@@ -84,10 +84,13 @@ An announcement, a spill, a declaration and a close can't be undone, so each tak
 which shows its notice and saves nothing. A change to the basin gets 400 if its query or body has
 anything that its route doesn't take, such as a misspelled `preview`.
 
-Send an `idempotency-key` header with an order, a spill or a
-new account, and a retry won't repeat it. A list takes `limit` (up to 200), and the last page's `next` as
-`from`. A refusal looks like `{"error":"not_enough_water","message":"Only 40 ML can be ordered."}`.
-NOTES.md has the finer rules, and the questions that the specification leaves open.
+Send an `idempotency-key` header with every change, and a retry within a day won't repeat it. Without
+one, a retry is a new request. An announcement that's sent again after a delivery, for example, is
+taken as a new reading, and allocates the delivered water again.
+
+A list takes `limit` (up to 200), and the last page's `next` as `from`. A refusal looks like
+`{"error":"not_enough_water","message":"Only 40 ML can be ordered."}`. NOTES.md has the finer rules,
+and the questions that the specification leaves open.
 
 ## What's proved, checked and tested
 

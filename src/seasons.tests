@@ -190,3 +190,25 @@ test "a spill takes at-risk water, and leaves allocations, orders and deliveries
     expect ann.get("{orchard}/statements").int_at("statements.0.spilled") == 100
   })
 }
+
+test "a retry with its key doesn't announce or release again, whatever came between"
+    with scenarios {
+  with_server(() => {
+    (authority, ann) = (log_in("authority"), sign_up("ann"))
+    farm = open_account(authority, "ann", 1000)
+    set_rules(authority, Policy { ..lossless, at_risk_percent: 50 })
+
+    // Without its key, the old reading would allocate the delivered water a second time.
+    announcer = authority.with_header("idempotency-key", "announcement")
+    first = announce(announcer, 500)
+    _ = deliver(authority, farm, order_water(ann, farm, 300).text_at("id"), 300)
+    expect announce(announcer, 500).body == first.body
+    expect ann.get(farm).int_at("water.allocated") == 500
+
+    declarer = authority.with_header("idempotency-key", "declaration")
+    expect declarer.post("/low-spill-risk", "").status() == 201
+    _ = authority.post("/seasons/1/close", "")
+    expect declarer.post("/low-spill-risk", "").int_at("season") == 1
+    expect ann.get(farm).int_at("water.at_risk") == 100
+  })
+}
