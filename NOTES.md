@@ -11,11 +11,20 @@ SPEC.md leaves these open. Each says what the service does until the owner decid
   are final. So if inflows fall short of the forecast, accounts can hold more than the dam does, and
   nothing more is allocated until that's made up.
 - **Does an entitlement that's issued in mid-season share in that season?** No. Once a percentage above
-  zero is announced, new and changed entitlements wait for the next season.
+  zero is announced, new and changed entitlements wait for the next season. So low reliability can be
+  filled while a high-reliability entitlement that's waiting gets nothing.
 - **When can an order no longer be canceled?** When the authority records its delivery. So the authority
   should record that as it releases the water, and before it takes a reading or closes the season.
+  If the order is canceled or lapses first, the delivery can't be recorded, and the account keeps the water.
 - **May the totals in notices be public?** They are, and they name no account. But if only one or two
-  accounts hold water, or have any at risk, a total gives their figures away, despite rule 7.
+  accounts hold water, or have any at risk, a total gives their figures away, despite rule 7. In any basin,
+  two announcements show how much was delivered between them, though not to whom.
+- **Should rounding even out over a season's spills?** It doesn't, since each spill is shared by itself.
+  Its odd megalitres can keep falling on the same accounts: 100 spills of 1 ML, against 600 ML and 400 ML
+  at risk, all come from the first. So record a spill that lasts for days as one total.
+- **How is a lost or stolen login replaced?** It can't be. No route changes a password or disables a
+  login, so an owner who forgets theirs can no longer order from their account. A new `AUTHORITY_PASSWORD`
+  has no effect. A new `AUTHORITY_NAME` adds a second authority, and the first keeps its powers.
 
 ## Rules that must always hold
 1. Low-reliability entitlements get nothing new until high-reliability ones are fully allocated.
@@ -43,8 +52,9 @@ SPEC.md leaves these open. Each says what the service does until the owner decid
 - An open order lapses when its season closes.
 - An order is delivered once. If less than was ordered is delivered, even none, the rest is free again.
 - Anyone may sign up, and sees no account until they own one or are appointed to it. Names aren't
-  verified, so confirm one with its holder before you name them as an owner or a broker.
+  verified, and two can look alike, so confirm one with its holder before you name them as an owner or
+  a broker.
 - Accounts and logins are never deleted, and an account never changes owner. To retire one, set its
   entitlements to zero.
 - A basin has at most 10,000 accounts. Each has a name of up to 200 characters, at most 20 brokers, and at
-  most 1,000 orders in a season. No volume that's entered is over 1,000,000,000 ML.
+  most 1,000 orders in a season, counting canceled ones. No volume that's entered is over 1,000,000,000 ML.
