@@ -96,7 +96,7 @@ and the questions that the specification leaves open.
 
 **Proved of the arithmetic:**
 - The supply is the water above the reserve, less the losses, rounded down.
-- An announcement gives low reliability nothing while any high-reliability entitlement is short.
+- An announcement gives low reliability nothing while a high-reliability entitlement in force is short.
 - No account is overdrawn, and no more is at risk or spilled than it carried in. Its `balance`,
   `usable` and `free_to_sell` follow the formulas above.
 - At a season's close, what's over the limit, evaporated and carried adds up to what was unused. Each
@@ -105,7 +105,7 @@ and the questions that the specification leaves open.
 
 **Proved of the saved data, for every route,** including any that's added later. Each change is also
 checked against these as it's saved (src/rules.stet).
-- Every entitlement yields exactly the announced percentage, rounded down. Within a season, no
+- Every entitlement in force yields exactly the announced percentage, rounded down. Within a season, no
   percentage falls, and the accounts are credited just what announcements' notices say.
 - Delivered water is never taken back, and nothing is delivered beyond what the owner ordered.
 - Within a season, usable water leaves only by delivery. At-risk water is spilled or made usable only
@@ -121,14 +121,15 @@ checked against these as it's saved (src/rules.stet).
   season's deliveries.
 - An announcement allocates nothing that its reading's supply doesn't cover, and holds back no whole
   percent that it covers before rounding.
-- A spill takes its volume, or all the water at risk if that's less. Each account's share is within
-  1 ML of its exact proportion.
+- A spill takes its volume, or all the water at risk if that's less. Each account's share of that one
+  spill is within 1 ML of its exact proportion. Over many spills, the differences can add up.
 - The totals in each notice are those of the accounts or statements that were saved with it.
 
 **Proved of who sees an account:**
-- An account, its orders and its statements are shown exactly to its owner, its brokers and the
-  authority, and the list of accounts has no others. Any other member gets the same 404 as for an account
-  that doesn't exist, and so does their attempt to order, cancel or change its brokers.
+- An account, its orders and its statements are shown only to its owner, its brokers and the
+  authority, and a member's list of accounts has no others.
+- Any other member who tries to order, cancel or change its brokers gets the same 404 as for an account
+  that doesn't exist. That the read routes pass on that 404, and refuse nobody else, is only tested.
 - A new route can't read the saved data outside a change until it's listed in src/main.stet.
 
 **Proved of what's accepted,** once a request has reached the saved data:
@@ -144,7 +145,8 @@ right. Nothing audits the data that an earlier version saved.
 
 **Only tested:**
 - Who takes a spill's odd megalitres, and how the limits on accounts, brokers and orders are counted.
-- Reading requests, which figure goes in which field of a reply, and that a list is complete and in order.
+- Reading requests, including retries and refusing what a route doesn't take.
+- Which figure goes in which field of a reply, and that a list is complete and in order.
 - That opening an account, and setting rules, entitlements or brokers, saves what was sent. That the
   reading, volume or season that was sent is the one that's announced, spilled or closed.
 - That a preview saves nothing, and that a close or a change of rules publishes a notice.
