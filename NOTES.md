@@ -2,23 +2,9 @@
 
 ## Open questions
 SPEC.md leaves these open. Each says what the service does until the owner decides otherwise.
-- **Which carried-over water is at risk?** A percentage of it, which the authority sets. It can't be
-  ordered or sold until the authority declares the risk of a spill low. If it could, an irrigator
-  could order it just before a spill, and leave their share of the loss to their neighbours.
-- **Should sales be recorded here?** Brokers only see what's free to sell. Nothing moves water between
-  accounts, so water that's sold elsewhere still shows in the seller's account.
-- **Can the authority undo a mistake?** No. An announcement, a delivery, a spill and a season's close
-  are final. So if inflows fall short of the forecast, accounts can hold more than the dam does, and
-  nothing more is allocated until that's made up.
-- **Does an entitlement that's issued in mid-season share in that season?** No. Once a percentage above
-  zero is announced, new and changed entitlements wait for the next season. So low reliability can be
-  filled while a high-reliability entitlement that's waiting gets nothing.
 - **When can an order no longer be canceled?** When the authority records its delivery. So the authority
   should record that as it releases the water, and before it takes a reading or closes the season.
   If the order is canceled or lapses first, the delivery can't be recorded, and the account keeps the water.
-- **May the totals in notices be public?** They are, and they name no account. But if only one or two
-  accounts hold water, or have any at risk, a total gives their figures away, despite rule 7. In any basin,
-  two announcements show how much was delivered between them, though not to whom.
 - **Should rounding even out over a season's spills?** It doesn't, since each spill is shared by itself.
   Its odd megalitres can keep falling on the same accounts: 100 spills of 1 ML, against 600 ML and 400 ML
   at risk, all come from the first. So record a spill that lasts for days as one total.
@@ -27,7 +13,8 @@ SPEC.md leaves these open. Each says what the service does until the owner decid
   has no effect. A new `AUTHORITY_NAME` adds a second authority, and the first keeps its powers.
 
 ## Rules that must always hold
-1. Low-reliability entitlements get nothing new until high-reliability ones are fully allocated.
+1. Low-reliability entitlements get nothing new until the high-reliability ones in force are fully
+   allocated.
 2. My entitlement yields the announced percentage, and no water is allocated that the authority's
    figures don't cover.
 3. A spill takes only water that's marked at risk. My share is proportional and in whole megalitres,
@@ -36,7 +23,22 @@ SPEC.md leaves these open. Each says what the service does until the owner decid
 5. Nobody can order water that they don't have, or that's at risk or already on order.
 6. When a season closes, every megalitre that I haven't used is carried over, evaporated or over the
    carryover limit, and I never gain any.
-7. Only I, my brokers and the authority can see my account, and only I can order from it.
+7. Only I, my brokers and the authority can see my account, and only I can order from it. The totals in
+   notices are an exception, as decided below.
+
+## Decided by the owner
+- The authority's percentage decides what's at risk. That water can't be ordered or sold until the
+  authority declares the risk of a spill low.
+- Announcements, deliveries, spills and closes are final, even if a forecast fails. Accounts can then
+  hold more than the dam does, and nothing more is allocated until that's made up.
+- Once a percentage above zero is announced, new and changed entitlements wait for the next season. So
+  low reliability can be filled while a high-reliability entitlement that's waiting gets nothing.
+- The totals in notices are public, though they give an account's figures away if only one or two hold
+  water, and two announcements show how much was delivered between them.
+- Names aren't verified, and an account keeps its owner. Two names can look alike, so confirm one with
+  its holder before you name them as an owner or a broker.
+- Sales belong in this service, in a later ticket. Until then nothing moves water between accounts, so
+  water that's sold elsewhere still shows in the seller's account.
 
 ## Other rules
 - Seasons are numbered from 1, and end when the authority closes them, not on a date.
@@ -51,10 +53,7 @@ SPEC.md leaves these open. Each says what the service does until the owner decid
   risk or on order counts as unused, and water that's carried twice evaporates twice.
 - An open order lapses when its season closes.
 - An order is delivered once. If less than was ordered is delivered, even none, the rest is free again.
-- Anyone may sign up, and sees no account until they own one or are appointed to it. Names aren't
-  verified, and two can look alike, so confirm one with its holder before you name them as an owner or
-  a broker.
-- Accounts and logins are never deleted, and an account never changes owner. To retire one, set its
-  entitlements to zero.
+- Anyone may sign up, and sees no account until they own one or are appointed to it.
+- Accounts and logins are never deleted. To retire an account, set its entitlements to zero.
 - A basin has at most 10,000 accounts. Each has a name of up to 200 characters, at most 20 brokers, and at
   most 1,000 orders in a season, counting canceled ones. No volume that's entered is over 1,000,000,000 ML.
