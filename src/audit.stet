@@ -89,15 +89,13 @@ spec fn Announcement.is_covered(self, before: State, after: State) -> Bool {
   has_true_figures and (@credited <= 0 or held + @credited <= @supply) and holds_none_back
 }
 
-// The accounts lose all that they can of the spill, each less than 1 ML from its exact proportion.
+// The accounts lose all that they can of the spill, a megalitre at a time. If their losses this season
+// were even, they still are.
 spec fn Spill.is_shared_fairly(self, before: State, after: State) -> Bool {
-  stake = before.holdings().sum(holding => holding.at_risk)
-  @forfeited == min(@volume, stake) and every id: Text {
-    if before.accounts.row(id) is some(earlier) and after.accounts.row(id) is some(later) {
-      share = later.holding.spilled - earlier.holding.spilled
-      stake == 0 or (share * stake - @forfeited * earlier.holding.at_risk).abs() < stake
-    }
-  }
+  (was, now) = (before.holdings(), after.holdings())
+  @forfeited == min(@volume, was.sum(holding => holding.at_risk))
+    and fair_shares.is_taken_in_turn(was, now)
+    and (not fair_shares.is_even(was) or fair_shares.is_even(now))
 }
 
 pub spec fn Closing.adds_up(self, before: State, after: State) -> Bool {

@@ -102,6 +102,14 @@ pub fn Holding.settle_order(edit self, ordered: Megalitres, delivered: Megalitre
   @delivered += delivered
 }
 
+// What was at risk as the season began. That's lost once the risk is declared low, but then no spill
+// has anything to share.
+pub fn Holding.stake(self) -> Int {
+  claim result - @spilled == @at_risk
+
+  @at_risk + @spilled
+}
+
 // Gives up this holding's share of a spill.
 pub fn Holding.forfeit(edit self, share: Int) {
   proved require 0 <= share <= @at_risk

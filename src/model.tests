@@ -30,6 +30,7 @@ data Farm {
   free: Int = 0,
   orders: List<(Text, Int)> = [],
   at_risk: Int = 0,
+  stake: Int = 0,  // What was at risk as the season began.
   delivered: Int = 0,
   spilled: Int = 0,
   statements: List<Statement> = [],  // Newest first.
@@ -88,14 +89,16 @@ fn Model.allocate(edit self, storage: Int, inflows: Int) -> Figures {
   ]
 }
 
-// Takes one megalitre at a time, from whoever is furthest short of their exact share.
+// Takes one megalitre at a time, from whoever is next among those below their exact share.
 fn Model.spill(edit self, volume: Int) -> Figures {
-  stake = @farms.sum(farm => farm.at_risk)
-  loss = min(volume, stake)
-  var owed = @farms.map(farm => farm.at_risk * loss)
+  loss = min(volume, @farms.sum(farm => farm.at_risk))
+  (stakes, forfeited) = (@farms.sum(farm => farm.stake), @farms.sum(farm => farm.spilled) + loss)
   for _ in 0..loss {
-    next = owed.find(owed.max() else panic("there are farms")) else panic("it's in the list")
-    owed[next] -= stake
+    next = @farms.find_min_by(farm => {
+      is_below_share = farm.spilled * stakes < farm.stake * forfeited
+      if is_below_share { F64(farm.spilled + 1) / F64(farm.stake) } else { F64.infinity() }
+    }) else panic("there are farms")
+
     @farms[next].at_risk -= 1
     @farms[next].spilled += 1
   }
@@ -125,7 +128,16 @@ fn Farm.close(edit self, season: Int, rules: Policy) {
 
   Farm { path, next, statements, .. } = self
   (high, low) = next
-  self = Farm { path, high, low, next, free: carried - at_risk, at_risk, statements }
+  self = Farm {
+    path,
+    high,
+    low,
+    next,
+    free: carried - at_risk,
+    at_risk,
+    stake: at_risk,
+    statements,
+  }
 }
 
 fn Model.close(edit self) -> Figures {

@@ -1,4 +1,5 @@
 // Shares the water that's lost over the spillway among those who have water at risk.
+import ./fair_shares { is_even, is_taken_in_turn }
 import ./holding { Holding }
 import ./water { Megalitres }
 
@@ -29,12 +30,9 @@ pub fn forfeit(edit holdings: List<Holding>, volume: Megalitres) -> Int {
   // The shares add up to the loss.
   claim was.sum(holding => holding.balance()) - holdings.sum(holding => holding.balance()) == result
 
-  // Each is less than a megalitre from its exact proportion.
-  claim every i in 0..was.size {
-    stake == 0
-      or ((was[i].balance() - holdings[i].balance()) * stake - result * was[i].at_risk).abs()
-        < stake
-  }
+  // They're what taking a megalitre at a time would give, and keep an even season even.
+  claim is_taken_in_turn(was, holdings)
+  claim if is_even(was) { is_even(holdings) }
 
   // Nobody gains, and nobody loses water that's usable, on order or delivered.
   claim every i in 0..was.size {

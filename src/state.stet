@@ -6,6 +6,7 @@ import json { Json }
 import server/saved_state { Tx }
 import server/store
 import ./carryover { Carryover }
+import ./fair_shares
 import ./holding { Holding, Statement }
 import ./policy { Policy, Reading }
 import ./water { Entitlements, Megalitres, Percentages, max_volume }
