@@ -5,9 +5,6 @@ SPEC.md leaves these open. Each says what the service does until the owner decid
 - **When can an order no longer be canceled?** When the authority records its delivery. So the authority
   should record that as it releases the water, and before it takes a reading or closes the season.
   If the order is canceled or lapses first, the delivery can't be recorded, and the account keeps the water.
-- **Should rounding even out over a season's spills?** It doesn't, since each spill is shared by itself.
-  Its odd megalitres can keep falling on the same accounts: 100 spills of 1 ML, against 600 ML and 400 ML
-  at risk, all come from the first. So record a spill that lasts for days as one total.
 - **How is a lost or stolen login replaced?** It can't be. No route changes a password or disables a
   login, so an owner who forgets theirs can no longer order from their account. A new `AUTHORITY_PASSWORD`
   has no effect. A new `AUTHORITY_NAME` adds a second authority, and the first keeps its powers.
@@ -17,8 +14,9 @@ SPEC.md leaves these open. Each says what the service does until the owner decid
    allocated.
 2. My entitlement yields the announced percentage, and no water is allocated that the authority's
    figures don't cover.
-3. A spill takes only water that's marked at risk. My share is proportional and in whole megalitres,
-   and the shares add up to the loss.
+3. A spill takes only water that's marked at risk, in whole megalitres that add up to the loss, and
+   never gives any back. After every spill, my total loss this season is less than 1 ML from my exact
+   share, unless an earlier version shared some of that season's spills.
 4. Water that's been delivered to me is never taken back, and none is delivered that I didn't order.
 5. Nobody can order water that they don't have, or that's at risk or already on order.
 6. When a season closes, every megalitre that I haven't used is carried over, evaporated or over the
@@ -45,7 +43,7 @@ SPEC.md leaves these open. Each says what the service does until the owner decid
 - The rules have no defaults, so nothing is announced or closed until they're set. A change to them
   applies from the next announcement or close.
 - The supply, allocations, the carryover limit and the at-risk share are rounded down, and evaporation up.
-- A spill's odd megalitres go to the largest remainders, and in a tie to the older account.
+- Uneven shares that an earlier version saved stand. The other accounts catch up in later spills.
 - A class that nobody holds is announced at 100% as soon as any water reaches it. An announcement is
   refused if nobody holds either class.
 - An announcement's `unallocated` is negative if the accounts already hold more than the supply.

@@ -49,8 +49,12 @@ The last reply ends with:
   that's 100. A percentage never falls within a season.
 - **Closing a season** keeps each account's unused water up to `carryover_limit_percent` of its
   entitlements, and takes `evaporation_percent` of that. Of what's carried, `at_risk_percent` is at risk.
-- **A spill** takes its volume from the water at risk, or all of that water if there's less. A
-  declaration of low spill risk makes whatever is still at risk usable.
+- **A spill** takes its volume from the water at risk, or all of that water if there's less. An
+  account's *stake* is what it had at risk when the season began, and its *exact share* is its stake's
+  proportion of all that's forfeited this season, including the whole of this spill. Among the accounts
+  whose `spilled` is below their exact share, each megalitre comes from the one with the smallest
+  (`spilled` + 1) ÷ stake, and in a tie from the older.
+- **A declaration** of low spill risk makes whatever is still at risk usable.
 - **An account's** `balance` is `carried_in + allocated - delivered - spilled`. Its `usable` water is
   `balance - at_risk`, and `usable - on_order` is `free_to_sell`, which is also the most that it can order.
 
@@ -121,8 +125,10 @@ checked against these as it's saved (src/rules.stet).
   season's deliveries.
 - An announcement allocates nothing that its reading's supply doesn't cover, and holds back no whole
   percent that it covers before rounding.
-- A spill takes its volume, or all the water at risk if that's less. Each account's share of that one
-  spill is within 1 ML of its exact proportion. Over many spills, the differences can add up.
+- A spill takes its volume, or all the water at risk if that's less, and takes each megalitre from the
+  account that the method above names.
+- A season starts even, and a spill keeps an even season so: each account's total loss is less than 1 ML
+  from its exact share. A season that an earlier version left uneven has no such bound.
 - The totals in each notice are those of the accounts or statements that were saved with it.
 
 **Proved of who sees an account:**
@@ -144,7 +150,8 @@ the allocations are right is proved of a new basin, and of each change from a ba
 right. Nothing audits the data that an earlier version saved.
 
 **Only tested:**
-- Who takes a spill's odd megalitres, and how the limits on accounts, brokers and orders are counted.
+- That the account which a spill treats as older is the one that was opened first.
+- How the limits on accounts, brokers and orders are counted.
 - Reading requests, including retries and refusing what a route doesn't take.
 - Which figure goes in which field of a reply, and that a list is complete and in order.
 - That opening an account, and setting rules, entitlements or brokers, saves what was sent. That the

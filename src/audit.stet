@@ -89,8 +89,8 @@ spec fn Announcement.is_covered(self, before: State, after: State) -> Bool {
   has_true_figures and (@credited <= 0 or held + @credited <= @supply) and holds_none_back
 }
 
-// The accounts lose all that they can of the spill, a megalitre at a time. If their losses this season
-// were even, they still are.
+// The accounts lose all that they can of the spill, a megalitre at a time. If their losses this
+// season were even, they still are.
 spec fn Spill.is_shared_fairly(self, before: State, after: State) -> Bool {
   (was, now) = (before.holdings(), after.holdings())
   @forfeited == min(@volume, was.sum(holding => holding.at_risk))

@@ -35,6 +35,7 @@ fn save_holdings(edit state: State, holdings: [Holding]) {
   }
 
   claim totals_follow(was, state, was.holdings(), holdings)
+  claim state.holdings() == holdings
 
   for position, (id, account) in state.accounts.all().to_list() {
     invariant every i in 0..position {
@@ -47,6 +48,8 @@ fn save_holdings(edit state: State, holdings: [Holding]) {
     }
 
     invariant totals_follow(was, state, was.holdings()[..position], holdings[..position])
+    invariant state.accounts.entries().size == rows.size
+    invariant every i in 0..rows.size { state.accounts.entries()[i].0 == rows[i].0 }
 
     holding = holdings[position]
     if holding != account.holding { state.accounts.put(id, Account { ..account, holding }) }

@@ -1,4 +1,6 @@
 // What it means for a season's spills to be shared fairly. Only claims use this module.
+part proofs/fair_shares
+
 import ./holding { Holding }
 
 pub spec fn total_stake(holdings: [Holding]) -> Int { holdings.sum(holding => holding.stake()) }
@@ -9,9 +11,9 @@ pub spec fn is_below_share(volume: Int, holding: Holding, holdings: [Holding]) -
   volume * total_stake(holdings) < holding.stake() * total_spilled(holdings)
 }
 
-// Whether a spill took each megalitre from the holding with the smallest (spilled + 1) / stake, among
-// those below their exact share, and in a tie from the earlier. It did if the last that each holding
-// lost comes before the next of every holding that's still below its share.
+// Whether a spill took each megalitre from the holding with the smallest (spilled + 1) / stake,
+// among those below their exact share, and in a tie from the earlier. It did if the last that each
+// holding lost comes before the next of every holding that's still below its share.
 pub spec fn is_taken_in_turn(was: [Holding], now: [Holding]) -> Bool {
   now.size == was.size and every i in 0..now.size {
     if now[i].spilled > was[i].spilled {

@@ -102,8 +102,8 @@ pub fn Holding.settle_order(edit self, ordered: Megalitres, delivered: Megalitre
   @delivered += delivered
 }
 
-// What was at risk as the season began. That's lost once the risk is declared low, but then no spill
-// has anything to share.
+// What was at risk as the season began. That's lost once the risk is declared low, but then no
+// spill has anything to share.
 pub fn Holding.stake(self) -> Int {
   claim result - @spilled == @at_risk
 

@@ -21,9 +21,42 @@ test "a spill is shared in proportion to what's at risk" {
   expect losses([600, 0, 300, 100], 500) == [300, 0, 150, 50]
 }
 
-test "the units that are left go to the largest remainders, and then to the oldest account" {
+test "each megalitre comes from the smallest (spilled + 1) / stake, and then the oldest account" {
   expect losses([1, 2, 4], 3) == [0, 1, 2]
   expect losses([0, 5, 5, 5], 4) == [0, 2, 1, 1]
+}
+
+test "an account that has lost its exact share is passed over" {
+  expect losses([1, 1, 1, 1, 6], 5) == [1, 1, 0, 0, 3]
+}
+
+test "the closest fractions that stakes can make don't tie" {
+  var holdings = [2 * max_volume, 2 * max_volume - 1].map(holding_at_risk)
+  for edit holding in holdings { holding.forfeit(holding.at_risk - 2) }
+  _ = forfeit(edit holdings, 1)
+  expect holdings.map(holding => Int(holding.at_risk)) == [2, 1]
+}
+
+test "uneven shares stand, and the other accounts catch up" {
+  var holdings = [600, 400].map(holding_at_risk)
+  holdings[0].forfeit(100)
+  for (volume, expected) in [(50, [100, 50]), (100, [150, 100])] {
+    _ = forfeit(edit holdings, volume)
+    expect holdings.map(holding => Int(holding.spilled)) == expected
+  }
+}
+
+test "each of 2,000 accounts is within 1 ML of its exact share after each of 60 spills" {
+  set_time_limit(120s)
+  stakes = List.filled_by(2_000, at => 1 + at * 37 % 200)
+  (total, volume) = (stakes.sum(), 1_407)
+  var holdings = stakes.map(holding_at_risk)
+  for count in 1..=60 {
+    expect forfeit(edit holdings, volume) == volume
+    for at, stake in stakes {
+      expect (holdings[at].spilled * total - stake * count * volume).abs() < total
+    }
+  }
 }
 
 test "a spill takes no more than is at risk" {
