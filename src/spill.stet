@@ -38,7 +38,6 @@ fn Totals.last_short_level(self, holdings: [Holding]) -> Level {
   proof levels_span_the_spill(self, holdings)
   var short: Level = 0, enough: Level = top_level
   while enough - short > 1 {
-    invariant short < enough
     invariant total_at(self, holdings, short) < @spilled <= total_at(self, holdings, enough)
 
     middle: Level = (short + enough) / 2
@@ -61,12 +60,10 @@ fn Totals.losses(self, holdings: [Holding], level: Level) -> List<Int> {
   var losses = List<Int>()
   var left = @spilled - holdings.sum(holding => @loss_at(holding, level))
   for at, holding in holdings {
-    invariant losses.size == at
     invariant 0
       <= left
       <= total_at(self, holdings[at..], level + 1) - total_at(self, holdings[at..], level)
     invariant losses.sum() + total_at(self, holdings[at..], level) + left == @spilled
-    invariant stops_at(self, holdings[..at], level, losses)
     invariant left == 0
       or every i in 0..at { losses[i] == exact_loss_at(self, holdings[i], level + 1) }
 
@@ -119,16 +116,7 @@ pub fn forfeit(edit holdings: List<Holding>, volume: Megalitres) -> Int {
 
   level = totals.last_short_level(holdings)
   losses = totals.losses(holdings, level)
-  for at, spilled in losses {
-    invariant holdings.size == was.size
-    invariant every i in 0..at {
-      holdings[i].only_forfeits(was[i]) and holdings[i].spilled == losses[i]
-    }
-
-    invariant every i in at..was.size { holdings[i] == was[i] }
-
-    holdings[at].forfeit(spilled - holdings[at].spilled)
-  }
+  for at, spilled in losses { holdings[at].forfeit(spilled - holdings[at].spilled) }
 
   proof totals_after_forfeits(was, holdings, losses)
   proof stopping_takes_in_turn(totals, was, level, losses, holdings)

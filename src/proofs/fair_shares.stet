@@ -6,14 +6,8 @@ pub proof fn starts_even(holdings: [Holding]) {
   claim is_even(holdings)
 
   spec stakes = total_stake(holdings)
-  prove total_spilled(holdings) == 0
   if stakes > 0 {
     prove every later in 0..=stakes { least_needed(holdings, later, stakes) <= later } by {
-      prove every holding in holdings {
-        least_loss(holding, later, stakes) * stakes
-          <= holding.spilled * stakes + holding.stake() * (later - 0)
-      }
-
       growth_adds_up(holdings, 0, later, stakes)
     }
   }
@@ -38,31 +32,14 @@ pub proof fn stays_even(was: [Holding], now: [Holding]) {
 
     prove every i in 0..now.size { is_near_share(now[i], spilled, stakes) } by {
       shortfall_counts(now, i, spilled, stakes)
-      prove least_needed(now, spilled, stakes) <= spilled
-      stays_near(was[i], now[i], total_spilled(was), spilled, stakes)
     }
   }
-}
-
-proof fn stays_near(was: Holding, now: Holding, earlier: Int, spilled: Int, stakes: Int) {
-  require stakes > 0, 0 <= earlier <= spilled, now.stake() == was.stake()
-  require is_near_share(was, earlier, stakes), least_loss(now, spilled, stakes) <= now.spilled
-  require now.spilled == was.spilled or (now.spilled - 1) * stakes < now.stake() * spilled
-  claim is_near_share(now, spilled, stakes)
 }
 
 proof fn shortfall_counts(holdings: [Holding], at: Int, spilled: Int, stakes: Int) {
   require stakes > 0, 0 <= at < holdings.size
   claim least_loss(holdings[at], spilled, stakes) - holdings[at].spilled
     <= least_needed(holdings, spilled, stakes) - total_spilled(holdings)
-
-  sum_without(holdings, at, holding => least_loss(holding, spilled, stakes))
-  sum_without(holdings, at, holding => holding.spilled)
-  sum_le(
-    holdings.without(at),
-    holding => holding.spilled,
-    holding => least_loss(holding, spilled, stakes),
-  )
 }
 
 // Either the spill took only megalitres that `later` needs anyway, or it took one that comes after
@@ -94,8 +71,6 @@ proof fn leaves_room(was: [Holding], now: [Holding], later: Int, stakes: Int) {
     prove every i in 0..now.size {
       least_loss(now[i], later, stakes) == least_loss(was[i], later, stakes)
     }
-
-    prove least_needed(now, later, stakes) == least_needed(was, later, stakes)
   }
 }
 

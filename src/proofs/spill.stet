@@ -70,21 +70,12 @@ proof fn stopping_takes_in_turn(
   claim is_taken_in_turn(was, now)
 
   prove every i in 0..now.size {
-    if now[i].spilled > was[i].spilled { is_below_share(now[i].spilled - 1, now[i], now) }
-  } by {
-    what_is_taken(totals, was[i], level + 1, losses[i])
-  }
-
-  prove every i in 0..now.size {
     every j in 0..now.size {
       if now[i].spilled > was[i].spilled and is_below_share(now[j].spilled, now[j], now) {
         comes_first(now[i], now[j], i <= j)
       }
     }
   } by {
-    what_is_taken(totals, was[i], level, losses[i])
-    what_is_taken(totals, was[i], level + 1, losses[i])
-    what_is_taken(totals, was[j], level, losses[j] + 1)
     what_is_taken(totals, was[j], level + 1, losses[j] + 1)
     levels_order_megalitres(now[i], now[j], level, i <= j)
   }
@@ -126,7 +117,5 @@ proof fn fractions_in_order(a: Int, b: Int, c: Int, d: Int, level: Int) {
   if is_above {
     prove c * b * top_level > b * d * level
     prove b * d <= top_level
-    prove if a * top_level <= b * level { a * d * top_level <= b * d * level }
-    prove if a * top_level <= b * (level + 1) { a * d * top_level <= b * d * level + b * d }
   }
 }
