@@ -1,7 +1,8 @@
 import tasks
-import server/scenarios { TestClient }
+import server/scenarios { TestClient, kill, start }
 import ./scene {
-  announce, deliver, log_in, open_account, order_water, set_rules, sign_up, with_server,
+  announce, deliver, dispatch, log_in, open_account, order_water, refusal, set_rules, sign_up,
+  with_server,
 }
 
 // Runs a scene with the authority, Ann, and the path of her account, which has `volume` in it.
@@ -44,6 +45,47 @@ test "a delivery is final, and what it falls short by is freed" with scenarios {
     expect ann.get(farm).int_at("water.free_to_sell") == 50
     expect ann.get("{farm}/orders").int_at("orders.1.delivered") == 45
     expect authority.get("/open-orders").text_at("orders.0.id") == second
+  })
+}
+
+test "water that has been sent is charged, even if its owner tries to cancel" with scenarios {
+  with_farm(100, (authority, ann, farm) => {
+    figures = ["water.delivered", "water.on_order", "water.free_to_sell"]
+    id = order_water(ann, farm, 50).text_at("id")
+    expect dispatch(ann, farm, id).status() == 403
+    sent = dispatch(authority, farm, id)
+    expect sent.status() == 200 and sent.text_at("status") == "dispatched"
+    expect figures.map(figure => ann.get(farm).int_at(figure)) == [0, 50, 50]
+
+    kill()
+    start([])
+    expect authority.get("/open-orders").json_at("orders.0") == sent.body
+    expect refusal(ann.post("{farm}/orders/{id}/cancel", "")) == (409, "order_dispatched")
+    expect refusal(dispatch(authority, farm, id)) == (409, "order_dispatched")
+    expect refusal(deliver(authority, farm, id, 51)) == (409, "more_than_ordered")
+
+    expect deliver(authority, farm, id, 45).status() == 200
+    expect figures.map(figure => ann.get(farm).int_at(figure)) == [45, 0, 55]
+    expect refusal(dispatch(authority, farm, id)) == (409, "order_closed")
+  })
+}
+
+test "a season doesn't close until the water that's been sent is charged" with scenarios {
+  with_farm(100, (authority, ann, farm) => {
+    sent = order_water(ann, farm, 50).text_at("id")
+    waiting = order_water(ann, farm, 20).text_at("id")
+    _ = dispatch(authority, farm, sent)
+    for query in ["", "?preview=true"] {
+      expect refusal(authority.post("/seasons/1/close{query}", ""))
+        == (409, "deliveries_outstanding")
+    }
+
+    expect refusal(authority.post("/seasons/2/close", "")) == (409, "wrong_season")
+    expect deliver(authority, farm, sent, 0).status() == 200
+    closed = authority.post("/seasons/1/close", "")
+    expect closed.status() == 201 and closed.int_at("event.carried") == 100
+    expect ann.get("{farm}/orders").text_at("orders.0.status") == "lapsed"
+    expect refusal(dispatch(authority, farm, waiting)) == (409, "order_closed")
   })
 }
 

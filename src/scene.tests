@@ -54,6 +54,10 @@ pub fn order_water(owner: TestClient, account: Str, volume: Int) -> Reply {
   owner.post("{account}/orders", volume_body(volume))
 }
 
+pub fn dispatch(authority: TestClient, account: Str, order_id: Str) -> Reply {
+  authority.post("{account}/orders/{order_id}/dispatch", "")
+}
+
 pub fn deliver(authority: TestClient, account: Str, order_id: Str, volume: Int) -> Reply {
   authority.post("{account}/orders/{order_id}/deliver", volume_body(volume))
 }
@@ -61,3 +65,5 @@ pub fn deliver(authority: TestClient, account: Str, order_id: Str, volume: Int) 
 pub fn report_spill(authority: TestClient, volume: Int) -> Reply {
   authority.post("/spills", volume_body(volume))
 }
+
+pub fn refusal(reply: Reply) -> (Int, Text) { (reply.status(), reply.text_at("error")) }
