@@ -8,10 +8,20 @@ spec fn State.is_valid(self) -> Bool {
   }
 }
 
-pub proof fn new_state_is_valid() { claim State {}.is_valid() and State {}.orders_add_up() }
+pub proof fn new_state_is_valid() {
+  claim State {}.is_valid() and State {}.orders_add_up() and State {}.dispatches_are_current()
+}
 
-// Each account's `on_order` is the total of its open orders, and its `delivered` is the total of
-// this season's deliveries. Closing a season keeps that true because no order is for a later one.
+// No water that's been sent is left behind in a closed season, where it couldn't be charged.
+spec fn State.dispatches_are_current(self) -> Bool {
+  every key: (Text, Text) {
+    if @orders.row(key) is some(order) and order.outcome is :dispatched { order.season == @season }
+  }
+}
+
+// Each account's `on_order` is the total of its open and dispatched orders, and its `delivered` is
+// the total of this season's deliveries. Closing a season keeps that true because no order is for a
+// later one.
 spec fn State.orders_add_up(self) -> Bool {
   (every key: (Text, Text) {
     if @orders.row(key) is some(order) { order.season <= @season }
@@ -19,14 +29,16 @@ spec fn State.orders_add_up(self) -> Bool {
     and every id: Text {
       on_order = @accounts.row(id)?.holding.on_order else 0
       delivered = @accounts.row(id)?.holding.delivered else 0
-      on_order == total_open(@orders.entries(), id, @season)
+      on_order == total_on_order(@orders.entries(), id, @season)
         and delivered == total_delivered(@orders.entries(), id, @season)
     }
 }
 
-spec fn total_open(orders: [((Text, Text), Order)], id: Text, season: Int) -> Int {
+spec fn total_on_order(orders: [((Text, Text), Order)], id: Text, season: Int) -> Int {
   orders.sum(
-    ((key, order)) => if key.0 == id and order.season == season and order.outcome is :pending {
+    ((key, order)) => if key.0 == id
+        and order.season == season
+        and order.outcome is :pending | :dispatched {
       order.volume
     } else {
       0

@@ -11,8 +11,8 @@ import server/two_worlds
 import ./fixtures { lossless }
 import ./policy { Policy }
 import ./scene {
-  announce, appoint, deliver, log_in, new_account, open_account, order_water, report_spill,
-  set_rules, sign_up, with_server,
+  announce, appoint, deliver, dispatch, log_in, new_account, open_account, order_water,
+  report_spill, set_rules, sign_up, with_server,
 }
 
 // Runs a scene in a basin's second season. Every irrigator's account is opened here, since one
@@ -47,6 +47,7 @@ fn set_up_customer(name: Str) -> Customer {
   expect appoint(owner, account, "{name}-broker").status() == 200
 
   order_ids = [2, 1, 2].map(volume => order_water(owner, account, volume).text_at("id"))
+  expect dispatch(authority, account, order_ids[0]).status() == 200
   expect deliver(authority, account, order_ids[0], 1).status() == 200
   expect owner.post("{account}/orders/{order_ids[1]}/cancel", "").status() == 200
 
@@ -55,7 +56,8 @@ fn set_up_customer(name: Str) -> Customer {
     staff: [authority],
     staff_only: [
       "POST /accounts", "/accounts/:id/entitlements", "/accounts/:id/orders/:order_id/deliver",
-      "/open-orders", "/rules", "/announcements", "/spills", "/low-spill-risk", "/seasons/*",
+      "/accounts/:id/orders/:order_id/dispatch", "/open-orders", "/rules", "/announcements",
+      "/spills", "/low-spill-risk", "/seasons/*",
     ],
     refused: [(broker, "POST PUT DELETE /accounts/*")],
     leavers: [(leaver, owner.new_request("DELETE", "{account}/brokers/{leaver_id}", ""))],
@@ -131,6 +133,10 @@ fn valid_writes() -> List<(Text, Call)> {
     ("/accounts/:id/brokers", ann.new_request("POST", "{farm}/brokers", `{"name":"bea"}`)),
     ("/accounts/:id/orders", ann.new_request("POST", "{farm}/orders", volume)),
     ("/accounts/:id/orders/:order_id/cancel", ann.new_request("POST", "{orders[0]}/cancel", "")),
+    (
+      "/accounts/:id/orders/:order_id/dispatch",
+      authority.new_request("POST", "{orders[1]}/dispatch", ""),
+    ),
     (
       "/accounts/:id/orders/:order_id/deliver",
       authority.new_request("POST", "{orders[1]}/deliver", volume),

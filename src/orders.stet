@@ -1,5 +1,5 @@
 // The routes for ordering water. An order sets its water aside until the authority delivers it, the
-// owner cancels it or its season closes.
+// owner cancels it or its season closes. Once it's dispatched, only its delivery can end it.
 import error
 import json { Json }
 import server/http { Created, Reply, Request, Response, SignedIn, Staff }
@@ -14,11 +14,12 @@ pub fn add_routes(edit router: http.Router<Text>) {
   router.write("POST /accounts/:id/orders", place_order)
   router.read("GET /accounts/:id/orders", list_orders)
   router.write("POST /accounts/:id/orders/:order_id/cancel", cancel_order)
+  router.write("POST /accounts/:id/orders/:order_id/dispatch", dispatch_order)
   router.write("POST /accounts/:id/orders/:order_id/deliver", deliver_order)
   router.read("GET /open-orders", list_open_orders)
 }
 
-type Status = open | lapsed | canceled | delivered
+type Status = open | dispatched | lapsed | canceled | delivered
 
 data OrderView is Json {
   id: Text,
@@ -33,6 +34,7 @@ data OrderView is Json {
 fn view(account_id: Str, id: Str, order: Order, current_season: Int) -> OrderView {
   status: Status = match order.outcome {
     :pending => if order.is_open(current_season) { :open } else { :lapsed }
+    :dispatched => :dispatched
     :canceled => :canceled
     :delivered(_) => :delivered
   }
@@ -92,12 +94,14 @@ fn place_order(
 
 spec fn can_settle(state: State, id: Str, order_id: Str, delivered: Int) -> Bool {
   order = state.orders.row((id, order_id)) else return false
-  state.accounts.row(id) is not none and order.is_open(state.season) and delivered <= order.volume
+  state.accounts.row(id) is not none
+    and order.awaits_delivery(state.season)
+    and delivered <= order.volume
 }
 
-fn open_order(state: State, id: Str, order_id: Str) -> Order {
+fn order_awaiting_delivery(state: State, id: Str, order_id: Str) -> Order {
   order = error.found(state.orders.get((id, order_id)))
-  if not order.is_open(state.season) {
+  if not order.awaits_delivery(state.season) {
     fail error.conflict("That order is no longer open.", code: "order_closed")
   }
 
@@ -122,11 +126,31 @@ fn cancel_order(
     claim if succeeds { state.orders.row((id, order_id))?.outcome is some(:canceled) }
 
     var account = access.writer_for(tx).own_account(state, id)
-    var order = open_order(state, id, order_id)
+    var order = order_awaiting_delivery(state, id, order_id)
     account.holding.settle_order(order.volume, delivered: 0)
     order.outcome = :canceled
     state.orders.put((id, order_id), order)
     state.accounts.put(id, account)
+    http.json_of(200, view(id, order_id, order, state.season))
+  })
+}
+
+fn dispatch_order(
+  caller: Staff<Text>,
+  request: Request,
+  id: Str,
+  order_id: Str,
+  _: NoQuery,
+  _: NoBody,
+) -> Response {
+  database.write(request, caller, (state, _) => {
+    claim if succeeds {
+      state.orders.row((id, order_id))?.outcome is some(:dispatched)
+    }
+
+    var order = order_awaiting_delivery(state, id, order_id)
+    order.outcome = :dispatched
+    state.orders.put((id, order_id), order)
     http.json_of(200, view(id, order_id, order, state.season))
   })
 }
@@ -149,7 +173,7 @@ fn deliver_order(
     }
 
     var account = error.found(state.accounts.get(id))
-    var order = open_order(state, id, order_id)
+    var order = order_awaiting_delivery(state, id, order_id)
     if delivery.volume > order.volume {
       fail error.conflict("Only {order.volume} ML was ordered.", code: "more_than_ordered")
     }
@@ -197,7 +221,7 @@ fn orders_reply(state: State, caller: SignedIn<Text>, id: Str, query: PageQuery)
 // The orders that the authority has yet to deliver, oldest first.
 fn list_open_orders(_: Staff<Text>, request: Request, query: PageQuery) -> OrderList {
   database.read(request, state => {
-    rows = state.orders.all_by(it => it.pending).under(state.season)
+    rows = state.orders.all_by(it => it.unsettled).under(state.season)
     page = rows.page(
       query.from,
       query.limit,

@@ -32,7 +32,7 @@ pub State is saved_state.Stored {
     proved require kept_brokers
 
     kept_orders = tx.keeps_rule(
-      "the owner places and cancels orders, and the authority delivers",
+      "the owner places and cancels orders, and the authority dispatches and delivers",
       owners_order(before, after, tx.user_id, by_authority),
     )
     proved require kept_orders
@@ -61,6 +61,12 @@ pub State is saved_state.Stored {
       orders_keep_their_terms(before, after),
     )
     proved require kept_as_ordered
+
+    kept_dispatches = tx.keeps_rule(
+      "only its delivery ends a dispatched order",
+      dispatches_end_in_delivery(before, after),
+    )
+    proved require kept_dispatches
 
     kept_usable = tx.keeps_rule(
       "within a season, usable water leaves only by delivery",
@@ -93,6 +99,7 @@ pub State is saved_state.Stored {
     if not tx.skips_proof {
       proved require if before.is_valid() { is_as_announced and after.is_valid() }
       proved require if before.orders_add_up() { after.orders_add_up() }
+      proved require if before.dispatches_are_current() { after.dispatches_are_current() }
       proved require notices_are_true(before, after)
     }
   }
@@ -117,7 +124,7 @@ fn owners_appoint(before: State, after: State, user_id: Str) -> Bool {
 
 fn owners_order(before: State, after: State, user_id: Str, by_authority: Bool) -> Bool {
   after.orders.all_changes(before.orders, ((id, _), _, now) => {
-    if now?.outcome is some(:delivered(_)) { return by_authority }
+    if now?.outcome is some(:dispatched | :delivered(_)) { return by_authority }
     after.accounts.get(id) is some(account) and account.owner.id == user_id
   })
 }
@@ -148,7 +155,7 @@ fn history_is_fixed(before: State, after: State) -> Bool {
 }
 
 fn deliveries_are_final(before: State, after: State) -> Bool {
-  after.orders.all_old_rows(before.orders, order => order.is_open(before.season))
+  after.orders.all_old_rows(before.orders, order => order.awaits_delivery(before.season))
     and after.accounts.all_changes(before.accounts, (id, was, now) => {
       (some(earlier), some(later)) = (was, now) else return true
       if after.season == before.season {
@@ -166,6 +173,15 @@ fn orders_keep_their_terms(before: State, after: State) -> Bool {
     later = now else return false
     earlier = was else return later.is_open(after.season)
     later == Order { ..earlier, outcome: later.outcome } and later.delivered() <= earlier.volume
+  })
+}
+
+// Its water has left the dam, so if it were canceled or lapsed, that could never be charged.
+fn dispatches_end_in_delivery(before: State, after: State) -> Bool {
+  none_lapse =
+    after.season == before.season or after.orders.count_by(it => it.dispatched, before.season) == 0
+  none_lapse and after.orders.all_changes(before.orders, (_, was, now) => {
+    was?.outcome is not some(:dispatched) or now?.outcome is some(:dispatched | :delivered(_))
   })
 }
 

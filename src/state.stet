@@ -55,7 +55,7 @@ pub AccountIndexes is store.Indexes<Text, Account> {
 pub const max_orders_per_season = 1_000
 
 pub type OrderVolume = Int where 1 <= it <= max_volume
-pub type Outcome = pending | canceled | delivered(Megalitres)
+pub type Outcome = pending | dispatched | canceled | delivered(Megalitres)
 
 pub data Order { season: Int, placed_at: Moment, volume: OrderVolume, outcome: Outcome = :pending }
 
@@ -65,20 +65,27 @@ pub fn Order.is_open(self, current_season: Int) -> Bool {
   @outcome is :pending and @season == current_season
 }
 
+// Whether its water is still set aside, and it can be delivered.
+pub fn Order.awaits_delivery(self, current_season: Int) -> Bool {
+  @outcome is :pending | :dispatched and @season == current_season
+}
+
 pub fn Order.delivered(self) -> Megalitres {
   if @outcome is :delivered(volume) { volume } else { 0 }
 }
 
 pub data OrderIndexes {
   account_season: store.Index<(Text, Int)>,
-  pending: store.Index<(Int, Text)>,
+  unsettled: store.Index<(Int, Text)>,
+  dispatched: store.Index<Int>,
 }
 
 pub OrderIndexes is store.Indexes<(Text, Text), Order> {
   fn add_keys(edit self, key: (Text, Text), order: Order) {
     (account_id, order_id) = key
     @account_season.add((account_id, order.season))
-    if order.outcome is :pending { @pending.add((order.season, order_id)) }
+    if order.outcome is :pending | :dispatched { @unsettled.add((order.season, order_id)) }
+    if order.outcome is :dispatched { @dispatched.add(order.season) }
   }
 }
 

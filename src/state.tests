@@ -109,11 +109,13 @@ fn State.put_order(edit self, id: Str, outcome: Outcome) {
   @orders.put(("farm", id), Order { season: 1, placed_at: Moment.epoch(), volume: 10, outcome })
 }
 
-test "the owner places and cancels orders, and the authority delivers" {
-  rule = "the owner places and cancels orders, and the authority delivers"
+test "the owner places and cancels orders, and the authority dispatches and delivers" {
+  rule = "the owner places and cancels orders, and the authority dispatches and delivers"
   for user in ["ann", "bo", "authority"] {
     expect is_allowed(rule, user, state => state.put_order("new", :pending)) == (user == "ann")
     expect is_allowed(rule, user, state => state.put_order("open", :canceled)) == (user == "ann")
+    expect is_allowed(rule, user, state => state.put_order("open", :dispatched))
+      == (user == "authority")
     expect is_allowed(rule, user, state => state.put_order("open", :delivered(0)))
       == (user == "authority")
   }
@@ -131,6 +133,16 @@ test "delivered water is never taken back" {
     "authority",
     state => state.edit_farm(farm => farm.holding = undelivered),
   )
+}
+
+test "only its delivery ends a dispatched order" {
+  rule = "only its delivery ends a dispatched order"
+  var before = first_season()
+  before.put_order("open", :dispatched)
+  expect is_allowed_in(before, rule, "authority", state => state.put_order("open", :delivered(0)))
+  expect not is_allowed_in(before, rule, "ann", state => state.put_order("open", :canceled))
+  expect not is_allowed_in(before, rule, "ann", state => state.put_order("open", :pending))
+  expect not is_allowed_in(before, rule, "authority", state => state.season += 1)
 }
 
 test "nothing is delivered that the owner didn't order" {
