@@ -2,9 +2,6 @@
 
 ## Open questions
 SPEC.md leaves these open. Each says what the service does until the owner decides otherwise.
-- **When can an order no longer be canceled?** When the authority records its delivery. So the authority
-  should record that as it releases the water, and before it takes a reading or closes the season.
-  If the order is canceled or lapses first, the delivery can't be recorded, and the account keeps the water.
 - **How is a lost or stolen login replaced?** It can't be. No route changes a password or disables a
   login, so an owner who forgets theirs can no longer order from their account. A new `AUTHORITY_PASSWORD`
   has no effect. A new `AUTHORITY_NAME` adds a second authority, and the first keeps its powers.
@@ -23,6 +20,7 @@ SPEC.md leaves these open. Each says what the service does until the owner decid
    carryover limit, and I never gain any.
 7. Only I, my brokers and the authority can see my account, and only I can order from it. The totals in
    notices are an exception, as decided below.
+8. Once my order is dispatched, only its recorded delivery can end it.
 
 ## Decided by the owner
 - The authority's percentage decides what's at risk. That water can't be ordered or sold until the
@@ -49,7 +47,12 @@ SPEC.md leaves these open. Each says what the service does until the owner decid
 - An announcement's `unallocated` is negative if the accounts already hold more than the supply.
 - The carryover limit counts both classes of the closing season's entitlements. Water that's still at
   risk or on order counts as unused, and water that's carried twice evaporates twice.
-- An open order lapses when its season closes.
+- An open order lapses when its season closes. While any order is dispatched, a close or its preview gets
+  409 `deliveries_outstanding`, after its other refusals.
+- A dispatched order stays in `on_order`, and canceling or dispatching it gets 409 `order_dispatched`. One
+  that's canceled, delivered or lapsed gets 409 `order_closed`.
+- An announcement counts dispatched water as still in its account, though it has left the dam. So it
+  allocates less than it could, unless the deliveries are recorded first.
 - An order is delivered once. If less than was ordered is delivered, even none, the rest is free again.
 - Anyone may sign up, and sees no account until they own one or are appointed to it.
 - Accounts and logins are never deleted. To retire an account, set its entitlements to zero.

@@ -74,7 +74,8 @@ The last reply ends with:
 | `POST /seasons/:season/close` | Authority | Carries water over, and starts the next season |
 | `POST /accounts` | Authority | Opens an account, with `name`, `owner` and `entitlements` |
 | `PUT /accounts/:id/entitlements` | Authority | Sets `high` and `low` |
-| `GET /open-orders` | Authority | The orders to deliver, oldest first |
+| `GET /open-orders` | Authority | The open and dispatched orders, oldest first |
+| `POST /accounts/:id/orders/:order_id/dispatch` | Authority | Marks an open order as sent, so that it can't be canceled or lapse |
 | `POST /accounts/:id/orders/:order_id/deliver` | Authority | Records the `volume` that was delivered |
 | `GET /accounts`, `GET /accounts/:id` | Owner, broker, authority | Entitlements, brokers and water |
 | `GET /accounts/:id/orders` | Owner, broker, authority | Its orders, newest first |
@@ -112,17 +113,19 @@ checked against these as it's saved (src/rules.stet).
 - Every entitlement in force yields exactly the announced percentage, rounded down. Within a season, no
   percentage falls, and the accounts are credited just what announcements' notices say.
 - Delivered water is never taken back, and nothing is delivered beyond what the owner ordered.
+- A dispatched order can only become delivered, and its season can't close until it has.
 - Within a season, usable water leaves only by delivery. At-risk water is spilled or made usable only
   with a notice, and the accounts' shares add up to that notice's figure.
 - A close gives every account a statement of what it held. The account starts the next season with
   just what that carries over, and with the entitlements that were waiting.
 - No notice or statement is ever changed or removed.
-- Only the owner places or cancels orders, or picks brokers. Only the authority delivers, opens accounts,
-  sets entitlements or rules, publishes notices or closes a season. An account never changes owner.
+- Only the owner places or cancels orders, or picks brokers. Only the authority dispatches, delivers,
+  opens accounts, sets entitlements or rules, publishes notices or closes a season. An account never
+  changes owner.
 
 **Proved for every route, and never checked at run time** (src/audit.stet):
-- An account's `on_order` is the total of its open orders, and its `delivered` is the total of this
-  season's deliveries.
+- An account's `on_order` is the total of its open and dispatched orders, and its `delivered` is the
+  total of this season's deliveries.
 - An announcement allocates nothing that its reading's supply doesn't cover, and holds back no whole
   percent that it covers before rounding.
 - A spill takes its volume, or all the water at risk if that's less, and takes each megalitre from the
@@ -140,9 +143,10 @@ checked against these as it's saved (src/rules.stet).
 
 **Proved of what's accepted,** once a request has reached the saved data:
 - The owner's order is accepted exactly when that much is free and the account is under its limit of
-  orders, and sets that much aside. An open order can be canceled, or delivered up to its volume.
+  orders, and sets that much aside. An order can be canceled or dispatched exactly when it's open, and
+  delivered up to its volume when it's open or dispatched.
 - An announcement is refused only if there are no rules or no entitlements, and a close only if there are
-  no rules or it names another season.
+  no rules, it names another season or an order is dispatched.
 
 **Where the proofs stop.** They trust the server library to store rows and to say who's calling. They
 don't rule out a panic, which fails that request and saves nothing. That `on_order`, `delivered` and

@@ -118,7 +118,8 @@ pub fn declare_low_spill_risk(edit state: State) -> Event {
 pub fn close_season(edit state: State, season: Int) -> Event {
   spec was = old state
   spec rows = was.accounts.entries()
-  claim succeeds == (season == was.season and was.policy is not none)
+  spec dispatched = was.orders.rows_with(it => it.dispatched, season)
+  claim succeeds == (season == was.season and was.policy is not none and dispatched.size() == 0)
   claim if succeeds { state.season == season + 1 and result is :closing(_) }
   claim if succeeds {
     every id: Text {
@@ -138,6 +139,13 @@ pub fn close_season(edit state: State, season: Int) -> Event {
   }
 
   policy = required_policy(state)
+  if state.orders.count_by(it => it.dispatched, season) > 0 {
+    fail error.conflict(
+      "Record the delivery of every dispatched order first.",
+      code: "deliveries_outstanding",
+    )
+  }
+
   var totals = Closing { over_limit: 0, evaporated: 0, carried: 0, at_risk: 0 }
   for position, (id, account) in state.accounts.all().to_list() {
     invariant every i in 0..position { is_closed(was, state, rows[i].0) }

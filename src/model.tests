@@ -5,8 +5,8 @@ import sim
 import server/scenarios { Reply, TestClient, anonymous }
 import ./policy { Policy }
 import ./scene {
-  announce, deliver, log_in, open_account, order_water, report_spill, set_rules, sign_up,
-  with_server,
+  announce, deliver, dispatch, log_in, open_account, order_water, refusal, report_spill, set_rules,
+  sign_up, with_server,
 }
 
 data Carryover { over_limit: Int, evaporated: Int, carried: Int, at_risk: Int }
@@ -20,6 +20,8 @@ data Statement is Json {
   carryover: Carryover,
 }
 
+data Order { id: Text, volume: Int, is_dispatched: Bool = false }
+
 // The model keeps water in three separate buckets: `free`, `orders` and `at_risk`.
 data Farm {
   path: Text,
@@ -28,7 +30,7 @@ data Farm {
   next: (Int, Int) = (0, 0),
   credited: Int = 0,
   free: Int = 0,
-  orders: List<(Text, Int)> = [],
+  orders: List<Order> = [],
   at_risk: Int = 0,
   stake: Int = 0,  // What was at risk as the season began.
   delivered: Int = 0,
@@ -38,7 +40,7 @@ data Farm {
 
 fn Farm.carried_in(self) -> Int { @statements.first()?.carryover.carried else 0 }
 
-fn Farm.unused(self) -> Int { @free + @at_risk + @orders.sum(order => order.1) }
+fn Farm.unused(self) -> Int { @free + @at_risk + @orders.sum(order => order.volume) }
 
 // The classes that a run issues. With `sparse`, either may empty or fill as the run goes on.
 type Classes = both | only_high | only_low | sparse
@@ -190,6 +192,7 @@ type Step =
   | announce
   | order
   | cancel
+  | dispatch
   | deliver
   | spill
   | release
@@ -203,6 +206,14 @@ fn expect_notice(reply: Reply, season: Int, figures: Figures) {
   expect reply.status() == 201 and reply.int_at("season") == season
   expect figures.map(((name, _)) => (name, reply.int_at("event.{name}"))) == figures
   expect anonymous().get("/notices?limit=1").json_at("notices.0") == reply.body
+}
+
+fn Farm.deliver_newest(edit self, authority: TestClient, at_most: Int) {
+  order = @orders.pop() else return
+  sent = min(at_most, order.volume)
+  expect deliver(authority, @path, order.id, sent).status() == 200
+  @delivered += sent
+  @free += order.volume - sent
 }
 
 fn Model.take_step(edit self, step: Step, authority: TestClient, owner: TestClient) {
@@ -224,24 +235,40 @@ fn Model.take_step(edit self, step: Step, authority: TestClient, owner: TestClie
       expect reply.status() == if volume <= @farms[at].free { 201 } else { 409 }
       if reply.status() == 201 {
         @farms[at].free -= volume
-        @farms[at].orders.push((reply.text_at("id"), volume))
+        @farms[at].orders.push(Order { id: reply.text_at("id"), volume })
       }
     }
     :cancel => {
-      (id, ordered) = @farms[at].orders.pop() else return
-      expect owner.post("{path}/orders/{id}/cancel", "").status() == 200
-      @farms[at].free += ordered
+      order = @farms[at].orders.pop() else return
+      reply = owner.post("{path}/orders/{order.id}/cancel", "")
+      if order.is_dispatched {
+        expect refusal(reply) == (409, "order_dispatched")
+        @farms[at].orders.push(order)
+      } else {
+        expect reply.status() == 200
+        @farms[at].free += order.volume
+      }
     }
-    :deliver => {
-      (id, ordered) = @farms[at].orders.pop() else return
-      sent = min(volume, ordered)
-      expect deliver(authority, path, id, sent).status() == 200
-      @farms[at].delivered += sent
-      @farms[at].free += ordered - sent
+    :dispatch => {
+      order = @farms[at].orders.pop() else return
+      expect dispatch(authority, path, order.id).status()
+        == if order.is_dispatched { 409 } else { 200 }
+      @farms[at].orders.push(Order { ..order, is_dispatched: true })
     }
+    :deliver => @farms[at].deliver_newest(authority, volume)
     :spill => expect_notice(report_spill(authority, volume), season, @spill(volume))
     :release => expect_notice(authority.post("/low-spill-risk", ""), season, @release())
-    :close => expect_notice(authority.post("/seasons/{season}/close", ""), season, @close())
+    :close => {
+      close = authority.new_request("POST", "/seasons/{season}/close", "")
+      for edit farm in @farms {
+        while farm.orders.any(order => order.is_dispatched) {
+          expect refusal(close.send()) == (409, "deliveries_outstanding")
+          farm.deliver_newest(authority, volume)
+        }
+      }
+
+      expect_notice(close.send(), season, @close())
+    }
     :reissue => {
       (high, low) = @some_entitlements()
       body = json.object().put("high", high).put("low", low).finish()
@@ -269,7 +296,7 @@ fn Farm.expect_shown(self, owner: TestClient) {
     ("water.balance", @unused()),
     ("water.at_risk", @at_risk),
     ("water.usable", @unused() - @at_risk),
-    ("water.on_order", @orders.sum(order => order.1)),
+    ("water.on_order", @orders.sum(order => order.volume)),
     ("water.free_to_sell", @free),
   ]
 

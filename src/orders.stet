@@ -92,7 +92,11 @@ fn place_order(
   })
 }
 
-spec fn can_settle(state: State, id: Str, order_id: Str, delivered: Int) -> Bool {
+spec fn is_open(state: State, id: Str, order_id: Str) -> Bool {
+  state.orders.row((id, order_id)) is some(order) and order.is_open(state.season)
+}
+
+spec fn can_deliver(state: State, id: Str, order_id: Str, delivered: Int) -> Bool {
   order = state.orders.row((id, order_id)) else return false
   state.accounts.row(id) is not none
     and order.awaits_delivery(state.season)
@@ -103,6 +107,15 @@ fn order_awaiting_delivery(state: State, id: Str, order_id: Str) -> Order {
   order = error.found(state.orders.get((id, order_id)))
   if not order.awaits_delivery(state.season) {
     fail error.conflict("That order is no longer open.", code: "order_closed")
+  }
+
+  order
+}
+
+fn open_order(state: State, id: Str, order_id: Str) -> Order {
+  order = order_awaiting_delivery(state, id, order_id)
+  if order.outcome is :dispatched {
+    fail error.conflict("That order's water has been sent.", code: "order_dispatched")
   }
 
   order
@@ -121,12 +134,11 @@ fn cancel_order(
       fails refusal and identical(refusal, error.not_found())
     }
 
-    claim succeeds
-      == (is_owned_by(old state, id, tx.user_id) and can_settle(old state, id, order_id, 0))
+    claim succeeds == (is_owned_by(old state, id, tx.user_id) and is_open(old state, id, order_id))
     claim if succeeds { state.orders.row((id, order_id))?.outcome is some(:canceled) }
 
     var account = access.writer_for(tx).own_account(state, id)
-    var order = order_awaiting_delivery(state, id, order_id)
+    var order = open_order(state, id, order_id)
     account.holding.settle_order(order.volume, delivered: 0)
     order.outcome = :canceled
     state.orders.put((id, order_id), order)
@@ -144,11 +156,12 @@ fn dispatch_order(
   _: NoBody,
 ) -> Response {
   database.write(request, caller, (state, _) => {
+    claim succeeds == is_open(old state, id, order_id)
     claim if succeeds {
       state.orders.row((id, order_id))?.outcome is some(:dispatched)
     }
 
-    var order = order_awaiting_delivery(state, id, order_id)
+    var order = open_order(state, id, order_id)
     order.outcome = :dispatched
     state.orders.put((id, order_id), order)
     http.json_of(200, view(id, order_id, order, state.season))
@@ -166,7 +179,7 @@ fn deliver_order(
   delivery: Delivery,
 ) -> Response {
   database.write(request, caller, (state, _) => {
-    claim succeeds == can_settle(old state, id, order_id, delivery.volume)
+    claim succeeds == can_deliver(old state, id, order_id, delivery.volume)
     claim if succeeds {
       state.orders.row((id, order_id))?.outcome is some(:delivered(sent))
         and sent == delivery.volume

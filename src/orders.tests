@@ -25,6 +25,7 @@ test "an order sets water aside until it's canceled" with scenarios {
 
     expect ann.post("{farm}/orders/{id}/cancel", "").text_at("status") == "canceled"
     expect deliver(authority, farm, id, 60).text_at("error") == "order_closed"
+    expect refusal(dispatch(authority, farm, id)) == (409, "order_closed")
     expect order_water(ann, farm, 100).status() == 201
   })
 }
@@ -133,6 +134,23 @@ test "when a delivery races a close, its water is either delivered or carried ov
       ann.get(farm).int_at("water.free_to_sell"),
     )
     expect outcome == (200, "delivered", 60, 40) or outcome == (409, "lapsed", 0, 100)
+  })
+}
+
+test "a dispatch that races a cancellation and a close either stops both or is refused"
+    with scenarios {
+  with_farm(100, (authority, ann, farm) => {
+    id = order_water(ann, farm, 60).text_at("id")
+    statuses = simulate(only: [], () => tasks.map_index(3, i => match i {
+      0 => dispatch(authority, farm, id).status()
+      1 => ann.post("{farm}/orders/{id}/cancel", "").status()
+      else => authority.post("/seasons/1/close", "").status()
+    }))
+
+    outcome = (statuses, ann.get("{farm}/orders").text_at("orders.0.status"))
+    expect outcome is ([200, 409, 409], "dispatched")
+      | ([409, 200, 201], "canceled")
+      | ([409, 409, 201], "lapsed")
   })
 }
 
