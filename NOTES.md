@@ -1,11 +1,5 @@
 # Notes
 
-## Open questions
-SPEC.md leaves these open. Each says what the service does until the owner decides otherwise.
-- **How is a lost or stolen login replaced?** It can't be. No route changes a password or disables a
-  login, so an owner who forgets theirs can no longer order from their account. A new `AUTHORITY_PASSWORD`
-  has no effect. A new `AUTHORITY_NAME` adds a second authority, and the first keeps its powers.
-
 ## Rules that must always hold
 1. Low-reliability entitlements get nothing new until the high-reliability ones in force are fully
    allocated.
@@ -21,6 +15,8 @@ SPEC.md leaves these open. Each says what the service does until the owner decid
 7. Only I, my brokers and the authority can see my account, and only I can order from it. The totals in
    notices are an exception, as decided below.
 8. Once my order is dispatched, only its recorded delivery can end it.
+9. Once a password is replaced or a login is shut out, its old password and tokens stop working, even
+   after a restart.
 
 ## Decided by the owner
 - The authority's percentage decides what's at risk. That water can't be ordered or sold until the
@@ -56,5 +52,9 @@ SPEC.md leaves these open. Each says what the service does until the owner decid
 - An order is delivered once. If less than was ordered is delivered, even none, the rest is free again.
 - Anyone may sign up, and sees no account until they own one or are appointed to it.
 - Accounts and logins are never deleted. To retire an account, set its entitlements to zero.
+- A new password follows the rules for joining, and ends all of that member's sessions. Their accounts,
+  brokers and orders stay as they were.
+- A start that adds an authority shuts out every earlier one for good. A start that adds nobody shuts
+  out nobody.
 - A basin has at most 10,000 accounts. Each has a name of up to 200 characters, at most 20 brokers, and at
   most 1,000 orders in a season, counting canceled ones. No volume that's entered is over 1,000,000,000 ML.
