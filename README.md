@@ -64,6 +64,7 @@ The last reply ends with:
 |-|-|-|
 | `POST /join`, `POST /login` | Anyone | Takes `name` and `password`, and returns a bearer `token` |
 | `POST /logout` | Any member | Ends the session |
+| `POST /password` | Any member | Takes `password` and `new_password`, ends all their sessions and returns a new `token` |
 | `GET /season` | Anyone | The season's number, its percentages and the rules |
 | `GET /notices` | Anyone | What the authority has done to the basin, newest first |
 | `GET /healthz` | Anyone | A readiness check |
@@ -86,8 +87,8 @@ The last reply ends with:
 | `DELETE /accounts/:id/brokers/:broker_id` | Owner | Dismisses a broker |
 
 An announcement, a spill, a declaration and a close can't be undone, so each takes `?preview=true`,
-which shows its notice and saves nothing. A change to the basin gets 400 if its query or body has
-anything that its route doesn't take, such as a misspelled `preview`.
+which shows its notice and saves nothing. A change to the basin or to a password gets 400 if its query
+or body has anything that its route doesn't take, such as a misspelled `preview`.
 
 Send an `idempotency-key` header with every change, and a retry within a day won't repeat it. Without
 one, a retry is a new request. An announcement that's sent again after a delivery, for example, is

@@ -33,6 +33,8 @@ fn with_basin(play: fn()) {
   })
 }
 
+const password_change = `{"password":"a long password","new_password":"another long password"}`
+
 // Gives an irrigator brokers and orders, and so sends a request that works to each route that needs
 // one.
 fn set_up_customer(name: Str) -> Customer {
@@ -40,7 +42,7 @@ fn set_up_customer(name: Str) -> Customer {
   (broker, leaver) = (sign_up("{name}-broker"), sign_up("{name}-leaver"))
   account = "/accounts/{owner.get("/accounts").text_at("accounts.0.id")}"
 
-  _ = sign_up("{name}-former")
+  expect sign_up("{name}-former").post("/password", password_change).status() == 200
   former_id = appoint(owner, account, "{name}-former").text_at("brokers.0.id")
   expect owner.delete("{account}/brokers/{former_id}").status() == 204
   leaver_id = appoint(owner, account, "{name}-leaver").text_at("brokers.0.id")
@@ -88,6 +90,9 @@ test "an outsider can't tell what happens in an account" with scenarios {
   two_worlds.run(with_server, worlds => {
     (authority, ann, bo, bea) = (log_in("authority"), sign_up("ann"), sign_up("bo"), sign_up("bea"))
     _ = sign_up("cy")
+    for outsider in [bo, bea] {
+      _ = outsider.post("/password", `{"password":"a wrong password","new_password":"never saved"}`)
+    }
 
     // Ann's rows lie between Bo's, so that a page or a cursor that strays reaches them.
     farms = ["bo", "ann", "bo"].map(owner => open_account(authority, owner, 100))
@@ -113,7 +118,8 @@ test "an outsider can't tell what happens in an account" with scenarios {
   })
 }
 
-// A request that works for each route that changes the basin, in an order in which they all do.
+// A request that works for each route that changes the basin or a password, in an order in which
+// they all do.
 fn valid_writes() -> List<(Text, Call)> {
   (authority, ann, _) = (log_in("authority"), sign_up("ann"), sign_up("bea"))
   farm = open_account(authority, "ann", 100)
@@ -149,6 +155,7 @@ fn valid_writes() -> List<(Text, Call)> {
     ("/spills", authority.new_request("POST", "/spills", volume)),
     ("/low-spill-risk", authority.new_request("POST", "/low-spill-risk", "")),
     ("/seasons/:season/close", authority.new_request("POST", "/seasons/1/close", "")),
+    ("/password", ann.new_request("POST", "/password", password_change)),
   ]
 }
 

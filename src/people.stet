@@ -1,8 +1,11 @@
-// Signing up, logging in and logging out. Nobody can delete their login, since the register of
-// accounts has to keep saying who owns each one.
+// Signing up, logging in and out, and replacing a login. Nobody can delete theirs, since the
+// register of accounts has to keep saying who owns each one.
+import json { Json }
+import server/account { Password }
 import server/http { Anyone, NoLimit, Request, Response, SignedIn }
 import server/members
 import server/verbs { Verbs }
+import ./inputs { NoQuery }
 import ./state { database }
 
 pub fn add_routes(edit router: http.Router<Text>) {
@@ -12,6 +15,7 @@ pub fn add_routes(edit router: http.Router<Text>) {
   router.with(members.slow, group => {
     group.write("POST /join", join)
     group.write("POST /login", log_in)
+    group.write("POST /password", change_password)
   })
 }
 
@@ -25,4 +29,22 @@ fn log_in(_: Anyone<NoLimit>, request: Request) -> Response {
 
 fn log_out(caller: SignedIn<Text>, request: Request) -> Response {
   members.log_out(request, caller, database)
+}
+
+data PasswordChange is Json { password: Password, new_password: Password }
+
+fn change_password(
+  caller: SignedIn<Text>,
+  request: Request,
+  _: NoQuery,
+  change: PasswordChange,
+) -> Response {
+  members.new_password(
+    request,
+    caller,
+    change.password,
+    change.new_password,
+    database,
+    (_, member) => member.to_response(),
+  )
 }
