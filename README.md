@@ -68,6 +68,7 @@ The last reply ends with:
 | `GET /season` | Anyone | The season's number, its percentages and the rules |
 | `GET /notices` | Anyone | What the authority has done to the basin, newest first |
 | `GET /healthz` | Anyone | A readiness check |
+| `POST /password-resets` | Authority | Gives the member with this `name` a `new_password`, and ends their sessions |
 | `PUT /rules` | Authority | Sets all five rules |
 | `POST /announcements` | Authority | Allocates from `storage` and `inflows` |
 | `POST /spills` | Authority | Records a spill's `volume` |
@@ -85,6 +86,9 @@ The last reply ends with:
 | `POST /accounts/:id/orders/:order_id/cancel` | Owner | Cancels an open order |
 | `POST /accounts/:id/brokers` | Owner | Lets the member with this `name` see the account |
 | `DELETE /accounts/:id/brokers/:broker_id` | Owner | Dismisses a broker |
+
+A reset trusts the authority not to sign in as that member, since it knows the new password. The member
+should change it straight away. An authority's own password can't be reset, and that gets 403.
 
 An announcement, a spill, a declaration and a close can't be undone, so each takes `?preview=true`,
 which shows its notice and saves nothing. A change to the basin or to a password gets 400 if its query

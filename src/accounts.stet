@@ -2,14 +2,14 @@
 import error
 import json { Json }
 import server/http { Created, Reply, Request, Response, SignedIn, Staff }
-import server/saved_state { Tx }
 import server/verbs { Verbs }
 import ./access { is_shown_to }
 import ./carryover { Carryover }
 import ./holding { Holding, Statement }
 import ./inputs { NoBody, NoQuery }
 import ./paging { PageQuery }
-import ./state { Account, AccountName, Person, State, database, max_accounts, max_brokers }
+import ./people { person_named }
+import ./state { Account, AccountName, State, database, max_accounts, max_brokers }
 import ./water { Entitlements }
 
 pub fn add_routes(edit router: http.Router<Text>) {
@@ -69,12 +69,6 @@ fn view(id: Str, account: Account) -> AccountView {
       free_to_sell: holding.free_to_sell(),
     },
   }
-}
-
-fn person_named(tx: Tx, name: Str) -> Person {
-  member = tx.members.by_name(name)
-    else fail error.new(422, "Nobody has signed up by that name.", code: "unknown_member")
-  Person { id: member.id, name: member.name }
 }
 
 data NewAccount is Json { name: AccountName, owner: Text, entitlements: Entitlements }

@@ -12,7 +12,7 @@ import ./fixtures { lossless }
 import ./policy { Policy }
 import ./scene {
   announce, appoint, deliver, dispatch, log_in, new_account, open_account, order_water,
-  report_spill, set_rules, sign_up, with_server,
+  report_spill, reset, set_rules, sign_up, with_server,
 }
 
 // Runs a scene in a basin's second season. Every irrigator's account is opened here, since one
@@ -43,6 +43,7 @@ fn set_up_customer(name: Str) -> Customer {
   account = "/accounts/{owner.get("/accounts").text_at("accounts.0.id")}"
 
   expect sign_up("{name}-former").post("/password", password_change).status() == 200
+  expect reset(authority, "{name}-former", "a long password").status() == 200
   former_id = appoint(owner, account, "{name}-former").text_at("brokers.0.id")
   expect owner.delete("{account}/brokers/{former_id}").status() == 204
   leaver_id = appoint(owner, account, "{name}-leaver").text_at("brokers.0.id")
@@ -59,7 +60,7 @@ fn set_up_customer(name: Str) -> Customer {
     staff_only: [
       "POST /accounts", "/accounts/:id/entitlements", "/accounts/:id/orders/:order_id/deliver",
       "/accounts/:id/orders/:order_id/dispatch", "/open-orders", "/rules", "/announcements",
-      "/spills", "/low-spill-risk", "/seasons/*",
+      "/spills", "/low-spill-risk", "/seasons/*", "/password-resets",
     ],
     refused: [(broker, "POST PUT DELETE /accounts/*")],
     leavers: [(leaver, owner.new_request("DELETE", "{account}/brokers/{leaver_id}", ""))],
@@ -156,6 +157,14 @@ fn valid_writes() -> List<(Text, Call)> {
     ("/low-spill-risk", authority.new_request("POST", "/low-spill-risk", "")),
     ("/seasons/:season/close", authority.new_request("POST", "/seasons/1/close", "")),
     ("/password", ann.new_request("POST", "/password", password_change)),
+    (
+      "/password-resets",
+      authority.new_request(
+        "POST",
+        "/password-resets",
+        `{"name":"bea","new_password":"another long password"}`,
+      ),
+    ),
   ]
 }
 

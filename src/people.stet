@@ -1,12 +1,15 @@
 // Signing up, logging in and out, and replacing a login. Nobody can delete theirs, since the
 // register of accounts has to keep saying who owns each one.
+import error
 import json { Json }
+import unicode
 import server/account { Password }
-import server/http { Anyone, NoLimit, Request, Response, SignedIn }
+import server/http { Anyone, NoLimit, Request, Response, SignedIn, Staff }
 import server/members
+import server/saved_state { Tx }
 import server/verbs { Verbs }
 import ./inputs { NoQuery }
-import ./state { database }
+import ./state { Person, database }
 
 pub fn add_routes(edit router: http.Router<Text>) {
   router.write("POST /logout", log_out)
@@ -16,6 +19,7 @@ pub fn add_routes(edit router: http.Router<Text>) {
     group.write("POST /join", join)
     group.write("POST /login", log_in)
     group.write("POST /password", change_password)
+    group.write("POST /password-resets", reset_password)
   })
 }
 
@@ -31,7 +35,14 @@ fn log_out(caller: SignedIn<Text>, request: Request) -> Response {
   members.log_out(request, caller, database)
 }
 
-data PasswordChange is Json { password: Password, new_password: Password }
+// This is the one rule for joining that server/members doesn't also apply to a new password.
+fn refuse_name_as_password(name: Str, password: Str) {
+  if unicode.lower(password) == unicode.lower(name) {
+    fail error.bad_request("The password can't be the member's name.", code: "bad_password")
+  }
+}
+
+data PasswordChange is Json { password: Password, new_password: Text }
 
 fn change_password(
   caller: SignedIn<Text>,
@@ -39,12 +50,35 @@ fn change_password(
   _: NoQuery,
   change: PasswordChange,
 ) -> Response {
-  members.new_password(
-    request,
-    caller,
-    change.password,
-    change.new_password,
-    database,
-    (_, member) => member.to_response(),
-  )
+  new_password = Password(change.new_password)
+  members.new_password(request, caller, change.password, new_password, database, (_, member) => {
+    refuse_name_as_password(member.name, change.new_password)
+    member.to_response()
+  })
+}
+
+pub fn person_named(tx: Tx, name: Str) -> Person {
+  member = tx.members.by_name(name)
+    else fail error.new(422, "Nobody has signed up by that name.", code: "unknown_member")
+  Person { id: member.id, name: member.name }
+}
+
+data PasswordReset is Json { name: Text, new_password: Text }
+data ResetView is Json { id: Text, name: Text }
+
+fn reset_password(
+  caller: Staff<Text>,
+  request: Request,
+  _: NoQuery,
+  reset: PasswordReset,
+) -> Response {
+  hash = members.hash_password(reset.new_password, database)
+  database.write(request, caller, (_, tx) => {
+    Person { id, name } = person_named(tx, reset.name)
+    refuse_name_as_password(name, reset.new_password)
+
+    // `as_staff` only covers lower roles, so an authority's name gets 403.
+    members.set_password(edit tx, id, hash, members.as_staff(caller), database)
+    http.json_of(200, ResetView { id, name })
+  })
 }

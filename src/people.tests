@@ -1,12 +1,24 @@
 import tasks
-import server/scenarios { Reply, TestClient, anonymous, as_user, power_loss, start }
-import ./scene { sign_up, with_server }
+import server/scenarios {
+  Reply, TestClient, anonymous, as_user, count_writes_containing, power_loss, start,
+}
+import ./scene {
+  announce, appoint, open_account, order_water, refusal, reset, set_rules, sign_up, with_server,
+}
 
 const first_password = "a long password"
 const second_password = "another long password"
 
+fn login_body(name: Str, password: Str) -> Text {
+  json.object().put("name", name).put("password", password).finish()
+}
+
+fn try_join(name: Str, password: Str) -> Reply {
+  anonymous().post("/join", login_body(name, password))
+}
+
 fn try_login(name: Str, password: Str) -> Reply {
-  anonymous().post("/login", json.object().put("name", name).put("password", password).finish())
+  anonymous().post("/login", login_body(name, password))
 }
 
 fn change(member: TestClient, password: Str, new_password: Str, query: Str = "") -> Reply {
@@ -58,5 +70,89 @@ test "of two changes of one password at once, only one happens" with scenarios {
       expect try_login("ann", "{second_password} {i}").status()
         == if reply.status() == 200 { 200 } else { 401 }
     }
+  })
+}
+
+test "the authority resets a member's password, and they keep all that they had" with scenarios {
+  with_server(() => {
+    (authority, ann, bob) = (scene.log_in("authority"), sign_up("ann"), sign_up("bob"))
+    farm = open_account(authority, "ann", 100)
+    set_rules(authority)
+    _ = announce(authority, 100)
+    expect appoint(ann, farm, "bob").status() == 200 and order_water(ann, farm, 5).status() == 201
+    pages: List<Text> = [farm, "{farm}/orders"]
+    before = pages.map(page => ann.get(page).body)
+
+    expect reset(bob, "ann", second_password).status() == 403
+    expect refusal(reset(authority, "nobody", second_password)) == (422, "unknown_member")
+    expect reset(authority, "authority", second_password).status() == 403
+    expect token_status(ann) == 200
+
+    done = reset(authority, "ann", second_password)
+    expect done.status() == 200 and not done.contains("token")
+    before_and_after_a_restart(() => {
+      expect [ann, bob, authority].map(token_status) == [401, 200, 200]
+      expect try_login("ann", first_password).status() == 401
+    })
+
+    returned = as_user("ann").with_login(try_login("ann", second_password))
+    expect pages.map(page => returned.get(page).body) == before
+    expect order_water(returned, farm, 5).status() == 201
+    expect count_writes_containing(second_password) == 0
+  })
+}
+
+test "a new password is accepted just when it would be for joining" with scenarios {
+  password: Text = each(
+    "",
+    "seven 7",
+    "eight 88",
+    "password",
+    "        ",
+    " cafe\u{301} ﬁne ",
+    "a nul \u{0} inside",
+    "🌾".repeat(7),
+    "🌾💧".repeat(512),
+    "🌾💧".repeat(512) + "!",
+  )
+  with_server(() => {
+    (authority, bo, _) = (scene.log_in("authority"), sign_up("bo"), sign_up("cy"))
+    joined = try_join("ann", password).status()
+    statuses = [
+      change(bo, first_password, password).status(),
+      reset(authority, "cy", password).status(),
+    ]
+    expect (joined, statuses) is (200, [200, 200]) | (400, [400, 400])
+    for name in ["bo", "cy"] {
+      expect try_login(name, if joined == 200 { password } else { first_password }).status() == 200
+    }
+  })
+}
+
+test "a member's name can't be their password, in either case" with scenarios {
+  (name, password) =
+    each(("annabelle", "annabelle"), ("Annabelle", "aNNABELLE"), ("éléonore", "ÉLÉONORE"))
+  with_server(() => {
+    joined = try_join(name, password)
+    (authority, member) = (scene.log_in("authority"), sign_up(name))
+    replies = [joined, change(member, first_password, password), reset(authority, name, password)]
+    expect replies.all(reply => refusal(reply) == (400, "bad_password"))
+    expect token_status(member) == 200 and try_login(name, first_password).status() == 200
+  })
+}
+
+test "a thief who races a reset is left with no way in" with scenarios {
+  with_server(() => {
+    (authority, thief) = (scene.log_in("authority"), sign_up("ann"))
+    replies = simulate(only: [], () => tasks.map_index(3, i => match i {
+      0 => reset(authority, "ann", second_password)
+      1 => change(thief, first_password, "the thief's password")
+      else => try_login("ann", first_password)
+    }))
+
+    expect replies[0].status() == 200 and try_login("ann", second_password).status() == 200
+    expect replies[1..].all(
+      reply => reply.status() != 200 or token_status(as_user("thief").with_login(reply)) == 401
+    )
   })
 }

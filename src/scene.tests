@@ -67,3 +67,8 @@ pub fn report_spill(authority: TestClient, volume: Int) -> Reply {
 }
 
 pub fn refusal(reply: Reply) -> (Int, Text) { (reply.status(), reply.text_at("error")) }
+
+pub fn reset(authority: TestClient, name: Str, new_password: Str) -> Reply {
+  body = json.object().put("name", name).put("new_password", new_password).finish()
+  authority.post("/password-resets", body)
+}
