@@ -12,6 +12,10 @@ in whole megalitres (ML), and every percentage is a whole number from 0 to 100.
 The two settings create the authority's login on the first start. The server listens on `HOST` and
 `PORT` (127.0.0.1:8080), and saves its data in the folder `DATA` (data/).
 
+If the authority's login is lost or stolen, start with an `AUTHORITY_NAME` that nobody has had. That adds
+a new authority, and shuts out every earlier one for good. If the name is taken or the password is
+refused, the server starts with its logins as they were, so check that the new one works.
+
 In this example, Ann is allocated 81% of her entitlement and uses 210 ML. She carries the rest over,
 and loses 100 ML of it in a spill.
 

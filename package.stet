@@ -8,3 +8,5 @@ limits src/main.stet
   may edit ($DATA or data) including $MORE_DATA
   // No route may opt out of the proofs of the rules in src/rules.stet.
   nobody may use saved_state.Tx.skip_proof
+  // A login that's shut out stays so.
+  nobody may use members.enable

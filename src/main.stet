@@ -52,7 +52,7 @@ fn main() {
   // Check the settings first, since opening the data may upgrade it, and that can't be undone.
   http_config.validate(host)
   with saved_state.Store = database.open() {
-    members.add_admin_from_env("AUTHORITY_NAME", "AUTHORITY_PASSWORD", database, authority_role)
+    people.appoint_authority()
     cores.each(config.core_count(port), _ => {
       http.serve(
         host,

@@ -6,10 +6,10 @@ import unicode
 import server/account { Password }
 import server/http { Anyone, NoLimit, Request, Response, SignedIn, Staff }
 import server/members
-import server/saved_state { Tx }
+import server/saved_state { Draft, Tx }
 import server/verbs { Verbs }
 import ./inputs { NoQuery }
-import ./state { Person, database }
+import ./state { Person, authority_role, database }
 
 pub fn add_routes(edit router: http.Router<Text>) {
   router.write("POST /logout", log_out)
@@ -21,6 +21,24 @@ pub fn add_routes(edit router: http.Router<Text>) {
     group.write("POST /password", change_password)
     group.write("POST /password-resets", reset_password)
   })
+}
+
+// Adds the authority that the settings name, if that name is new, and in the same change shuts out
+// every earlier one. They keep their role, so that a reset still refuses their names.
+pub fn appoint_authority() {
+  members.add_admin_from_env_with(
+    "AUTHORITY_NAME",
+    "AUTHORITY_PASSWORD",
+    database,
+    authority_role,
+    (Draft { tx, .. }, added) => {
+      for member in tx.members.list().items {
+        if member.role >= authority_role and member.id != added.id {
+          members.disable(edit tx, member.id, members.allowed_by_app(), database)
+        }
+      }
+    },
+  )
 }
 
 fn join(_: Anyone<NoLimit>, request: Request) -> Response {

@@ -2,6 +2,7 @@ import tasks
 import server/scenarios {
   Reply, TestClient, anonymous, as_user, count_writes_containing, power_loss, start,
 }
+import ./fixtures { lossless }
 import ./scene {
   announce, appoint, open_account, order_water, refusal, reset, set_rules, sign_up, with_server,
 }
@@ -154,5 +155,49 @@ test "a thief who races a reset is left with no way in" with scenarios {
     expect replies[1..].all(
       reply => reply.status() != 200 or token_status(as_user("thief").with_login(reply)) == 401
     )
+  })
+}
+
+test "a start that adds an authority shuts out the earlier one for good" with scenarios {
+  with_server(() => {
+    (first, ann) = (scene.log_in("authority"), sign_up("ann"))
+    start(["AUTHORITY_NAME=ann"])
+    set_rules(first)
+    expect ann.put("/rules", json.encode(lossless)).status() == 403
+
+    start(["AUTHORITY_NAME=authority2"])
+    second = scene.log_in("authority2")
+    for name in ["authority", "Authority", "AUTHORITY2", "authority2"] {
+      set_rules(second)
+      expect reset(second, "authority", first_password).status() == 403
+      expect [first, ann].map(token_status) == [401, 200]
+      expect refusal(try_login("authority", first_password)) == (403, "shut_out")
+      power_loss()
+      start(["AUTHORITY_NAME={name}"])
+    }
+
+    start(["AUTHORITY_NAME=authority3"])
+    expect [first, second, scene.log_in("authority3")].map(token_status) == [401, 401, 200]
+  })
+}
+
+test "a start that adds nobody shuts out nobody" with scenarios {
+  (name, password) =
+    each(("authority", second_password), ("authority2", "x"), ("authority2", ""), ("", ""))
+  with_server(() => {
+    authority = scene.log_in("authority")
+    start(["AUTHORITY_NAME={name}", "AUTHORITY_PASSWORD={password}"])
+    set_rules(authority)
+    expect try_login("authority", first_password).status() == 200
+  })
+}
+
+test "whatever fails as an authority is replaced, just one of the two works" with scenarios {
+  set_time_limit(5m)
+  with_server(() => {
+    first = scene.log_in("authority")
+    simulate(() => start(["AUTHORITY_NAME=authority2"]))
+    outcome = (token_status(first), try_login("authority2", first_password).status())
+    expect outcome is (401, 200) | (200, 401)
   })
 }
