@@ -93,10 +93,10 @@ fn reset_password(
   hash = members.hash_password(reset.new_password, database)
   database.write(request, caller, (_, tx) => {
     Person { id, name } = person_named(tx, reset.name)
-    refuse_name_as_password(name, reset.new_password)
 
     // `as_staff` only covers lower roles, so an authority's name gets 403.
     members.set_password(edit tx, id, hash, members.as_staff(caller), database)
+    refuse_name_as_password(name, reset.new_password)
     http.json_of(200, ResetView { id, name })
   })
 }

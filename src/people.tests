@@ -87,6 +87,7 @@ test "the authority resets a member's password, and they keep all that they had"
     expect reset(bob, "ann", second_password).status() == 403
     expect refusal(reset(authority, "nobody", second_password)) == (422, "unknown_member")
     expect reset(authority, "authority", second_password).status() == 403
+    expect reset(authority, "Authority", "authority").status() == 403
     expect token_status(ann) == 200
 
     done = reset(authority, "ann", second_password)
