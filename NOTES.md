@@ -1,5 +1,13 @@
 # Notes
 
+## Open questions
+Each says what the service does until the owner decides otherwise.
+- **Should an announcement allow for dispatched water?** It doesn't. That water has left the storage but
+  is still in its account, so it's subtracted twice, and less is allocated than could be. Record the
+  deliveries before taking a reading, or announce again afterwards.
+- **May an authority's login own an account?** It may. But an account keeps its owner, so once that login
+  is shut out, nobody can order from the account or change its brokers.
+
 ## Rules that must always hold
 1. Low-reliability entitlements get nothing new until the high-reliability ones in force are fully
    allocated.
@@ -47,14 +55,14 @@
   409 `deliveries_outstanding`, after its other refusals.
 - A dispatched order stays in `on_order`, and canceling or dispatching it gets 409 `order_dispatched`. One
   that's canceled, delivered or lapsed gets 409 `order_closed`.
-- An announcement counts dispatched water as still in its account, though it has left the dam. So it
-  allocates less than it could, unless the deliveries are recorded first.
 - An order is delivered once. If less than was ordered is delivered, even none, the rest is free again.
 - Anyone may sign up, and sees no account until they own one or are appointed to it.
 - Accounts and logins are never deleted. To retire an account, set its entitlements to zero.
 - A new password follows the rules for joining, and ends all of that member's sessions. Their accounts,
   brokers and orders stay as they were.
-- A start that adds an authority shuts out every earlier one for good. A start that adds nobody shuts
-  out nobody.
+- A start that adds an authority shuts out every earlier one for good, and their logins get 403
+  `shut_out`. A start that adds nobody shuts out nobody.
+- The two password routes take only JSON. A reset that repeats its idempotency key gets 409
+  `already_done`, and a repeated change of password gets 401, since its token has ended.
 - A basin has at most 10,000 accounts. Each has a name of up to 200 characters, at most 20 brokers, and at
   most 1,000 orders in a season, counting canceled ones. No volume that's entered is over 1,000,000,000 ML.

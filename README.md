@@ -139,8 +139,9 @@ checked against these as it's saved (src/rules.stet).
   percent that it covers before rounding.
 - A spill takes its volume, or all the water at risk if that's less, and takes each megalitre from the
   account that the method above names.
-- A season starts even, and a spill keeps an even season so: each account's total loss is less than 1 ML
-  from its exact share. A season that an earlier version left uneven has no such bound.
+- A season in which nothing has spilled is even, and every spill keeps an even season so: each account's
+  total loss is less than 1 ML from its exact share. One that an earlier version left uneven has no such
+  bound.
 - The totals in each notice are those of the accounts or statements that were saved with it.
 
 **Proved of who sees an account:**
@@ -160,11 +161,16 @@ checked against these as it's saved (src/rules.stet).
 **Where the proofs stop.** They trust the server library to store rows and to say who's calling. They
 don't rule out a panic, which fails that request and saves nothing. That `on_order`, `delivered` and
 the allocations are right is proved of a new basin, and of each change from a basin where they're
-right. Nothing audits the data that an earlier version saved.
+right. Nothing audits the data that an earlier version saved. The proofs about spills take a stake to be
+`at_risk + spilled`. By the rules above, that's what was at risk as the season began, until a declaration
+leaves nothing to spill, and only a spill changes `spilled`. No one proof joins those steps, so a whole
+season's bound is also tested.
 
 **Only tested:**
 - That the account which a spill treats as older is the one that was opened first.
 - How the limits on accounts, brokers and orders are counted.
+- That a replaced password or a shut-out login stops working, along with its tokens, and who may
+  replace one.
 - Reading requests, including retries and refusing what a route doesn't take.
 - Which figure goes in which field of a reply, and that a list is complete and in order.
 - That opening an account, and setting rules, entitlements or brokers, saves what was sent. That the
