@@ -76,18 +76,7 @@ proof fn stopping_takes_in_turn(
       }
     }
   } by {
-    what_is_taken(totals, was[j], level + 1, losses[j] + 1)
     levels_order_megalitres(now[i], now[j], level, i <= j)
-  }
-}
-
-// A holding's nth megalitre is taken once its level is reached, unless the holding had its share.
-proof fn what_is_taken(totals: Totals, holding: Holding, level: Int, nth: Int) {
-  require level >= 0
-  claim if nth > holding.spilled {
-    (nth <= exact_loss_at(totals, holding, level))
-      == (nth * top_level <= holding.stake() * level
-        and (nth - 1) * totals.stake < holding.stake() * totals.spilled)
   }
 }
 
