@@ -2,11 +2,10 @@
 
 ## Open questions
 Each says what the service does until the owner decides otherwise.
-- **Should an announcement allow for dispatched water?** It doesn't. That water has left the storage but
-  is still in its account, so it's subtracted twice, and less is allocated than could be. Record the
-  deliveries before taking a reading, or announce again afterwards.
-- **May an authority's login own an account?** It may. But an account keeps its owner, so once that login
-  is shut out, nobody can order from the account or change its brokers.
+- **Should the market show a sale between one person's accounts?** It does, like any other. So someone
+  can post a price that nobody paid, unless the authority refuses the sale.
+- **May the authority approve a sale of an account that it already owns?** It may, since existing accounts
+  stay as they are, and nobody else could approve it.
 
 ## Rules that must always hold
 1. Low-reliability entitlements get nothing new until the high-reliability ones in force are fully
@@ -17,14 +16,19 @@ Each says what the service does until the owner decides otherwise.
    never gives any back. After every spill, my total loss this season is less than 1 ML from my exact
    share, unless an earlier version shared some of that season's spills.
 4. Water that's been delivered to me is never taken back, and none is delivered that I didn't order.
-5. Nobody can order water that they don't have, or that's at risk or already on order.
-6. When a season closes, every megalitre that I haven't used is carried over, evaporated or over the
-   carryover limit, and I never gain any.
+5. Nobody can offer or order water that they don't have, or that's at risk, on order or on offer.
+6. When a season closes, every megalitre that I haven't used or sold is carried over, evaporated or over
+   the carryover limit, and I never gain any.
 7. Only I, my brokers and the authority can see my account, and only I can order from it. The totals in
    notices are an exception, as decided below.
 8. Once my order is dispatched, only its recorded delivery can end it.
 9. Once a password is replaced or a login is shut out, its old password and tokens stop working, even
    after a restart.
+10. A sale never makes or loses water. The buyer gains exactly what the seller gives up, at the same
+    moment, and only once.
+11. Water is sold only on terms that both owners agreed and the authority approved. Within a season, my
+    usable water leaves only by delivery or by such a sale.
+12. A sale shows the other side nothing of my account but its id, and the market names neither account.
 
 ## Decided by the owner
 - The authority's percentage decides what's at risk. That water can't be ordered or sold until the
@@ -37,8 +41,10 @@ Each says what the service does until the owner decides otherwise.
   water, and two announcements show how much was delivered between them.
 - Names aren't verified, and an account keeps its owner. Two names can look alike, so confirm one with
   its holder before you name them as an owner or a broker.
-- Sales belong in this service, in a later ticket. Until then nothing moves water between accounts, so
-  water that's sold elsewhere still shows in the seller's account.
+- An announcement counts dispatched water as still in its account, since a short delivery frees the rest.
+  That water has also left the storage, so record deliveries before taking a reading.
+- The authority approves sales, so it shouldn't own accounts. Opening one for any authority's login, even
+  a shut-out one, gets 422 `owner_is_authority`. Accounts that one already owns stay as they are.
 
 ## Other rules
 - Seasons are numbered from 1, and end when the authority closes them, not on a date.
@@ -50,12 +56,21 @@ Each says what the service does until the owner decides otherwise.
   refused if nobody holds either class.
 - An announcement's `unallocated` is negative if the accounts already hold more than the supply.
 - The carryover limit counts both classes of the closing season's entitlements. Water that's still at
-  risk or on order counts as unused, and water that's carried twice evaporates twice.
+  risk, on order or on offer counts as unused, and water that's carried twice evaporates twice. Bought
+  water falls under the buyer's own limit.
 - An open order lapses when its season closes. While any order is dispatched, a close or its preview gets
   409 `deliveries_outstanding`, after its other refusals.
 - A dispatched order stays in `on_order`, and canceling or dispatching it gets 409 `order_dispatched`. One
   that's canceled, delivered or lapsed gets 409 `order_closed`.
 - An order is delivered once. If less than was ordered is delivered, even none, the rest is free again.
+- An owner's offer is refused with 422 `bad_buyer` for an unknown account or the selling one, then 409
+  `too_many_sales`, and then 409 `not_enough_water`. One person may own both accounts.
+- On an owner's step in a sale, a member who sees neither account gets 404, and any other wrong caller 403
+  `not_owner`. After the caller is checked, a step that doesn't fit the sale gets 409 `wrong_status`.
+- An approval that would take the buyer's `bought` over 1,000,000,000 ML gets 409 `too_much_water`, even if
+  they've resold it. The sale stays accepted, and its water on offer, until it's refused or lapses.
+- Offered and accepted sales lapse when their season closes.
+- A sale changes no entitlement, allocation, at-risk water or share of a spill, and no announcement's result.
 - Anyone may sign up, and sees no account until they own one or are appointed to it.
 - Accounts and logins are never deleted. To retire an account, set its entitlements to zero.
 - A new password follows the rules for joining, and ends all of that member's sessions. Their accounts,
@@ -65,4 +80,5 @@ Each says what the service does until the owner decides otherwise.
 - The two password routes take only JSON. A reset that repeats its idempotency key gets 409
   `already_done`, and a repeated change of password gets 401, since its token has ended.
 - A basin has at most 10,000 accounts. Each has a name of up to 200 characters, at most 20 brokers, and at
-  most 1,000 orders in a season, counting canceled ones. No volume that's entered is over 1,000,000,000 ML.
+  most 1,000 orders and 1,000 offers of its own in a season, however they ended. No volume that's entered
+  is over 1,000,000,000 ML, and a price is 0 to 100,000 whole dollars per ML.
