@@ -8,7 +8,7 @@ import ./carryover { Carryover }
 import ./holding { Holding, Statement }
 import ./inputs { NoBody, NoQuery }
 import ./paging { PageQuery }
-import ./people { person_named }
+import ./people { owner_named, person_named }
 import ./state { Account, AccountName, State, database, max_accounts, max_brokers }
 import ./water { Entitlements }
 
@@ -86,7 +86,7 @@ fn open(caller: Staff<Text>, request: Request, _: NoQuery, new: NewAccount) -> R
     holding.set_entitlements(new.entitlements, state.announced)
 
     id = tx.new_id()
-    account = Account { name: new.name, owner: person_named(tx, new.owner), holding }
+    account = Account { name: new.name, owner: owner_named(tx, new.owner), holding }
 
     state.accounts.insert(id, account)
     Created(view(id, account)).respond()

@@ -1,6 +1,6 @@
-import server/scenarios { anonymous }
+import server/scenarios { anonymous, start }
 import ./scene {
-  announce, appoint, log_in, new_account, open_account, order_water, set_rules, sign_up,
+  announce, appoint, log_in, new_account, open_account, order_water, refusal, set_rules, sign_up,
   with_server,
 }
 
@@ -15,6 +15,19 @@ test "only the authority opens an account, and only for someone who has signed u
     expect opened.status() == 201 and opened.text_at("owner") == "ann"
     expect opened.json_at("entitlements") == `{"high":100,"low":50}`
     expect authority.post("/accounts", new_account("bo", 1, 1)).text_at("error") == "unknown_member"
+  })
+}
+
+test "no account is opened for an authority, even one that's shut out" with scenarios {
+  with_server(() => {
+    start(["AUTHORITY_NAME=authority2"])
+    authority = log_in("authority2")
+    for name in ["authority2", "AUTHORITY2", "authority"] {
+      expect refusal(authority.post("/accounts", new_account(name, 1, 1)))
+        == (422, "owner_is_authority")
+    }
+
+    expect authority.get("/accounts").int_at("accounts.size") == 0
   })
 }
 

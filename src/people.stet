@@ -24,7 +24,7 @@ pub fn add_routes(edit router: http.Router<Text>) {
 }
 
 // Adds the authority that the settings name, if that name is new, and in the same change shuts out
-// every earlier one. They keep their role, so that a reset still refuses their names.
+// every earlier one. They keep their role, so that a reset or a new account still refuses them.
 pub fn appoint_authority() {
   members.add_admin_from_env_with(
     "AUTHORITY_NAME",
@@ -75,9 +75,23 @@ fn change_password(
   })
 }
 
-pub fn person_named(tx: Tx, name: Str) -> Person {
-  member = tx.members.by_name(name)
+fn member_named(tx: Tx, name: Str) -> members.Member {
+  tx.members.by_name(name)
     else fail error.new(422, "Nobody has signed up by that name.", code: "unknown_member")
+}
+
+pub fn person_named(tx: Tx, name: Str) -> Person {
+  member = member_named(tx, name)
+  Person { id: member.id, name: member.name }
+}
+
+// The authority approves sales, so it can't be given an account.
+pub fn owner_named(tx: Tx, name: Str) -> Person {
+  member = member_named(tx, name)
+  if member.role >= authority_role {
+    fail error.new(422, "An authority can't own an account.", code: "owner_is_authority")
+  }
+
   Person { id: member.id, name: member.name }
 }
 
