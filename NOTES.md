@@ -64,7 +64,8 @@ Each says what the service does until the owner decides otherwise.
   that's canceled, delivered or lapsed gets 409 `order_closed`.
 - An order is delivered once. If less than was ordered is delivered, even none, the rest is free again.
 - An owner's offer is refused with 422 `bad_buyer` for an unknown account or the selling one, then 409
-  `too_many_sales`, and then 409 `not_enough_water`. One person may own both accounts.
+  `too_many_sales`, and then 409 `not_enough_water`. One person may own both accounts. So an owner who
+  has an account's id can tell that it exists. Ids can't be guessed.
 - On an owner's step in a sale, a member who sees neither account gets 404, and any other wrong caller 403
   `not_owner`. After the caller is checked, a step that doesn't fit the sale gets 409 `wrong_status`.
 - An approval that would take the buyer's `bought` over 1,000,000,000 ML gets 409 `too_much_water`, even if

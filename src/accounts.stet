@@ -35,6 +35,7 @@ data WaterView is Json {
   at_risk: Int,
   usable: Int,
   on_order: Int,
+  on_offer: Int,
   free_to_sell: Int,
 }
 
@@ -66,6 +67,7 @@ fn view(id: Str, account: Account) -> AccountView {
       at_risk: holding.at_risk,
       usable: holding.usable(),
       on_order: holding.on_order,
+      on_offer: holding.on_offer,
       free_to_sell: holding.free_to_sell(),
     },
   }

@@ -15,12 +15,13 @@ pub type Holding {
   pub readonly spilled: Held = 0,
   // Parts of the balance that are spoken for.
   pub readonly on_order: Held = 0,
+  pub readonly on_offer: Held = 0,
   pub readonly at_risk: Held = 0,
 }
   claim @allocated <= @entitlements.high + @entitlements.low
   claim @carried_in <= 2 * max_volume
   // No account is overdrawn, and no water is spoken for twice.
-  claim @on_order + @at_risk <= @carried_in + @allocated - @delivered - @spilled
+  claim @on_order + @on_offer + @at_risk <= @carried_in + @allocated - @delivered - @spilled
   // Only water that was carried over is ever at risk or spilled.
   claim @at_risk + @spilled <= @carried_in
 
@@ -56,7 +57,7 @@ pub fn Holding.balance(self) -> Int {
   @carried_in + @allocated - @delivered - @spilled
 }
 
-// The water that no spill can take, including what's on order.
+// The water that no spill can take, including what's on order or on offer.
 pub fn Holding.usable(self) -> Int {
   claim result + @at_risk == @balance()
 
@@ -65,9 +66,9 @@ pub fn Holding.usable(self) -> Int {
 
 // What's left to order or to sell.
 pub fn Holding.free_to_sell(self) -> Int {
-  claim result >= 0 and result + @on_order + @at_risk == @balance()
+  claim result >= 0 and result + @on_order + @on_offer + @at_risk == @balance()
 
-  @usable() - @on_order
+  @usable() - @on_order - @on_offer
 }
 
 // This holding, with the season's allocation topped up to what's now announced.
@@ -102,6 +103,17 @@ pub fn Holding.settle_order(edit self, ordered: Megalitres, delivered: Megalitre
   @delivered += delivered
 }
 
+// Sets water aside for a sale. Returns false if there isn't enough.
+pub fn Holding.offer(edit self, volume: Megalitres) -> Bool {
+  claim result == (volume <= (old self).free_to_sell())
+  claim @on_offer == old @on_offer + if result { volume } else { 0 }
+  claim self == Holding { ..old self, on_offer: @on_offer }
+
+  if volume > @free_to_sell() { return false }
+  @on_offer += volume
+  true
+}
+
 // What was at risk as the season began. That's lost once the risk is declared low, but then no
 // spill has anything to share.
 pub fn Holding.stake(self) -> Int {
@@ -126,6 +138,7 @@ pub spec fn Holding.only_forfeits(self, was: Holding) -> Bool {
     and @allocated == was.allocated
     and @delivered == was.delivered
     and @on_order == was.on_order
+    and @on_offer == was.on_offer
     and @entitlements == was.entitlements
     and @next_entitlements == was.next_entitlements
 }
@@ -147,8 +160,8 @@ pub data Statement {
   carryover: Carryover,
 }
 
-// Starts the next season with what carries over. Water that's still on order counts as unused, so
-// that ordering it is no way around the limit or evaporation.
+// Starts the next season with what carries over. Water that's still on order or on offer counts as
+// unused, so that setting it aside is no way around the limit or evaporation.
 pub fn Holding.close_season(edit self, policy: Policy) -> Statement {
   claim result.carried_in == old @carried_in and result.allocated == old @allocated
   claim result.delivered == old @delivered and result.spilled == old @spilled
@@ -158,7 +171,7 @@ pub fn Holding.close_season(edit self, policy: Policy) -> Statement {
 
   // The entitlements that were waiting come into force, and the new season's totals start at zero.
   claim @entitlements == old @next_entitlements and @next_entitlements == @entitlements
-  claim @allocated == 0 and @delivered == 0 and @spilled == 0 and @on_order == 0
+  claim @allocated == 0 and @delivered == 0 and @spilled == 0 and @on_order == 0 and @on_offer == 0
 
   statement = Statement {
     carried_in: @carried_in,

@@ -12,17 +12,21 @@ import server/saved_state
 import ./accounts
 import ./orders
 import ./people
+import ./sales
 import ./seasons
 import ./state { authority_role, database }
 
-// Only these routes read the saved data. The first four have claims about whom they show it to, the
-// fifth is for the authority, and the last two read no account. Give a new one a claim like theirs.
+// Only these routes read the saved data.
 claim never uses saved_state.Database.state except [
+  // These have claims about whom they show it to. Give a new one a claim like theirs.
   accounts.list,
   accounts.show,
   accounts.list_statements,
   orders.list_orders,
+  sales.list_sales,
+  // These are for the authority.
   orders.list_open_orders,
+  // These are public, and show no account.
   seasons.show_season,
   seasons.list_notices,
 ]
@@ -31,6 +35,7 @@ fn add_routes(edit router: http.Router<Text>) {
   people.add_routes(edit router)
   accounts.add_routes(edit router)
   orders.add_routes(edit router)
+  sales.add_routes(edit router)
   seasons.add_routes(edit router)
   router.health("/healthz", () => true)
 }

@@ -11,8 +11,8 @@ import server/two_worlds
 import ./fixtures { lossless }
 import ./policy { Policy }
 import ./scene {
-  announce, appoint, deliver, dispatch, log_in, new_account, open_account, order_water,
-  report_spill, reset, set_rules, sign_up, with_server,
+  announce, appoint, deliver, dispatch, log_in, new_account, new_sale, offer, open_account,
+  order_water, report_spill, reset, set_rules, sign_up, with_server,
 }
 
 // Runs a scene in a basin's second season. Every irrigator's account is opened here, since one
@@ -35,8 +35,8 @@ fn with_basin(play: fn()) {
 
 const password_change = `{"password":"a long password","new_password":"another long password"}`
 
-// Gives an irrigator brokers and orders, and so sends a request that works to each route that needs
-// one.
+// Gives an irrigator brokers, orders and sales, and so sends a request that works to each route
+// that needs one.
 fn set_up_customer(name: Str) -> Customer {
   (authority, owner) = (log_in("authority"), log_in(name))
   (broker, leaver) = (sign_up("{name}-broker"), sign_up("{name}-leaver"))
@@ -53,6 +53,9 @@ fn set_up_customer(name: Str) -> Customer {
   expect dispatch(authority, account, order_ids[0]).status() == 200
   expect deliver(authority, account, order_ids[0], 1).status() == 200
   expect owner.post("{account}/orders/{order_ids[1]}/cancel", "").status() == 200
+
+  buyer = open_account(authority, name, 0)
+  expect offer(owner, account, buyer, 1).status() == 201
 
   Customer {
     people: [owner, broker],
@@ -72,6 +75,8 @@ test "each route keeps irrigators apart" with scenarios {
   access_test.run(with_basin, set_up_customer, [
     // A broker can serve many irrigators, so an owner may appoint any member.
     :shared_input("POST /accounts/:id/brokers", "name"),
+    // Water can be offered to any account.
+    :shared_input("POST /accounts/:id/sales", "buyer"),
     // The season and its notices are public.
     :shared("/season"),
     :shared("/notices"),
@@ -88,6 +93,9 @@ type Secret = order | delivery | broker | entitlements | account
 test "an outsider can't tell what happens in an account" with scenarios {
   set_time_limit(5m)
   secret = each(Secret.all)
+
+  // An offer has to tell someone who has an account's id whether that account exists.
+  except: List<Str> = if secret is :account { ["POST /accounts/:id/sales"] } else { [] }
   two_worlds.run(with_server, worlds => {
     (authority, ann, bo, bea) = (log_in("authority"), sign_up("ann"), sign_up("bo"), sign_up("bea"))
     _ = sign_up("cy")
@@ -116,7 +124,7 @@ test "an outsider can't tell what happens in an account" with scenarios {
 
     worlds.also_get(["/accounts?limit=1", "/accounts?limit=2"])
     worlds.also_get(farms.map(farm => "{farm}/orders?limit=1"))
-  })
+  }, except)
 }
 
 // A request that works for each route that changes the basin or a password, in an order in which
@@ -128,6 +136,7 @@ fn valid_writes() -> List<(Text, Call)> {
   set_rules(authority)
   _ = announce(authority, 50)
   orders = [10, 10].map(volume => "{farm}/orders/{order_water(ann, farm, volume).text_at("id")}")
+  buyer = open_account(authority, "ann", 0)
 
   volume = `{"volume":5}`
   [
@@ -148,6 +157,7 @@ fn valid_writes() -> List<(Text, Call)> {
       "/accounts/:id/orders/:order_id/deliver",
       authority.new_request("POST", "{orders[1]}/deliver", volume),
     ),
+    ("/accounts/:id/sales", ann.new_request("POST", "{farm}/sales", new_sale(buyer, 5))),
     ("/rules", authority.new_request("PUT", "/rules", json.encode(lossless))),
     (
       "/announcements",

@@ -14,6 +14,7 @@ pub State is saved_state.Stored {
       notices: _,
       accounts: _,
       orders: _,
+      sales: _,
       statements: _,
     } = after
 
@@ -276,6 +277,7 @@ pub fn is_carried_over(before: State, after: State, id: Str) -> Bool {
     and later.balance() == carried
     and later.at_risk == at_risk
     and later.on_order == 0
+    and later.on_offer == 0
     and later.entitlements == earlier.next_entitlements
 }
 

@@ -62,6 +62,19 @@ pub fn deliver(authority: TestClient, account: Str, order_id: Str, volume: Int) 
   authority.post("{account}/orders/{order_id}/deliver", volume_body(volume))
 }
 
+// The id at the end of an account's or a sale's path.
+pub fn id_of(path: Str) -> Text { path.cut_last('/').1 else path }
+
+pub fn new_sale(buyer: Str, volume: Int, price: Int = 150) -> Text {
+  json.object().put("buyer", id_of(buyer)).put("volume", volume).put("price", price).finish()
+}
+
+pub fn offer(owner: TestClient, seller: Str, buyer: Str, volume: Int, price: Int = 150) -> Reply {
+  owner.post("{seller}/sales", new_sale(buyer, volume, price))
+}
+
+pub fn sale_path(offered: Reply) -> Text { "/sales/{offered.text_at("id")}" }
+
 pub fn report_spill(authority: TestClient, volume: Int) -> Reply {
   authority.post("/spills", volume_body(volume))
 }

@@ -89,6 +89,39 @@ pub OrderIndexes is store.Indexes<(Text, Text), Order> {
   }
 }
 
+pub const max_offers_per_season = 1_000
+
+// Whole dollars per megalitre.
+pub type Price = Int where 0 <= it <= 100_000
+
+pub type Stage = offered | accepted | canceled | refused
+
+// `seller` and `buyer` are accounts' ids.
+pub data Sale {
+  seller: Text,
+  buyer: Text,
+  season: Int,
+  offered_at: Moment,
+  volume: OrderVolume,
+  price: Price,
+  stage: Stage = :offered,
+} where seller != buyer
+
+// Whether its water is still on offer. As with an order, its lapse isn't stored.
+pub fn Sale.is_open(self, current_season: Int) -> Bool {
+  @stage is :offered | :accepted and @season == current_season
+}
+
+pub data SaleIndexes { account: store.Index<Text>, seller_season: store.Index<(Text, Int)> }
+
+pub SaleIndexes is store.Indexes<Text, Sale> {
+  fn add_keys(edit self, _id: Text, sale: Sale) {
+    @account.add(sale.seller)
+    @account.add(sale.buyer)
+    @seller_season.add((sale.seller, sale.season))
+  }
+}
+
 pub data Announcement {
   reading: Reading,
   supply: Int,
@@ -125,6 +158,7 @@ pub type State {
   pub accounts: store.Table<Text, Account, store.InMemory, AccountIndexes> = store.Table(),
   // By account and id.
   pub orders: store.Table<(Text, Text), Order, store.InMemory, OrderIndexes> = store.Table(),
+  pub sales: store.Table<Text, Sale, store.InMemory, SaleIndexes> = store.Table(),
   // By account and season.
   pub statements: store.Table<(Text, Int), Statement> = store.Table(),
 }

@@ -365,7 +365,12 @@ test "only the authority sets entitlements, which wait once water is announced" 
   expect not is_allowed(rule, "authority", state => state.accounts.insert("new", new_account("bo")))
 }
 
-test "no water is on order as a season starts" {
+test "no water is on order or on offer as a season starts" {
+  expect not carryover_rule_allows(state => {
+    _ = state.close()
+    state.edit_farm(farm => { expect farm.holding.offer(1) })
+  })
+
   expect not carryover_rule_allows(state => {
     _ = state.close()
     state.edit_farm(farm => { expect farm.holding.order(1) })

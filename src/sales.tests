@@ -1,0 +1,107 @@
+import server/scenarios { TestClient, anonymous }
+import ./fixtures { lossless }
+import ./policy { Policy }
+import ./scene {
+  announce, appoint, id_of, log_in, new_sale, offer, open_account, order_water, refusal, sale_path,
+  set_rules, sign_up, with_server,
+}
+
+// An owner, and the path of their account.
+data Farm { owner: TestClient, path: Text }
+
+fn new_farm(authority: TestClient, name: Str, high: Int, low: Int = 0) -> Farm {
+  Farm { owner: sign_up(name), path: open_account(authority, name, high, low) }
+}
+
+fn Farm.offer(self, buyer: Farm, volume: Int, price: Int = 150) -> scenarios.Reply {
+  offer(@owner, @path, buyer.path, volume, price)
+}
+
+// The figures with these names, which are separated by spaces.
+fn Farm.water(self, names: Str) -> List<Int> {
+  account = @owner.get(@path)
+  names.words().map(name => account.int_at("water.{name}"))
+}
+
+// One field of every sale in a list, which is read in pages of one.
+fn listed(client: TestClient, path: Str, field: Str) -> List<Text> {
+  var found = List<Text>(), cursor = ""
+  loop {
+    page = client.get("{path}?limit=1&from={cursor}")
+    if page.int_at("sales.size") > 0 { found.push(page.text_at("sales.0.{field}")) }
+    if not page.contains(`"next"`) { return found }
+    cursor = page.text_at("next")
+  }
+}
+
+fn Farm.sales(self, field: Str) -> List<Text> { listed(@owner, "{@path}/sales", field) }
+
+const half_at_risk = Policy { ..lossless, at_risk_percent: 50 }
+
+// Runs a scene with the authority, Ann's account, which has 500 ML, and Bob's, which has 100.
+fn with_two_farms(play: fn(TestClient, Farm, Farm)) {
+  with_server(() => {
+    authority = log_in("authority")
+    (ann, bob) = (new_farm(authority, "ann", 1000), new_farm(authority, "bob", 200))
+    set_rules(authority, half_at_risk)
+    expect announce(authority, 600).status() == 201
+    play(authority, ann, bob)
+  })
+}
+
+test "an offer sets its water aside, and shows both sides just its terms" with scenarios {
+  with_two_farms((_, ann, bob) => {
+    offered = ann.offer(bob, 200)
+    expect offered.status() == 201 and offered.is_time_near("offered_at", 0s)
+    expect offered.body
+      == json.object()
+        .put("id", offered.text_at("id"))
+        .put("seller", id_of(ann.path))
+        .put("buyer", id_of(bob.path))
+        .put("season", 1)
+        .put("offered_at", offered.text_at("offered_at"))
+        .put("volume", 200)
+        .put("price", 150)
+        .put("status", "offered")
+        .finish()
+    expect bob.owner.get("{bob.path}/sales").json_at("sales") == "[{offered.body}]"
+
+    expect ann.water("balance usable on_offer free_to_sell") == [500, 500, 200, 300]
+    expect bob.water("balance on_offer free_to_sell") == [100, 0, 100]
+    expect refusal(order_water(ann.owner, ann.path, 301)) == (409, "not_enough_water")
+  })
+}
+
+test "an offer needs its owner, good terms, another account and free water" with scenarios {
+  with_two_farms((authority, ann, bob) => {
+    broker = sign_up("cy")
+    _ = appoint(ann.owner, ann.path, "cy")
+    others = [broker, authority, bob.owner, anonymous()]
+    expect others.map(client => offer(client, ann.path, "nothing", 1).status())
+      == [403, 403, 404, 401]
+
+    expect order_water(ann.owner, ann.path, 100).status() == 201
+    expect ann.offer(bob, 400, 100_000).status() == 201
+    expect refusal(ann.offer(bob, 1)) == (409, "not_enough_water")
+    buyers: List<Text> = [ann.path, "nothing", "", "\u{0}", "x".repeat(60_000)]
+    for buyer in buyers {
+      expect refusal(offer(ann.owner, ann.path, buyer, 1)) == (422, "bad_buyer")
+    }
+
+    for (volume, price) in [(0, 150), (1_000_000_001, 150), (1, 100_001), (1, -1)] {
+      expect ann.offer(bob, volume, price).status() == 400
+    }
+
+    expect ann.owner.post("{ann.path}/sales?preview=true", new_sale(bob.path, 1)).status() == 400
+  })
+}
+
+test "an account lists its sales on either side, newest offer first" with scenarios {
+  with_two_farms((authority, ann, bob) => {
+    paddock = Farm { ..ann, path: open_account(authority, "ann", 0) }
+    _ = [ann.offer(bob, 1), bob.offer(ann, 2), ann.offer(paddock, 3), bob.offer(paddock, 4)]
+    expect ann.sales("volume") == ["3", "2", "1"]
+    expect bob.sales("volume") == ["4", "2", "1"]
+    expect paddock.sales("volume") == ["4", "3"]
+  })
+}
