@@ -1,10 +1,10 @@
-// Who may do what with an account. Routes that irrigators and brokers can call get accounts only
-// from here. Those that are just for the authority take `http.Staff` instead.
+// Who may do what with an account or a sale. Routes that irrigators and brokers can call get the
+// one in their path only from here. Those that are just for the authority take `http.Staff`.
 import error
 import server/http { SignedIn }
 import server/saved_state { Tx }
 import server/store { Page }
-import ./state { Account, State, authority_role }
+import ./state { Account, Sale, State, authority_role }
 
 // The rule that the claims about replies are stated in. It doesn't call `Viewer.may_see`, or a
 // mistake there would change the rule along with the code.
@@ -17,6 +17,11 @@ pub spec fn is_shown_to(state: State, id: Str, user_id: Str, role: Int) -> Bool 
 
 pub spec fn is_owned_by(state: State, id: Str, user_id: Str) -> Bool {
   state.accounts.row(id) is some(account) and account.owner.id == user_id
+}
+
+pub spec fn sale_is_shown_to(state: State, id: Str, user_id: Str, role: Int) -> Bool {
+  sale = state.sales.row(id) else return false
+  is_shown_to(state, sale.seller, user_id, role) or is_shown_to(state, sale.buyer, user_id, role)
 }
 
 // Who is asking. The fields are private, so that handlers can't test them themselves.
@@ -50,6 +55,19 @@ pub fn Viewer.own_account(self, state: State, id: Str) -> Account {
   }
 
   account
+}
+
+// The sides of a sale whose owners may take a step.
+pub type Side = buyer | either
+
+// A viewer who sees neither of the sale's accounts gets 404, and any other wrong one gets 403.
+pub fn Viewer.own_sale(self, state: State, id: Str, side: Side) -> Sale {
+  sale = error.found(state.sales.get(id))
+  (seller, buyer) = (state.party(sale.seller), state.party(sale.buyer))
+  if buyer.owner.id == @id or (side is :either and seller.owner.id == @id) { return sale }
+
+  if not @may_see(seller) and not @may_see(buyer) { fail error.not_found() }
+  fail error.forbidden("You don't own an account that can do that.", code: "not_owner")
 }
 
 // One page of the accounts that the viewer may see, with their ids, oldest first.

@@ -114,6 +114,15 @@ pub fn Holding.offer(edit self, volume: Megalitres) -> Bool {
   true
 }
 
+// Ends a sale that didn't go ahead. Its water is free again.
+pub fn Holding.withdraw_offer(edit self, volume: Megalitres) {
+  require volume <= @on_offer
+  claim @free_to_sell() == (old self).free_to_sell() + volume
+  claim self == Holding { ..old self, on_offer: @on_offer }
+
+  @on_offer -= volume
+}
+
 // What was at risk as the season began. That's lost once the risk is declared low, but then no
 // spill has anything to share.
 pub fn Holding.stake(self) -> Int {

@@ -26,6 +26,7 @@ claim never uses saved_state.Database.state except [
   sales.list_sales,
   // These are for the authority.
   orders.list_open_orders,
+  sales.list_open_sales,
   // These are public, and show no account.
   seasons.show_season,
   seasons.list_notices,

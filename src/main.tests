@@ -12,7 +12,7 @@ import ./fixtures { lossless }
 import ./policy { Policy }
 import ./scene {
   announce, appoint, deliver, dispatch, log_in, new_account, new_sale, offer, open_account,
-  order_water, report_spill, reset, set_rules, sign_up, with_server,
+  order_water, report_spill, reset, sale_path, set_rules, sign_up, step, with_server,
 }
 
 // Runs a scene in a basin's second season. Every irrigator's account is opened here, since one
@@ -55,7 +55,10 @@ fn set_up_customer(name: Str) -> Customer {
   expect owner.post("{account}/orders/{order_ids[1]}/cancel", "").status() == 200
 
   buyer = open_account(authority, name, 0)
-  expect offer(owner, account, buyer, 1).status() == 201
+  offers = List.filled_by(4, _ => sale_path(offer(owner, account, buyer, 1)))
+  expect step(owner, offers[0], "cancel").status() == 200
+  expect step(authority, offers[1], "refuse").status() == 200
+  expect step(owner, offers[2], "accept").status() == 200
 
   Customer {
     people: [owner, broker],
@@ -63,9 +66,10 @@ fn set_up_customer(name: Str) -> Customer {
     staff_only: [
       "POST /accounts", "/accounts/:id/entitlements", "/accounts/:id/orders/:order_id/deliver",
       "/accounts/:id/orders/:order_id/dispatch", "/open-orders", "/rules", "/announcements",
-      "/spills", "/low-spill-risk", "/seasons/*", "/password-resets",
+      "/spills", "/low-spill-risk", "/seasons/*", "/password-resets", "/sales/:id/refuse",
+      "/open-sales",
     ],
-    refused: [(broker, "POST PUT DELETE /accounts/*")],
+    refused: [(broker, "POST PUT DELETE /accounts/*"), (broker, "POST /sales/*")],
     leavers: [(leaver, owner.new_request("DELETE", "{account}/brokers/{leaver_id}", ""))],
   }
 }
@@ -88,7 +92,7 @@ test "no sequence of requests breaks a rule" (seed: request_search.Seed) with sc
   request_search.run(with_basin, seed, set_up_customer)
 }
 
-type Secret = order | delivery | broker | entitlements | account
+type Secret = order | delivery | broker | entitlements | account | offer
 
 test "an outsider can't tell what happens in an account" with scenarios {
   set_time_limit(5m)
@@ -114,16 +118,22 @@ test "an outsider can't tell what happens in an account" with scenarios {
     _ = order_water(bo, farms[2], 5)
     waiting = order_water(ann, farms[1], 20).text_at("id")
 
+    // Bo is still an outsider when he's on the other side of a sale.
+    _ = [offer(ann, farms[1], farms[0], 5), offer(bo, farms[0], farms[1], 5)]
+    buyer = open_account(authority, "cy", 0)
+
     _ = worlds.secretly(owner: ann, outsiders: [bo, bea, anonymous()], () => match secret {
       :order => order_water(ann, farms[1], 30)
       :delivery => deliver(authority, farms[1], waiting, 15)
       :broker => appoint(ann, farms[1], "cy")
       :entitlements => authority.put("{farms[1]}/entitlements", `{"high":7,"low":9}`)
       :account => authority.post("/accounts", new_account("ann", 7, 9))
+      :offer => offer(ann, farms[1], buyer, 30)
     })
 
     worlds.also_get(["/accounts?limit=1", "/accounts?limit=2"])
     worlds.also_get(farms.map(farm => "{farm}/orders?limit=1"))
+    worlds.also_get(farms.map(farm => "{farm}/sales?limit=1"))
   }, except)
 }
 
@@ -137,6 +147,7 @@ fn valid_writes() -> List<(Text, Call)> {
   _ = announce(authority, 50)
   orders = [10, 10].map(volume => "{farm}/orders/{order_water(ann, farm, volume).text_at("id")}")
   buyer = open_account(authority, "ann", 0)
+  offers = List.filled_by(3, _ => sale_path(offer(ann, farm, buyer, 1)))
 
   volume = `{"volume":5}`
   [
@@ -158,6 +169,9 @@ fn valid_writes() -> List<(Text, Call)> {
       authority.new_request("POST", "{orders[1]}/deliver", volume),
     ),
     ("/accounts/:id/sales", ann.new_request("POST", "{farm}/sales", new_sale(buyer, 5))),
+    ("/sales/:id/cancel", ann.new_request("POST", "{offers[0]}/cancel", "")),
+    ("/sales/:id/refuse", authority.new_request("POST", "{offers[1]}/refuse", "")),
+    ("/sales/:id/accept", ann.new_request("POST", "{offers[2]}/accept", "")),
     ("/rules", authority.new_request("PUT", "/rules", json.encode(lossless))),
     (
       "/announcements",

@@ -38,6 +38,12 @@ pub State is saved_state.Stored {
     )
     proved require kept_orders
 
+    kept_sales = tx.keeps_rule(
+      "the owners agree a sale, and the authority decides it",
+      owners_sell(before, after, tx.user_id, by_authority),
+    )
+    proved require kept_sales
+
     kept_basin = tx.keeps_rule(
       "only the authority runs the basin",
       by_authority or basin_is_untouched(before, after),
@@ -68,6 +74,12 @@ pub State is saved_state.Stored {
       dispatches_end_in_delivery(before, after),
     )
     proved require kept_dispatches
+
+    kept_as_offered = tx.keeps_rule(
+      "a sale starts as an offer, keeps its terms and skips no step",
+      sales_keep_their_terms(before, after),
+    )
+    proved require kept_as_offered
 
     kept_usable = tx.keeps_rule(
       "within a season, usable water leaves only by delivery",
@@ -130,6 +142,20 @@ fn owners_order(before: State, after: State, user_id: Str, by_authority: Bool) -
   })
 }
 
+fn owners_sell(before: State, after: State, user_id: Str, by_authority: Bool) -> Bool {
+  after.sales.all_changes(before.sales, (_, _, now) => {
+    sale = now else return true
+    seller = after.accounts.get(sale.seller) else return false
+    buyer = after.accounts.get(sale.buyer) else return false
+    match sale.stage {
+      :offered => seller.owner.id == user_id
+      :accepted => buyer.owner.id == user_id
+      :canceled => seller.owner.id == user_id or buyer.owner.id == user_id
+      :refused => by_authority
+    }
+  })
+}
+
 fn basin_is_untouched(before: State, after: State) -> Bool {
   after.policy == before.policy
     and after.season == before.season
@@ -183,6 +209,20 @@ fn dispatches_end_in_delivery(before: State, after: State) -> Bool {
     after.season == before.season or after.orders.count_by(it => it.dispatched, before.season) == 0
   none_lapse and after.orders.all_changes(before.orders, (_, was, now) => {
     was?.outcome is not some(:dispatched) or now?.outcome is some(:dispatched | :delivered(_))
+  })
+}
+
+fn sales_keep_their_terms(before: State, after: State) -> Bool {
+  after.sales.all_changes(before.sales, (_, was, now) => {
+    later = now else return false
+    if later.season != before.season or later.season != after.season { return false }
+
+    earlier = was else return later.stage is :offered
+    later == Sale { ..earlier, stage: later.stage } and match later.stage {
+      :offered => false
+      :accepted | :canceled => earlier.stage is :offered
+      :refused => earlier.stage is :offered | :accepted
+    }
   })
 }
 

@@ -2,16 +2,20 @@
 // once they've accepted and the authority has approved. Money is settled elsewhere.
 import error
 import json { Json }
-import server/http { Created, Reply, Request, Response, SignedIn }
+import server/http { Created, Reply, Request, Response, SignedIn, Staff }
 import server/verbs { Verbs }
-import ./access { is_owned_by, is_shown_to }
-import ./inputs { NoQuery }
+import ./access { is_owned_by, is_shown_to, sale_is_shown_to }
+import ./inputs { NoBody, NoQuery }
 import ./paging { PageQuery }
-import ./state { OrderVolume, Price, Sale, State, database, max_offers_per_season }
+import ./state { OrderVolume, Price, Sale, Stage, State, database, max_offers_per_season }
 
 pub fn add_routes(edit router: http.Router<Text>) {
   router.write("POST /accounts/:id/sales", offer_sale)
   router.read("GET /accounts/:id/sales", list_sales)
+  router.write("POST /sales/:id/accept", accept_sale)
+  router.write("POST /sales/:id/cancel", cancel_sale)
+  router.write("POST /sales/:id/refuse", refuse_sale)
+  router.read("GET /open-sales", list_open_sales)
 }
 
 type Status = offered | accepted | canceled | refused | lapsed
@@ -94,6 +98,89 @@ fn offer_sale(
   })
 }
 
+table is_step(from: Stage, to: Stage) -> Bool {
+  :offered              | :accepted or :canceled => true
+  :offered or :accepted | :refused               => true
+  _                     | _                      => false
+}
+
+// Moves a sale on to `stage`, along with its water.
+fn take_step(edit state: State, id: Str, take sale: Sale, stage: Stage) -> Response {
+  if not sale.is_open(state.season) or not is_step(sale.stage, stage) {
+    fail error.conflict("That sale's status doesn't allow that.", code: "wrong_status")
+  }
+
+  match stage {
+    :offered | :accepted => {}
+    :canceled | :refused => free_water(edit state, sale)
+  }
+
+  sale.stage = stage
+  state.sales.put(id, sale)
+  http.json_of(200, view(id, sale, state.season))
+}
+
+fn free_water(edit state: State, sale: Sale) {
+  var seller = state.party(sale.seller)
+  seller.holding.withdraw_offer(sale.volume)
+  state.accounts.put(sale.seller, seller)
+}
+
+spec fn can_answer(state: State, id: Str, user_id: Str, side: access.Side) -> Bool {
+  sale = state.sales.row(id) else return false
+  sale.stage is :offered
+    and sale.season == state.season
+    and (is_owned_by(state, sale.buyer, user_id)
+      or (side is :either and is_owned_by(state, sale.seller, user_id)))
+}
+
+fn accept_sale(
+  caller: SignedIn<Text>,
+  request: Request,
+  id: Str,
+  _: NoQuery,
+  _: NoBody,
+) -> Response {
+  database.write(request, caller, (state, tx) => {
+    claim if not sale_is_shown_to(old state, id, tx.user_id, tx.role) {
+      fails refusal and identical(refusal, error.not_found())
+    }
+
+    claim succeeds == can_answer(old state, id, tx.user_id, :buyer)
+
+    sale = access.writer_for(tx).own_sale(state, id, :buyer)
+    take_step(edit state, id, sale, :accepted)
+  })
+}
+
+fn cancel_sale(
+  caller: SignedIn<Text>,
+  request: Request,
+  id: Str,
+  _: NoQuery,
+  _: NoBody,
+) -> Response {
+  database.write(request, caller, (state, tx) => {
+    claim if not sale_is_shown_to(old state, id, tx.user_id, tx.role) {
+      fails refusal and identical(refusal, error.not_found())
+    }
+
+    claim succeeds == can_answer(old state, id, tx.user_id, :either)
+
+    sale = access.writer_for(tx).own_sale(state, id, :either)
+    take_step(edit state, id, sale, :canceled)
+  })
+}
+
+fn refuse_sale(caller: Staff<Text>, request: Request, id: Str, _: NoQuery, _: NoBody) -> Response {
+  database.write(request, caller, (state, _) => {
+    claim succeeds == ((old state).sales.row(id) is some(was) and was.is_open((old state).season))
+
+    sale = error.found(state.sales.get(id))
+    take_step(edit state, id, sale, :refused)
+  })
+}
+
 data SaleList is Json { sales: List<SaleView>, next: Text? }
 
 // One account's sales on either side, newest offer first.
@@ -118,4 +205,13 @@ fn sales_reply(state: State, caller: SignedIn<Text>, id: Str, query: PageQuery) 
   rows = state.sales.all_with_key(it => it.account, id).reversed()
   page = rows.page(query.from, query.limit, (sale_id, sale) => view(sale_id, sale, state.season))
   SaleList { sales: page.items, next: page.next }
+}
+
+// The sales that are waiting for the authority, oldest offer first.
+fn list_open_sales(_: Staff<Text>, request: Request, query: PageQuery) -> SaleList {
+  database.read(request, state => {
+    rows = state.sales.all_with_key(it => it.accepted, state.season)
+    page = rows.page(query.from, query.limit, (id, sale) => view(id, sale, state.season))
+    SaleList { sales: page.items, next: page.next }
+  })
 }

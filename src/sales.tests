@@ -3,7 +3,7 @@ import ./fixtures { lossless }
 import ./policy { Policy }
 import ./scene {
   announce, appoint, id_of, log_in, new_sale, offer, open_account, order_water, refusal, sale_path,
-  set_rules, sign_up, with_server,
+  set_rules, sign_up, step, with_server,
 }
 
 // An owner, and the path of their account.
@@ -103,5 +103,95 @@ test "an account lists its sales on either side, newest offer first" with scenar
     expect ann.sales("volume") == ["3", "2", "1"]
     expect bob.sales("volume") == ["4", "2", "1"]
     expect paddock.sales("volume") == ["4", "3"]
+  })
+}
+
+test "a sale that's canceled or refused frees its water" with scenarios {
+  with_two_farms((authority, ann, bob) => {
+    _ = order_water(ann.owner, ann.path, 100)
+    expect step(bob.owner, sale_path(ann.offer(bob, 400)), "cancel").status() == 200
+    expect ann.water("free_to_sell") == [400]
+
+    retrying = Farm { ..ann, owner: ann.owner.with_header("idempotency-key", "offer") }
+    sale = sale_path(retrying.offer(bob, 400))
+    expect sale_path(retrying.offer(bob, 400)) == sale
+    expect step(bob.owner, sale, "accept").status() == 200
+    for farm in [ann, bob] {
+      expect refusal(step(farm.owner, sale, "cancel")) == (409, "wrong_status")
+    }
+
+    expect ann.water("on_offer free_to_sell") == [400, 0]
+    expect step(authority, sale, "refuse").status() == 200
+    expect ann.water("on_offer free_to_sell") == [0, 400]
+    for farm in [ann, bob] { expect farm.sales("status") == ["refused", "canceled"] }
+  })
+}
+
+test "each step is only for its own caller, whatever the sale's status" with scenarios {
+  is_over = each(false, true)
+  with_two_farms((authority, ann, bob) => {
+    (bea, cy, di) = (sign_up("bea"), sign_up("cy"), sign_up("di"))
+    _ = [appoint(ann.owner, ann.path, "bea"), appoint(bob.owner, bob.path, "cy")]
+    sale = sale_path(ann.offer(bob, 200))
+    _ = ann.offer(bob, 30, 0)
+    if is_over {
+      expect step(ann.owner, sale, "cancel").text_at("status") == "canceled"
+    }
+
+    expect listed(cy, "{bob.path}/sales", "volume") == ["30", "200"]
+    for client in [bea, cy, ann.owner, authority] {
+      expect refusal(step(client, sale, "accept")) == (403, "not_owner")
+    }
+
+    for client in [bea, cy, authority] {
+      expect refusal(step(client, sale, "cancel")) == (403, "not_owner")
+    }
+
+    for name in ["accept", "cancel"] {
+      expect [di, anonymous()].map(client => step(client, sale, name).status()) == [404, 401]
+      expect step(bob.owner, "/sales/nothing", name).body == step(di, sale, name).body
+    }
+
+    for client in [ann.owner, bob.owner, cy, di] {
+      expect step(client, sale, "refuse").status() == 403
+      expect client.get("/open-sales").status() == 403
+    }
+
+    expect step(authority, "/sales/nothing", "refuse").status() == 404
+    for (client, farm) in [(di, bob), (ann.owner, bob), (bob.owner, ann), (cy, ann)] {
+      expect client.get(farm.path).status() == 404
+        and client.get("{farm.path}/sales").status() == 404
+    }
+  })
+}
+
+test "the authority lists the accepted sales, oldest offer first" with scenarios {
+  with_two_farms((authority, ann, bob) => {
+    sales = [1, 2, 3, 4].map(volume => sale_path(ann.offer(bob, volume)))
+    for at in [3, 1, 0] {
+      expect step(bob.owner, sales[at], "accept").text_at("status") == "accepted"
+    }
+
+    expect step(authority, sales[1], "refuse").text_at("status") == "refused"
+    expect listed(authority, "/open-sales", "volume") == ["1", "4"]
+  })
+}
+
+test "an account can make 1,000 offers in a season, however they end" with scenarios {
+  set_time_limit(120s)
+  with_two_farms((authority, ann, bob) => {
+    for number in 0..1000 {
+      sale = sale_path(ann.offer(bob, 1))
+      if number % 4 == 0 { expect step(ann.owner, sale, "cancel").status() == 200 }
+      if number % 4 == 1 { expect step(authority, sale, "refuse").status() == 200 }
+    }
+
+    expect ann.water("free_to_sell") == [0]
+    expect refusal(ann.offer(bob, 1)) == (409, "too_many_sales")
+    expect refusal(ann.offer(ann, 1)) == (422, "bad_buyer")
+    expect bob.offer(ann, 1).status() == 201
+
+    _ = authority.post("/seasons/1/close", "")
+    expect ann.offer(bob, 1).status() == 201
   })
 }

@@ -75,6 +75,8 @@ pub fn offer(owner: TestClient, seller: Str, buyer: Str, volume: Int, price: Int
 
 pub fn sale_path(offered: Reply) -> Text { "/sales/{offered.text_at("id")}" }
 
+pub fn step(client: TestClient, sale: Str, name: Str) -> Reply { client.post("{sale}/{name}", "") }
+
 pub fn report_spill(authority: TestClient, volume: Int) -> Reply {
   authority.post("/spills", volume_body(volume))
 }

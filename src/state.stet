@@ -112,13 +112,18 @@ pub fn Sale.is_open(self, current_season: Int) -> Bool {
   @stage is :offered | :accepted and @season == current_season
 }
 
-pub data SaleIndexes { account: store.Index<Text>, seller_season: store.Index<(Text, Int)> }
+pub data SaleIndexes {
+  account: store.Index<Text>,
+  seller_season: store.Index<(Text, Int)>,
+  accepted: store.Index<Int>,
+}
 
 pub SaleIndexes is store.Indexes<Text, Sale> {
   fn add_keys(edit self, _id: Text, sale: Sale) {
     @account.add(sale.seller)
     @account.add(sale.buyer)
     @seller_season.add((sale.seller, sale.season))
+    if sale.stage is :accepted { @accepted.add(sale.season) }
   }
 }
 
@@ -164,6 +169,11 @@ pub type State {
 }
 
 pub State is store.Tables
+
+// The account of a sale's seller or buyer.
+pub fn State.party(self, id: Str) -> Account {
+  @accounts.get(id) else panic("an account is never removed")
+}
 
 // Every account's holding, oldest account first.
 pub spec fn State.holdings(self) -> [Holding] { @accounts.entries().map(entry => entry.1.holding) }

@@ -376,3 +376,74 @@ test "no water is on order or on offer as a season starts" {
     state.edit_farm(farm => { expect farm.holding.order(1) })
   })
 }
+
+const ten_to_bo = Sale {
+  seller: "farm",
+  buyer: "paddock",
+  season: 2,
+  offered_at: Moment.epoch(),
+  volume: 10,
+  price: 150,
+}
+
+// Saves a sale from Ann to Bo at this stage, with their water as it should then be.
+fn State.put_sale(edit self, stage: Stage, terms: Sale = ten_to_bo) {
+  var seller = second_season().party("farm")
+  if stage is :offered | :accepted { expect seller.holding.offer(terms.volume) }
+  @accounts.put("farm", seller)
+  @sales.put("sale", Sale { ..terms, stage })
+}
+
+// The second season, with that sale if it has a stage.
+fn with_sale(stage: Stage?, terms: Sale = ten_to_bo) -> State {
+  var state = second_season()
+  if stage is some(reached) { state.put_sale(reached, terms) }
+  state
+}
+
+const stages: List<Stage> = [:offered, :accepted, :canceled, :refused]
+
+// Each step that a sale can take, and who may take it.
+const steps: List<(Stage?, Stage, List<Text>)> = [
+  (none, :offered, ["ann"]),
+  (some(:offered), :accepted, ["bo"]),
+  (some(:offered), :canceled, ["ann", "bo"]),
+  (some(:offered), :refused, ["authority"]),
+  (some(:accepted), :refused, ["authority"]),
+]
+
+test "the owners agree a sale, and the authority decides it" {
+  rule = "the owners agree a sale, and the authority decides it"
+  user: Text = each("ann", "bo", "cy", "authority")
+  for (from, to, users) in steps {
+    expect is_allowed_in(with_sale(from), rule, user, state => state.put_sale(to))
+      == users.has(user)
+  }
+}
+
+const terms_rule = "a sale starts as an offer, keeps its terms and skips no step"
+
+test "a sale takes no other step" {
+  from = stages.get(each(0..=stages.size))
+  for (_, to, users) in steps {
+    allowed = is_allowed_in(with_sale(from), terms_rule, users[0], state => state.put_sale(to))
+    expect allowed == (from == to or steps.any(step => step.0 == from and step.1 == to))
+  }
+}
+
+test "a sale keeps its terms, is never removed, and only changes in its own season" {
+  offered = with_sale(some(:offered))
+  for terms in [Sale { ..ten_to_bo, volume: 11 }, Sale { ..ten_to_bo, price: 149 }] {
+    expect not is_allowed_in(offered, terms_rule, "bo", state => state.put_sale(:accepted, terms))
+  }
+
+  expect not is_allowed_in(offered, terms_rule, "ann", state => state.sales.remove("sale"))
+
+  lapsed = Sale { ..ten_to_bo, season: 1 }
+  expect not is_allowed_in(
+    with_sale(some(:offered), lapsed),
+    terms_rule,
+    "bo",
+    state => state.put_sale(:accepted, lapsed),
+  )
+}
