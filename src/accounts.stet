@@ -29,6 +29,8 @@ data PersonView is Json { id: Text, name: Text }
 data WaterView is Json {
   carried_in: Int,
   allocated: Int,
+  bought: Int,
+  sold: Int,
   delivered: Int,
   spilled: Int,
   balance: Int,
@@ -61,6 +63,8 @@ fn view(id: Str, account: Account) -> AccountView {
     water: WaterView {
       carried_in: holding.carried_in,
       allocated: holding.allocated,
+      bought: holding.bought,
+      sold: holding.sold,
       delivered: holding.delivered,
       spilled: holding.spilled,
       balance: holding.balance(),
@@ -134,14 +138,16 @@ data StatementView is Json {
   season: Int,
   carried_in: Int,
   allocated: Int,
+  bought: Int,
+  sold: Int,
   delivered: Int,
   spilled: Int,
   carryover: Carryover,
 }
 
 fn statement_view(season: Int, statement: Statement) -> StatementView {
-  Statement { carried_in, allocated, delivered, spilled, carryover } = statement
-  StatementView { season, carried_in, allocated, delivered, spilled, carryover }
+  Statement { carried_in, allocated, bought, sold, delivered, spilled, carryover } = statement
+  StatementView { season, carried_in, allocated, bought, sold, delivered, spilled, carryover }
 }
 
 data StatementList is Json { statements: List<StatementView>, next: Text? }

@@ -11,6 +11,8 @@ pub type Holding {
   // disagree with them.
   pub readonly carried_in: Held = 0,
   pub readonly allocated: Held = 0,
+  pub readonly bought: Megalitres = 0,
+  pub readonly sold: Held = 0,
   pub readonly delivered: Held = 0,
   pub readonly spilled: Held = 0,
   // Parts of the balance that are spoken for.
@@ -21,7 +23,8 @@ pub type Holding {
   claim @allocated <= @entitlements.high + @entitlements.low
   claim @carried_in <= 2 * max_volume
   // No account is overdrawn, and no water is spoken for twice.
-  claim @on_order + @on_offer + @at_risk <= @carried_in + @allocated - @delivered - @spilled
+  claim @on_order + @on_offer + @at_risk
+    <= @carried_in + @allocated + @bought - @sold - @delivered - @spilled
   // Only water that was carried over is ever at risk or spilled.
   claim @at_risk + @spilled <= @carried_in
 
@@ -52,9 +55,9 @@ pub fn Holding.set_entitlements(edit self, entitlements: Entitlements, announced
 pub fn Holding.balance(self) -> Int {
   // Other claims and the rules are stated in terms of this figure and the next two, so only the
   // claims here would notice a mistake in one.
-  claim result + @delivered + @spilled == @carried_in + @allocated
+  claim result + @sold + @delivered + @spilled == @carried_in + @allocated + @bought
 
-  @carried_in + @allocated - @delivered - @spilled
+  @carried_in + @allocated + @bought - @sold - @delivered - @spilled
 }
 
 // The water that no spill can take, including what's on order or on offer.
@@ -123,6 +126,27 @@ pub fn Holding.withdraw_offer(edit self, volume: Megalitres) {
   @on_offer -= volume
 }
 
+// Hands water that's on offer to its buyer. Returns false if they can't buy that much more.
+pub fn Holding.sell_to(edit self, edit buyer: Holding, volume: Megalitres) -> Bool {
+  require volume <= @on_offer
+  claim result == ((old buyer).bought + volume <= max_volume)
+
+  spec moved = if result { volume } else { 0 }
+  claim @on_offer == old @on_offer - moved and @sold == old @sold + moved
+  claim buyer.bought == (old buyer).bought + moved
+  claim self == Holding { ..old self, on_offer: @on_offer, sold: @sold }
+  claim buyer == Holding { ..old buyer, bought: buyer.bought }
+
+  // No water is made or lost, and the buyer can order or resell it at once.
+  claim @balance() + buyer.balance() == (old self).balance() + (old buyer).balance()
+  claim buyer.free_to_sell() == (old buyer).free_to_sell() + moved
+
+  buyer.bought = Megalitres.of(buyer.bought + volume) else return false
+  @on_offer -= volume
+  @sold += volume
+  true
+}
+
 // What was at risk as the season began. That's lost once the risk is declared low, but then no
 // spill has anything to share.
 pub fn Holding.stake(self) -> Int {
@@ -145,6 +169,8 @@ pub spec fn Holding.only_forfeits(self, was: Holding) -> Bool {
     and @spilled - was.spilled == was.at_risk - @at_risk
     and @carried_in == was.carried_in
     and @allocated == was.allocated
+    and @bought == was.bought
+    and @sold == was.sold
     and @delivered == was.delivered
     and @on_order == was.on_order
     and @on_offer == was.on_offer
@@ -164,6 +190,8 @@ pub fn Holding.released(self) -> Holding {
 pub data Statement {
   carried_in: Held,
   allocated: Held,
+  bought: Megalitres = 0,
+  sold: Held = 0,
   delivered: Held,
   spilled: Held,
   carryover: Carryover,
@@ -173,6 +201,7 @@ pub data Statement {
 // unused, so that setting it aside is no way around the limit or evaporation.
 pub fn Holding.close_season(edit self, policy: Policy) -> Statement {
   claim result.carried_in == old @carried_in and result.allocated == old @allocated
+  claim result.bought == old @bought and result.sold == old @sold
   claim result.delivered == old @delivered and result.spilled == old @spilled
   claim result.carryover == carryover.carry((old self).balance(), old @entitlements, policy)
   claim @balance() == result.carryover.carried and @balance() <= (old self).balance()
@@ -181,10 +210,13 @@ pub fn Holding.close_season(edit self, policy: Policy) -> Statement {
   // The entitlements that were waiting come into force, and the new season's totals start at zero.
   claim @entitlements == old @next_entitlements and @next_entitlements == @entitlements
   claim @allocated == 0 and @delivered == 0 and @spilled == 0 and @on_order == 0 and @on_offer == 0
+  claim @bought == 0 and @sold == 0
 
   statement = Statement {
     carried_in: @carried_in,
     allocated: @allocated,
+    bought: @bought,
+    sold: @sold,
     delivered: @delivered,
     spilled: @spilled,
     carryover: carryover.carry(@balance(), @entitlements, policy),

@@ -15,6 +15,8 @@ data Statement is Json {
   season: Int,
   carried_in: Int,
   allocated: Int,
+  bought: Int,
+  sold: Int,
   delivered: Int,
   spilled: Int,
   carryover: Carryover,
@@ -33,6 +35,8 @@ data Farm {
   orders: List<Order> = [],
   at_risk: Int = 0,
   stake: Int = 0,  // What was at risk as the season began.
+  bought: Int = 0,
+  sold: Int = 0,
   delivered: Int = 0,
   spilled: Int = 0,
   statements: List<Statement> = [],  // Newest first.
@@ -123,6 +127,8 @@ fn Farm.close(edit self, season: Int, rules: Policy) {
     season,
     carried_in: @carried_in(),
     allocated: @credited,
+    bought: @bought,
+    sold: @sold,
     delivered: @delivered,
     spilled: @spilled,
     carryover: Carryover { over_limit: @unused() - kept, evaporated, carried, at_risk },

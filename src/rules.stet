@@ -81,8 +81,14 @@ pub State is saved_state.Stored {
     )
     proved require kept_as_offered
 
+    kept_transfers = tx.keeps_rule(
+      "water is sold and bought just as a sale is approved",
+      transfers_follow_approvals(before, after),
+    )
+    proved require kept_transfers
+
     kept_usable = tx.keeps_rule(
-      "within a season, usable water leaves only by delivery",
+      "within a season, usable water leaves only by delivery or sale",
       usable_water_is_safe(before, after),
     )
     proved require kept_usable
@@ -151,7 +157,7 @@ fn owners_sell(before: State, after: State, user_id: Str, by_authority: Bool) ->
       :offered => seller.owner.id == user_id
       :accepted => buyer.owner.id == user_id
       :canceled => seller.owner.id == user_id or buyer.owner.id == user_id
-      :refused => by_authority
+      :approved(_) | :refused => by_authority
     }
   })
 }
@@ -221,15 +227,39 @@ fn sales_keep_their_terms(before: State, after: State) -> Bool {
     later == Sale { ..earlier, stage: later.stage } and match later.stage {
       :offered => false
       :accepted | :canceled => earlier.stage is :offered
+      :approved(_) => earlier.stage is :accepted
       :refused => earlier.stage is :offered | :accepted
     }
   })
 }
 
+fn transfers_follow_approvals(before: State, after: State) -> Bool {
+  if after.season != before.season { return true }
+
+  sellers_give = after.sales.totals_match(
+    before.sales,
+    key: sale => sale.seller,
+    amount: sale => sale.transferred(),
+    totals: after.accounts,
+    totals_before: before.accounts,
+    total: account => account.holding.sold,
+  )
+  sellers_give
+    and after.sales.totals_match(
+      before.sales,
+      key: sale => sale.buyer,
+      amount: sale => sale.transferred(),
+      totals: after.accounts,
+      totals_before: before.accounts,
+      total: account => account.holding.bought,
+    )
+}
+
 fn usable_water_is_safe(before: State, after: State) -> Bool {
   after.season != before.season or after.accounts.all_changes(before.accounts, (_, was, now) => {
     (some(earlier), some(later)) = (was?.holding, now?.holding) else return true
-    later.usable() + later.delivered >= earlier.usable() + earlier.delivered
+    later.usable() + later.delivered + later.sold - later.bought
+      >= earlier.usable() + earlier.delivered + earlier.sold - earlier.bought
   })
 }
 
@@ -307,6 +337,8 @@ pub fn is_carried_over(before: State, after: State, id: Str) -> Bool {
 
   is_true_record = statement.carried_in == earlier.carried_in
     and statement.allocated == earlier.allocated
+    and statement.bought == earlier.bought
+    and statement.sold == earlier.sold
     and statement.delivered == earlier.delivered
     and statement.spilled == earlier.spilled
     and over_limit + evaporated + carried == earlier.balance()
@@ -318,6 +350,8 @@ pub fn is_carried_over(before: State, after: State, id: Str) -> Bool {
     and later.at_risk == at_risk
     and later.on_order == 0
     and later.on_offer == 0
+    and later.bought == 0
+    and later.sold == 0
     and later.entitlements == earlier.next_entitlements
 }
 

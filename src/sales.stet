@@ -7,18 +7,20 @@ import server/verbs { Verbs }
 import ./access { is_owned_by, is_shown_to, sale_is_shown_to }
 import ./inputs { NoBody, NoQuery }
 import ./paging { PageQuery }
-import ./state { OrderVolume, Price, Sale, Stage, State, database, max_offers_per_season }
+import ./state { Approval, OrderVolume, Price, Sale, Stage, State, database, max_offers_per_season }
+import ./water { max_volume }
 
 pub fn add_routes(edit router: http.Router<Text>) {
   router.write("POST /accounts/:id/sales", offer_sale)
   router.read("GET /accounts/:id/sales", list_sales)
   router.write("POST /sales/:id/accept", accept_sale)
   router.write("POST /sales/:id/cancel", cancel_sale)
+  router.write("POST /sales/:id/approve", approve_sale)
   router.write("POST /sales/:id/refuse", refuse_sale)
   router.read("GET /open-sales", list_open_sales)
 }
 
-type Status = offered | accepted | canceled | refused | lapsed
+type Status = offered | accepted | approved | canceled | refused | lapsed
 
 data SaleView is Json {
   id: Text,
@@ -37,6 +39,7 @@ fn view(id: Str, sale: Sale, current_season: Int) -> SaleView {
     :offered | :accepted if not sale.is_open(current_season) => :lapsed
     :offered => :offered
     :accepted => :accepted
+    :approved(_) => :approved
     :canceled => :canceled
     :refused => :refused
   }
@@ -100,6 +103,7 @@ fn offer_sale(
 
 table is_step(from: Stage, to: Stage) -> Bool {
   :offered              | :accepted or :canceled => true
+  :accepted             | :approved(_)           => true
   :offered or :accepted | :refused               => true
   _                     | _                      => false
 }
@@ -113,6 +117,7 @@ fn take_step(edit state: State, id: Str, take sale: Sale, stage: Stage) -> Respo
   match stage {
     :offered | :accepted => {}
     :canceled | :refused => free_water(edit state, sale)
+    :approved(_) => transfer_water(edit state, sale)
   }
 
   sale.stage = stage
@@ -124,6 +129,16 @@ fn free_water(edit state: State, sale: Sale) {
   var seller = state.party(sale.seller)
   seller.holding.withdraw_offer(sale.volume)
   state.accounts.put(sale.seller, seller)
+}
+
+fn transfer_water(edit state: State, sale: Sale) {
+  var seller = state.party(sale.seller), buyer = state.party(sale.buyer)
+  if not seller.holding.sell_to(edit buyer.holding, sale.volume) {
+    fail error.conflict("An account can buy {max_volume} ML in a season.", code: "too_much_water")
+  }
+
+  state.accounts.put(sale.seller, seller)
+  state.accounts.put(sale.buyer, buyer)
 }
 
 spec fn can_answer(state: State, id: Str, user_id: Str, side: access.Side) -> Bool {
@@ -169,6 +184,23 @@ fn cancel_sale(
 
     sale = access.writer_for(tx).own_sale(state, id, :either)
     take_step(edit state, id, sale, :canceled)
+  })
+}
+
+spec fn can_approve(state: State, id: Str) -> Bool {
+  sale = state.sales.row(id) else return false
+  buyer = state.accounts.row(sale.buyer) else return false
+  sale.stage is :accepted
+    and sale.season == state.season
+    and buyer.holding.bought + sale.volume <= max_volume
+}
+
+fn approve_sale(caller: Staff<Text>, request: Request, id: Str, _: NoQuery, _: NoBody) -> Response {
+  database.write(request, caller, (state, tx) => {
+    claim succeeds == can_approve(old state, id)
+
+    sale = error.found(state.sales.get(id))
+    take_step(edit state, id, sale, :approved(Approval { id: tx.new_id(), at: tx.now }))
   })
 }
 

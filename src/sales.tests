@@ -1,10 +1,11 @@
-import server/scenarios { TestClient, anonymous }
+import server/scenarios { TestClient, anonymous, kill, start }
 import ./fixtures { lossless }
 import ./policy { Policy }
 import ./scene {
-  announce, appoint, id_of, log_in, new_sale, offer, open_account, order_water, refusal, sale_path,
-  set_rules, sign_up, step, with_server,
+  announce, appoint, deliver, id_of, log_in, new_sale, offer, open_account, order_water, refusal,
+  report_spill, sale_path, set_rules, sign_up, step, with_server,
 }
+import ./water { max_volume }
 
 // An owner, and the path of their account.
 data Farm { owner: TestClient, path: Text }
@@ -17,10 +18,27 @@ fn Farm.offer(self, buyer: Farm, volume: Int, price: Int = 150) -> scenarios.Rep
   offer(@owner, @path, buyer.path, volume, price)
 }
 
+// Offers water and has it accepted. Returns the sale's path.
+fn Farm.agree(self, buyer: Farm, volume: Int, price: Int = 150) -> Text {
+  sale = sale_path(@offer(buyer, volume, price))
+  expect step(buyer.owner, sale, "accept").status() == 200
+  sale
+}
+
+fn Farm.sell(self, buyer: Farm, volume: Int, authority: TestClient) {
+  expect step(authority, @agree(buyer, volume), "approve").status() == 200
+}
+
 // The figures with these names, which are separated by spaces.
 fn Farm.water(self, names: Str) -> List<Int> {
   account = @owner.get(@path)
   names.words().map(name => account.int_at("water.{name}"))
+}
+
+// The same, from the latest statement.
+fn Farm.statement(self, names: Str) -> List<Int> {
+  reply = @owner.get("{@path}/statements")
+  names.words().map(name => reply.int_at("statements.0.{name}"))
 }
 
 // One field of every sale in a list, which is read in pages of one.
@@ -154,6 +172,7 @@ test "each step is only for its own caller, whatever the sale's status" with sce
 
     for client in [ann.owner, bob.owner, cy, di] {
       expect step(client, sale, "refuse").status() == 403
+      expect step(client, sale, "approve").status() == 403
       expect client.get("/open-sales").status() == 403
     }
 
@@ -193,5 +212,149 @@ test "an account can make 1,000 offers in a season, however they end" with scena
 
     _ = authority.post("/seasons/1/close", "")
     expect ann.offer(bob, 1).status() == 201
+  })
+}
+
+test "water moves when its sale is approved, and only once" with scenarios {
+  with_two_farms((authority, ann, bob) => {
+    sale = sale_path(ann.offer(bob, 200))
+    expect listed(authority, "/open-sales", "id").is_empty()
+    expect refusal(step(authority, sale, "approve")) == (409, "wrong_status")
+    expect step(bob.owner, sale, "accept").status() == 200
+    expect refusal(order_water(bob.owner, bob.path, 101)) == (409, "not_enough_water")
+
+    kill()
+    start([])
+    expect listed(authority, "/open-sales", "id") == [id_of(sale)]
+    approved = step(authority, sale, "approve")
+    expect approved.status() == 200 and approved.text_at("status") == "approved"
+    expect refusal(step(authority, sale, "approve")) == (409, "wrong_status")
+    expect listed(authority, "/open-sales", "id").is_empty()
+    expect ann.water("bought sold on_offer balance") == [0, 200, 0, 300]
+    expect bob.water("bought sold on_offer balance") == [200, 0, 0, 300]
+    expect order_water(bob.owner, bob.path, 300).status() == 201
+  })
+}
+
+test "each step is taken from just the statuses that allow it" with scenarios {
+  (history, status, allowed) = each(
+    ("", "offered", "accept cancel refuse"),
+    ("accept", "accepted", "approve refuse"),
+    ("accept approve", "approved", ""),
+    ("cancel", "canceled", ""),
+    ("refuse", "refused", ""),
+  )
+  is_closed = each(false, true)
+  with_two_farms((authority, ann, bob) => {
+    callers = [
+      ("accept", bob.owner),
+      ("cancel", bob.owner),
+      ("approve", authority),
+      ("refuse", authority),
+    ]
+    sales = callers.map(_ => sale_path(ann.offer(bob, 10)))
+    for sale in sales {
+      for (name, client) in callers {
+        if history.contains(name) { expect step(client, sale, name).status() == 200 }
+      }
+    }
+
+    if is_closed {
+      expect authority.post("/seasons/1/close", "").status() == 201
+    }
+
+    has_lapsed = is_closed and status is "offered" | "accepted"
+    expect ann.sales("status")[0] == if has_lapsed { "lapsed" } else { status }
+    for at, (name, client) in callers {
+      reply = step(client, sales[at], name)
+      if allowed.contains(name) and not is_closed {
+        expect reply.status() == 200
+      } else {
+        expect refusal(reply) == (409, "wrong_status")
+      }
+    }
+  })
+}
+
+test "a sale changes no announcement's result" with scenarios {
+  with_two_farms((authority, ann, bob) => {
+    ann.sell(bob, 200, authority)
+    expect announce(authority, 600).int_at("event.credited") == 0
+    wetter = announce(authority, 900)
+    figures = ["event.announced.high", "event.credited", "event.unallocated"]
+    expect figures.map(figure => wetter.int_at(figure)) == [75, 300, 0]
+    expect ann.water("allocated balance") == [750, 550]
+    expect bob.water("allocated balance") == [150, 350]
+  })
+}
+
+test "at-risk water can't be sold, and a sale changes nobody's share of a spill" with scenarios {
+  with_two_farms((authority, ann, bob) => {
+    _ = authority.post("/seasons/1/close", "")
+    expect refusal(ann.offer(bob, 251)) == (409, "not_enough_water")
+    ann.sell(bob, 250, authority)
+    expect bob.water("balance at_risk usable") == [350, 50, 300]
+
+    _ = report_spill(authority, 60)
+    expect ann.water("spilled balance free_to_sell") == [50, 200, 0]
+      and bob.water("spilled") == [10]
+    _ = authority.post("/low-spill-risk", "")
+    expect ann.offer(bob, 200).status() == 201
+  })
+}
+
+test "at a close, open sales lapse, and bought water falls under the buyer's limit" with scenarios {
+  with_two_farms((authority, ann, bob) => {
+    set_rules(authority, Policy { ..half_at_risk, evaporation_percent: 10 })
+    ann.sell(bob, 250, authority)
+    (accepted, offered) = (ann.agree(bob, 50), sale_path(ann.offer(bob, 20)))
+    expect authority.post("/seasons/1/close?preview=true", "").status() == 200
+    expect ann.sales("status") == ["offered", "accepted", "approved"]
+
+    _ = authority.post("/seasons/1/close", "")
+    figures =
+      "bought sold carryover.over_limit carryover.evaporated carryover.carried carryover.at_risk"
+    expect ann.statement(figures) == [0, 250, 0, 25, 225, 112]
+    expect bob.statement(figures) == [250, 0, 150, 20, 180, 90]
+    expect ann.sales("status") == ["lapsed", "lapsed", "approved"]
+    expect refusal(step(authority, accepted, "approve")) == (409, "wrong_status")
+    expect refusal(step(bob.owner, offered, "accept")) == (409, "wrong_status")
+    expect listed(authority, "/open-sales", "id").is_empty()
+    for farm in [ann, bob] { expect farm.water("bought sold on_offer") == [0, 0, 0] }
+  })
+}
+
+test "bought water can be resold at once, even to an account with no entitlements" with scenarios {
+  with_two_farms((authority, ann, bob) => {
+    di = new_farm(authority, "di", 0)
+    ann.sell(bob, 200, authority)
+    bob.sell(di, 300, authority)
+    expect bob.water("bought sold balance") == [200, 300, 0]
+
+    order_id = order_water(di.owner, di.path, 120).text_at("id")
+    expect deliver(authority, di.path, order_id, 120).status() == 200
+    _ = authority.post("/seasons/1/close", "")
+    expect di.statement("bought delivered carryover.over_limit carryover.carried")
+      == [300, 120, 180, 0]
+  })
+}
+
+test "an account can buy 1,000,000,000 ML in a season, whatever it resells" with scenarios {
+  with_server(() => {
+    authority = log_in("authority")
+    (ann, bob) = (new_farm(authority, "ann", max_volume), new_farm(authority, "bob", max_volume))
+    set_rules(authority)
+    _ = announce(authority, max_volume, max_volume)
+
+    ann.sell(bob, max_volume - 1, authority)
+    bob.sell(ann, 2, authority)
+    too_much = ann.agree(bob, 2)
+    expect refusal(step(authority, too_much, "approve")) == (409, "too_much_water")
+    expect ann.sales("status")[0] == "accepted" and ann.water("on_offer") == [2]
+
+    ann.sell(bob, 1, authority)
+    expect bob.water("bought balance") == [max_volume, 2 * max_volume - 2]
+    expect step(authority, too_much, "refuse").status() == 200
+    expect refusal(step(authority, too_much, "approve")) == (409, "wrong_status")
   })
 }

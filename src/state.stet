@@ -94,7 +94,10 @@ pub const max_offers_per_season = 1_000
 // Whole dollars per megalitre.
 pub type Price = Int where 0 <= it <= 100_000
 
-pub type Stage = offered | accepted | canceled | refused
+// `id` keeps approvals in order, even if the clock goes back.
+pub data Approval { id: Text, at: Moment }
+
+pub type Stage = offered | accepted | canceled | refused | approved(Approval)
 
 // `seller` and `buyer` are accounts' ids.
 pub data Sale {
@@ -110,6 +113,14 @@ pub data Sale {
 // Whether its water is still on offer. As with an order, its lapse isn't stored.
 pub fn Sale.is_open(self, current_season: Int) -> Bool {
   @stage is :offered | :accepted and @season == current_season
+}
+
+pub fn Sale.on_offer(self, current_season: Int) -> Megalitres {
+  if @is_open(current_season) { @volume } else { 0 }
+}
+
+pub fn Sale.transferred(self) -> Megalitres {
+  if @stage is :approved(_) { @volume } else { 0 }
 }
 
 pub data SaleIndexes {

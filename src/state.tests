@@ -388,9 +388,14 @@ const ten_to_bo = Sale {
 
 // Saves a sale from Ann to Bo at this stage, with their water as it should then be.
 fn State.put_sale(edit self, stage: Stage, terms: Sale = ten_to_bo) {
-  var seller = second_season().party("farm")
-  if stage is :offered | :accepted { expect seller.holding.offer(terms.volume) }
+  var seller = second_season().party("farm"), buyer = second_season().party("paddock")
+  if stage is :offered | :accepted | :approved(_) { expect seller.holding.offer(terms.volume) }
+  if stage is :approved(_) {
+    expect seller.holding.sell_to(edit buyer.holding, terms.volume)
+  }
+
   @accounts.put("farm", seller)
+  @accounts.put("paddock", buyer)
   @sales.put("sale", Sale { ..terms, stage })
 }
 
@@ -401,7 +406,8 @@ fn with_sale(stage: Stage?, terms: Sale = ten_to_bo) -> State {
   state
 }
 
-const stages: List<Stage> = [:offered, :accepted, :canceled, :refused]
+const approved: Stage = :approved(Approval { id: "approval", at: Moment.epoch() })
+const stages: List<Stage> = [:offered, :accepted, :canceled, :refused, approved]
 
 // Each step that a sale can take, and who may take it.
 const steps: List<(Stage?, Stage, List<Text>)> = [
@@ -410,6 +416,7 @@ const steps: List<(Stage?, Stage, List<Text>)> = [
   (some(:offered), :canceled, ["ann", "bo"]),
   (some(:offered), :refused, ["authority"]),
   (some(:accepted), :refused, ["authority"]),
+  (some(:accepted), approved, ["authority"]),
 ]
 
 test "the owners agree a sale, and the authority decides it" {
@@ -446,4 +453,20 @@ test "a sale keeps its terms, is never removed, and only changes in its own seas
     "bo",
     state => state.put_sale(:accepted, lapsed),
   )
+}
+
+test "water is sold and bought just as a sale is approved" {
+  rule = "water is sold and bought just as a sale is approved"
+  (approves, debits, credits) = (each(true, false), each(true, false), each(true, false))
+  done = with_sale(some(approved))
+  allowed = is_allowed_in(with_sale(some(:accepted)), rule, "authority", state => {
+    if approves {
+      state.sales.put("sale", Sale { ..ten_to_bo, stage: approved })
+    }
+
+    if debits { state.accounts.put("farm", done.party("farm")) }
+    if credits { state.accounts.put("paddock", done.party("paddock")) }
+  })
+
+  expect allowed == (approves == debits and approves == credits)
 }

@@ -6,8 +6,9 @@ pub const max_volume = 1_000_000_000
 
 pub type Megalitres = Int where 0 <= it <= max_volume
 
-// Water in one account, which holds at most a full carryover and a full allocation of each class.
-pub type Held = Int where 0 <= it <= 4 * max_volume
+// Water in one account, which holds at most a full carryover, a full allocation of each class, and
+// the most that it can buy.
+pub type Held = Int where 0 <= it <= 5 * max_volume
 
 pub type Percent = Int where 0 <= it <= 100
 
