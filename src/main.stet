@@ -28,6 +28,7 @@ claim never uses saved_state.Database.state except [
   orders.list_open_orders,
   sales.list_open_sales,
   // These are public, and show no account.
+  sales.show_market,
   seasons.show_season,
   seasons.list_notices,
 ]

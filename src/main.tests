@@ -138,6 +138,34 @@ test "an outsider can't tell what happens in an account" with scenarios {
   }, except)
 }
 
+test "the market doesn't tell an outsider who sold or bought" with scenarios {
+  set_time_limit(5m)
+  two_worlds.run(with_server, worlds => {
+    (authority, ann, bo) = (log_in("authority"), sign_up("ann"), sign_up("bo"))
+    farms = ["ann", "ann", "ann", "bo"].map(owner => open_account(authority, owner, 100))
+    set_rules(authority)
+    _ = announce(authority, 400)
+    _ = bo.post("/password", `{"password":"a wrong password","new_password":"never saved"}`)
+    _ = step(bo, sale_path(offer(bo, farms[3], farms[0], 1)), "cancel")
+
+    // There are two sales, so that a page of one has a cursor.
+    _ = sell(ann, farms[0], farms[1], authority)
+    _ = worlds.secretly_either(
+      owner: ann,
+      outsiders: [bo, anonymous()],
+      () => sell(ann, farms[0], farms[1], authority),
+      () => sell(ann, farms[1], farms[2], authority),
+    )
+    worlds.also_get(["/market?limit=1"])
+  })
+}
+
+fn sell(owner: TestClient, seller: Str, buyer: Str, authority: TestClient) -> Reply {
+  sale = sale_path(offer(owner, seller, buyer, 10))
+  expect step(owner, sale, "accept").status() == 200
+  step(authority, sale, "approve")
+}
+
 // A request that works for each route that changes the basin or a password, in an order in which
 // they all do.
 fn valid_writes() -> List<(Text, Call)> {

@@ -2,7 +2,7 @@
 // once they've accepted and the authority has approved. Money is settled elsewhere.
 import error
 import json { Json }
-import server/http { Created, Reply, Request, Response, SignedIn, Staff }
+import server/http { Anyone, Created, Reply, Request, Response, SignedIn, Staff }
 import server/verbs { Verbs }
 import ./access { is_owned_by, is_shown_to, sale_is_shown_to }
 import ./inputs { NoBody, NoQuery }
@@ -18,6 +18,7 @@ pub fn add_routes(edit router: http.Router<Text>) {
   router.write("POST /sales/:id/approve", approve_sale)
   router.write("POST /sales/:id/refuse", refuse_sale)
   router.read("GET /open-sales", list_open_sales)
+  router.read("GET /market", show_market)
 }
 
 type Status = offered | accepted | approved | canceled | refused | lapsed
@@ -245,5 +246,28 @@ fn list_open_sales(_: Staff<Text>, request: Request, query: PageQuery) -> SaleLi
     rows = state.sales.all_with_key(it => it.accepted, state.season)
     page = rows.page(query.from, query.limit, (id, sale) => view(id, sale, state.season))
     SaleList { sales: page.items, next: page.next }
+  })
+}
+
+// This is public, so it mustn't name an account.
+data Trade is Json { season: Int, approved_at: Moment, volume: Int, price: Int }
+
+data Market is Json { sales: List<Trade>, next: Text? }
+
+// Every approved sale, latest approval first.
+fn show_market(_: Anyone, request: Request, query: PageQuery) -> Market {
+  database.read(request, state => {
+    rows = state.sales.all_by(it => it.approval).reversed()
+    page = rows.page(query.from, query.limit, (_, sale) => {
+      :approved(approval) = sale.stage else panic("only approved sales are in this index")
+      Trade {
+        season: sale.season,
+        approved_at: approval.at,
+        volume: sale.volume,
+        price: sale.price,
+      }
+    })
+
+    Market { sales: page.items, next: page.next }
   })
 }

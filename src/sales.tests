@@ -1,4 +1,4 @@
-import server/scenarios { TestClient, anonymous, kill, start }
+import server/scenarios { TestClient, anonymous, kill, move_clock, start, wait }
 import ./fixtures { lossless }
 import ./policy { Policy }
 import ./scene {
@@ -142,6 +142,7 @@ test "a sale that's canceled or refused frees its water" with scenarios {
     expect step(authority, sale, "refuse").status() == 200
     expect ann.water("on_offer free_to_sell") == [0, 400]
     for farm in [ann, bob] { expect farm.sales("status") == ["refused", "canceled"] }
+    expect listed(anonymous(), "/market", "volume").is_empty()
   })
 }
 
@@ -320,6 +321,8 @@ test "at a close, open sales lapse, and bought water falls under the buyer's lim
     expect refusal(step(authority, accepted, "approve")) == (409, "wrong_status")
     expect refusal(step(bob.owner, offered, "accept")) == (409, "wrong_status")
     expect listed(authority, "/open-sales", "id").is_empty()
+    expect listed(anonymous(), "/market", "volume") == ["250"]
+    expect listed(anonymous(), "/market", "season") == ["1"]
     for farm in [ann, bob] { expect farm.water("bought sold on_offer") == [0, 0, 0] }
   })
 }
@@ -356,5 +359,34 @@ test "an account can buy 1,000,000,000 ML in a season, whatever it resells" with
     expect bob.water("bought balance") == [max_volume, 2 * max_volume - 2]
     expect step(authority, too_much, "refuse").status() == 200
     expect refusal(step(authority, too_much, "approve")) == (409, "wrong_status")
+  })
+}
+
+test "the market shows anyone four fields of each sale, latest approval first" with scenarios {
+  clock_change = each(0s, -30m)
+  with_two_farms((authority, ann, bob) => {
+    cy = sign_up("cy")
+    _ = appoint(bob.owner, bob.path, "cy")
+    (large, gift) = (ann.agree(bob, 200), ann.agree(bob, 30, 0))
+    wait(1h)
+    expect step(authority, gift, "approve").status() == 200
+    move_clock(clock_change)
+    expect step(authority, large, "approve").status() == 200
+
+    market = anonymous().get("/market")
+    expect listed(anonymous(), "/market", "volume") == ["200", "30"]
+    expect market.is_time_near("sales.0.approved_at", 0s)
+    for at, (volume, price) in [(200, 150), (30, 0)] {
+      trade = json.object()
+        .put("season", 1)
+        .put("approved_at", market.text_at("sales.{at}.approved_at"))
+        .put("volume", volume)
+        .put("price", price)
+      expect market.json_at("sales.{at}") == trade.finish()
+    }
+
+    for (client, farm) in [(ann.owner, bob), (bob.owner, ann), (cy, ann)] {
+      expect client.get(farm.path).status() == 404
+    }
   })
 }

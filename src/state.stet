@@ -127,6 +127,7 @@ pub data SaleIndexes {
   account: store.Index<Text>,
   seller_season: store.Index<(Text, Int)>,
   accepted: store.Index<Int>,
+  approval: store.Index<Text>,
 }
 
 pub SaleIndexes is store.Indexes<Text, Sale> {
@@ -135,6 +136,7 @@ pub SaleIndexes is store.Indexes<Text, Sale> {
     @account.add(sale.buyer)
     @seller_season.add((sale.seller, sale.season))
     if sale.stage is :accepted { @accepted.add(sale.season) }
+    if sale.stage is :approved(approval) { @approval.add(approval.id) }
   }
 }
 
