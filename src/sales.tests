@@ -1,9 +1,10 @@
 import server/scenarios { TestClient, anonymous, kill, move_clock, start, wait }
 import ./fixtures { lossless }
+import ./main
 import ./policy { Policy }
 import ./scene {
   announce, appoint, deliver, id_of, log_in, new_sale, offer, open_account, order_water, refusal,
-  report_spill, sale_path, set_rules, sign_up, step, with_server,
+  report_spill, reset, sale_path, set_rules, sign_up, step, with_server,
 }
 import ./water { max_volume }
 
@@ -389,4 +390,37 @@ test "the market shows anyone four fields of each sale, latest approval first" w
       expect client.get(farm.path).status() == 404
     }
   })
+}
+
+// The last build without sales wrote this. It has `with_two_farms`'s basin and an empty account of
+// the authority's. Season 1 is closed, and an order of 40 ML from Ann's account is dispatched.
+const before_sales: [u8] = embed "old_data/before_sales.journal"
+
+test "data from before sales opens with nothing bought, sold or on offer" with scenarios {
+  // A test can't match the saved password hashes, so a new authority resets them.
+  settings: List<Str> = ["AUTHORITY_NAME=authority2", "AUTHORITY_PASSWORD=a long password"]
+  scenarios.run(
+    main.main,
+    settings: settings,
+    files: [("data/state.0", ""), ("data/state.1", before_sales)],
+    () => {
+      authority = log_in("authority2")
+      accounts = authority.get("/accounts")
+      for name in ["ann", "bob"] {
+        expect reset(authority, name, "a long password").status() == 200
+      }
+
+      ann = Farm { owner: log_in("ann"), path: "/accounts/{accounts.text_at("accounts.0.id")}" }
+      bob = Farm { owner: log_in("bob"), path: "/accounts/{accounts.text_at("accounts.1.id")}" }
+      expect accounts.text_at("accounts.2.owner") == "authority"
+
+      expect ann.water("balance on_order free_to_sell bought sold on_offer")
+        == [500, 40, 210, 0, 0, 0]
+      expect ann.statement("bought sold") == [0, 0]
+      ann.sell(bob, 210, authority)
+      order_id = authority.get("/open-orders").text_at("orders.0.id")
+      expect deliver(authority, ann.path, order_id, 40).status() == 200
+      expect ann.water("delivered sold balance free_to_sell") == [40, 210, 250, 0]
+    },
+  )
 }
