@@ -5,8 +5,8 @@ import sim
 import server/scenarios { Reply, TestClient, anonymous }
 import ./policy { Policy }
 import ./scene {
-  announce, deliver, dispatch, log_in, open_account, order_water, refusal, report_spill, set_rules,
-  sign_up, with_server,
+  announce, deliver, dispatch, log_in, offer, open_account, order_water, refusal, report_spill,
+  sale_path, set_rules, sign_up, with_server,
 }
 
 data Carryover { over_limit: Int, evaporated: Int, carried: Int, at_risk: Int }
@@ -24,7 +24,10 @@ data Statement is Json {
 
 data Order { id: Text, volume: Int, is_dispatched: Bool = false }
 
-// The model keeps water in three separate buckets: `free`, `orders` and `at_risk`.
+// `buyer` is a farm's position.
+data Offer { path: Text, buyer: Int, volume: Int, is_accepted: Bool = false }
+
+// The model keeps water in four separate buckets: `free`, `orders`, `offers` and `at_risk`.
 data Farm {
   path: Text,
   high: Int = 0,
@@ -33,6 +36,7 @@ data Farm {
   credited: Int = 0,
   free: Int = 0,
   orders: List<Order> = [],
+  offers: List<Offer> = [],
   at_risk: Int = 0,
   stake: Int = 0,  // What was at risk as the season began.
   bought: Int = 0,
@@ -44,7 +48,9 @@ data Farm {
 
 fn Farm.carried_in(self) -> Int { @statements.first()?.carryover.carried else 0 }
 
-fn Farm.unused(self) -> Int { @free + @at_risk + @orders.sum(order => order.volume) }
+fn Farm.unused(self) -> Int {
+  @free + @at_risk + @orders.sum(order => order.volume) + @offers.sum(it => it.volume)
+}
 
 // The classes that a run issues. With `sparse`, either may empty or fill as the run goes on.
 type Classes = both | only_high | only_low | sparse
@@ -200,6 +206,8 @@ type Step =
   | cancel
   | dispatch
   | deliver
+  | offer
+  | settle_offer
   | spill
   | release
   | close
@@ -220,6 +228,28 @@ fn Farm.deliver_newest(edit self, authority: TestClient, at_most: Int) {
   expect deliver(authority, @path, order.id, sent).status() == 200
   @delivered += sent
   @free += order.volume - sent
+}
+
+// Tries a step on the seller's oldest open sale.
+fn Model.try_sale_step(edit self, seller: Int, name: Str, caller: TestClient) {
+  sale = @farms[seller].offers.first() else return
+  reply = caller.post("{sale.path}/{name}", "")
+  match (name, sale.is_accepted) {
+    ("accept", false) => @farms[seller].offers[0].is_accepted = true
+    ("cancel", false) | ("refuse", _) =>
+      @farms[seller].free += @farms[seller].offers.remove(0).volume
+    ("approve", true) => {
+      @farms[seller].sold += @farms[seller].offers.remove(0).volume
+      @farms[sale.buyer].bought += sale.volume
+      @farms[sale.buyer].free += sale.volume
+    }
+    else => {
+      expect refusal(reply) == (409, "wrong_status")
+      return
+    }
+  }
+
+  expect reply.status() == 200
 }
 
 fn Model.take_step(edit self, step: Step, authority: TestClient, owner: TestClient) {
@@ -262,6 +292,22 @@ fn Model.take_step(edit self, step: Step, authority: TestClient, owner: TestClie
       @farms[at].orders.push(Order { ..order, is_dispatched: true })
     }
     :deliver => @farms[at].deliver_newest(authority, volume)
+    :offer => {
+      buyer = (at + 1 + Sim.below(@farms.size - 1)) % @farms.size
+      reply = offer(owner, path, @farms[buyer].path, volume)
+      expect reply.status() == if volume <= @farms[at].free { 201 } else { 409 }
+      if reply.status() == 201 {
+        @farms[at].free -= volume
+        @farms[at].offers.push(Offer { path: sale_path(reply), buyer, volume })
+      }
+    }
+    :settle_offer => for seller in 0..@farms.size {
+      names =
+        sim.one_of(["accept approve", "accept approve", "accept", "approve", "cancel", "refuse"])
+      for name in names.words() {
+        @try_sale_step(seller, name, if name is "approve" | "refuse" { authority } else { owner })
+      }
+    }
     :spill => expect_notice(report_spill(authority, volume), season, @spill(volume))
     :release => expect_notice(authority.post("/low-spill-risk", ""), season, @release())
     :close => {
@@ -297,12 +343,15 @@ fn Farm.expect_shown(self, owner: TestClient) {
     ("next_entitlements.low", @next.1),
     ("water.carried_in", @carried_in()),
     ("water.allocated", @credited),
+    ("water.bought", @bought),
+    ("water.sold", @sold),
     ("water.delivered", @delivered),
     ("water.spilled", @spilled),
     ("water.balance", @unused()),
     ("water.at_risk", @at_risk),
     ("water.usable", @unused() - @at_risk),
     ("water.on_order", @orders.sum(order => order.volume)),
+    ("water.on_offer", @offers.sum(it => it.volume)),
     ("water.free_to_sell", @free),
   ]
 
@@ -319,7 +368,7 @@ test "the server agrees with a slow model" (_run: u32) with scenarios {
     set_rules(authority, model.rules)
     for _ in 0..3 { model.open_farm(authority) }
 
-    for _ in 0..75 {
+    for _ in 0..90 {
       model.take_step(Step.all[Sim.below(Step.all.size)], authority, owner)
       for farm in model.farms { farm.expect_shown(owner) }
     }
