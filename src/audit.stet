@@ -10,6 +10,7 @@ spec fn State.is_valid(self) -> Bool {
 
 pub proof fn new_state_is_valid() {
   claim State {}.is_valid() and State {}.orders_add_up() and State {}.dispatches_are_current()
+  claim State {}.offers_add_up() and State {}.sales_add_up() and State {}.purchases_add_up()
 }
 
 // No water that's been sent is left behind in a closed season, where it couldn't be charged.
@@ -57,6 +58,66 @@ spec fn total_delivered(orders: [((Text, Text), Order)], id: Text, season: Int) 
     }
   )
 }
+
+// Closing a season keeps the three totals below true because no sale is for a later one.
+spec fn State.has_no_future_sales(self) -> Bool {
+  every id: Text {
+    if @sales.row(id) is some(sale) { sale.season <= @season }
+  }
+}
+
+// Each account's `on_offer` is the total of its offered and accepted sales.
+spec fn State.offers_add_up(self) -> Bool {
+  @has_no_future_sales() and every id: Text {
+    (@accounts.row(id)?.holding.on_offer else 0) == total_on_offer(@sales.entries(), id, @season)
+  }
+}
+
+// Its `sold` and `bought` are the totals of this season's approved sales.
+spec fn State.sales_add_up(self) -> Bool {
+  @has_no_future_sales() and every id: Text {
+    (@accounts.row(id)?.holding.sold else 0) == total_sold(@sales.entries(), id, @season)
+  }
+}
+
+spec fn State.purchases_add_up(self) -> Bool {
+  @has_no_future_sales() and every id: Text {
+    (@accounts.row(id)?.holding.bought else 0) == total_bought(@sales.entries(), id, @season)
+  }
+}
+
+spec fn total_on_offer(sales: [(Text, Sale)], id: Text, season: Int) -> Int {
+  sales.sum(((_, sale)) => if sale.seller == id { offered_in(sale, season) } else { 0 })
+}
+
+spec fn total_sold(sales: [(Text, Sale)], id: Text, season: Int) -> Int {
+  sales.sum(((_, sale)) => if sale.seller == id { approved_in(sale, season) } else { 0 })
+}
+
+spec fn total_bought(sales: [(Text, Sale)], id: Text, season: Int) -> Int {
+  sales.sum(((_, sale)) => if sale.buyer == id { approved_in(sale, season) } else { 0 })
+}
+
+spec fn offered_in(sale: Sale, season: Int) -> Int {
+  if sale.season == season and sale.stage is :offered | :accepted { sale.volume } else { 0 }
+}
+
+spec fn approved_in(sale: Sale, season: Int) -> Int {
+  if sale.season == season and sale.stage is :approved(_) { sale.volume } else { 0 }
+}
+
+// A change to a sale leaves the accounts with as much water as they had, and leaves alone all else
+// that an announcement or a spill goes by.
+spec fn sales_only_move_water(before: State, after: State) -> Bool {
+  (every id: Text { after.sales.row(id) == before.sales.row(id) })
+    or (after.accounts.sum_change(before.accounts, balance_of) == 0 and every id: Text {
+      if before.accounts.row(id) is some(was) and after.accounts.row(id) is some(now) {
+        now.holding.only_trades(was.holding)
+      }
+    })
+}
+
+spec fn balance_of(account: Account) -> Int { account.holding.balance() }
 
 // Each notice that a change publishes says what that change did to the accounts.
 spec fn notices_are_true(before: State, after: State) -> Bool {

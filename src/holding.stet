@@ -147,6 +147,18 @@ pub fn Holding.sell_to(edit self, edit buyer: Holding, volume: Megalitres) -> Bo
   true
 }
 
+// Whether nothing has changed since `was` but what's on offer, sold and bought.
+pub spec fn Holding.only_trades(self, was: Holding) -> Bool {
+  @entitlements == was.entitlements
+    and @next_entitlements == was.next_entitlements
+    and @carried_in == was.carried_in
+    and @allocated == was.allocated
+    and @delivered == was.delivered
+    and @spilled == was.spilled
+    and @on_order == was.on_order
+    and @at_risk == was.at_risk
+}
+
 // What was at risk as the season began. That's lost once the risk is declared low, but then no
 // spill has anything to share.
 pub fn Holding.stake(self) -> Int {

@@ -119,6 +119,10 @@ pub State is saved_state.Stored {
       proved require if before.is_valid() { is_as_announced and after.is_valid() }
       proved require if before.orders_add_up() { after.orders_add_up() }
       proved require if before.dispatches_are_current() { after.dispatches_are_current() }
+      proved require if before.offers_add_up() { after.offers_add_up() }
+      proved require if before.sales_add_up() { after.sales_add_up() }
+      proved require if before.purchases_add_up() { after.purchases_add_up() }
+      proved require sales_only_move_water(before, after)
       proved require notices_are_true(before, after)
     }
   }
@@ -151,12 +155,12 @@ fn owners_order(before: State, after: State, user_id: Str, by_authority: Bool) -
 fn owners_sell(before: State, after: State, user_id: Str, by_authority: Bool) -> Bool {
   after.sales.all_changes(before.sales, (_, _, now) => {
     sale = now else return true
-    seller = after.accounts.get(sale.seller) else return false
-    buyer = after.accounts.get(sale.buyer) else return false
+    is_seller = after.accounts.get(sale.seller) is some(seller) and seller.owner.id == user_id
+    is_buyer = after.accounts.get(sale.buyer) is some(buyer) and buyer.owner.id == user_id
     match sale.stage {
-      :offered => seller.owner.id == user_id
-      :accepted => buyer.owner.id == user_id
-      :canceled => seller.owner.id == user_id or buyer.owner.id == user_id
+      :offered => is_seller
+      :accepted => is_buyer
+      :canceled => is_seller or is_buyer
       :approved(_) | :refused => by_authority
     }
   })

@@ -51,13 +51,13 @@ fn view(id: Str, sale: Sale, current_season: Int) -> SaleView {
 
 data NewSale is Json { buyer: Text, volume: OrderVolume, price: Price }
 
-spec fn can_offer(state: State, id: Str, new: NewSale) -> Bool {
+spec fn can_offer(state: State, id: Str, buyer: Str, volume: Int) -> Bool {
   account = state.accounts.row(id) else return false
   offers = state.sales.rows_with(it => it.seller_season, (id, state.season)).size()
-  new.buyer != id
-    and state.accounts.row(new.buyer) is not none
+  buyer != id
+    and state.accounts.row(buyer) is not none
     and offers < max_offers_per_season
-    and new.volume <= account.holding.free_to_sell()
+    and volume <= account.holding.free_to_sell()
 }
 
 fn offer_sale(
@@ -72,7 +72,9 @@ fn offer_sale(
       fails refusal and identical(refusal, error.not_found())
     }
 
-    claim succeeds == (is_owned_by(old state, id, tx.user_id) and can_offer(old state, id, new))
+    claim succeeds
+      == (is_owned_by(old state, id, tx.user_id)
+        and can_offer(old state, id, new.buyer, new.volume))
 
     NewSale { buyer, volume, price } = new
     var account = access.writer_for(tx).own_account(state, id)

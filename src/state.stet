@@ -115,10 +115,6 @@ pub fn Sale.is_open(self, current_season: Int) -> Bool {
   @stage is :offered | :accepted and @season == current_season
 }
 
-pub fn Sale.on_offer(self, current_season: Int) -> Megalitres {
-  if @is_open(current_season) { @volume } else { 0 }
-}
-
 pub fn Sale.transferred(self) -> Megalitres {
   if @stage is :approved(_) { @volume } else { 0 }
 }
