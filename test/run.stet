@@ -14,11 +14,14 @@ data Session is Json { token: Text }
 data Named is Json { name: Text }
 data Entitlements is Json { high: Int, low: Int }
 data NewAccount is Json { name: Text, owner: Text, entitlements: Entitlements }
-data Water is Json { spilled: Int, usable: Int }
+data Water is Json { bought: Int, sold: Int, spilled: Int, usable: Int }
 data Account is Json { id: Text, water: Water }
 data AccountPage is Json { accounts: List<Account>, next: Text? }
 data Event is Json { credited: Int = 0, carried: Int = 0, forfeited: Int = 0, released: Int = 0 }
 data Notice is Json { event: Event }
+data NewSale is Json { buyer: Text, volume: Int, price: Int }
+data Sale is Json { id: Text = "", volume: Int }
+data SalePage is Json { sales: List<Sale>, next: Text? }
 
 // Starts the server, and waits until it says that it's ready.
 fn start() -> exec.Child {
@@ -79,6 +82,30 @@ fn every_account(authority: web.Client) -> List<Account> {
   }
 }
 
+fn every_sale(authority: web.Client, list: Str) -> List<Sale> {
+  var sales = List<Sale>(), cursor = ""
+  loop {
+    page = authority.get_json<SalePage>("/{list}?limit=200&from={cursor}")
+    sales.extend(page.sales)
+    cursor = page.next else return sales
+  }
+}
+
+// Has each account sell all of its water to the next, many at a time.
+fn sell_in_a_ring(authority: web.Client) {
+  (owner, accounts) = (enter("login", "ann"), every_account(authority))
+  _ = tasks.map_index(account_count, max_tasks: 64, at => {
+    (seller, buyer) = (accounts[at], accounts[(at + 1) % account_count])
+    new = NewSale { buyer: buyer.id, volume: seller.water.usable, price: 100_000 }
+    id = owner.post_json<Sale>("/accounts/{seller.id}/sales", json.encode(new)).id
+    _ = owner.post_json<Sale>("/sales/{id}/accept", `{}`)
+  })
+
+  _ = tasks.map(every_sale(authority, "open-sales"), max_tasks: 64, sale => {
+    authority.post_json<Sale>("/sales/{sale.id}/approve", `{}`)
+  })
+}
+
 fn main() {
   var server = start()
   authority = enter("login", "authority")
@@ -104,6 +131,7 @@ fn main() {
     panic("a notice is wrong")
   }
 
+  sell_in_a_ring(authority)
   _ = exec.stop(server, :kill, 0s)
   server = start()
   accounts = every_account(authority)
@@ -115,6 +143,13 @@ fn main() {
   if totals != (account_count, 999_999_999, 900_000_001) {
     panic("the saved accounts don't add up")
   }
+
+  traded = [
+    accounts.sum(account => account.water.sold),
+    accounts.sum(account => account.water.bought),
+    every_sale(authority, "market").sum(sale => sale.volume),
+  ]
+  if traded.any(total => total != 900_000_001) { panic("the saved sales don't add up") }
 
   one_more = NewAccount {
     name: "One more",
