@@ -81,14 +81,8 @@ pub State is saved_state.Stored {
     )
     proved require kept_as_offered
 
-    kept_transfers = tx.keeps_rule(
-      "water is sold and bought just as a sale is approved",
-      transfers_follow_approvals(before, after),
-    )
-    proved require kept_transfers
-
     kept_usable = tx.keeps_rule(
-      "within a season, usable water leaves only by delivery or sale",
+      "within a season, usable water leaves only by delivery, or moves by an approved sale",
       usable_water_is_safe(before, after),
     )
     proved require kept_usable
@@ -238,8 +232,6 @@ fn sales_keep_their_terms(before: State, after: State) -> Bool {
 }
 
 fn transfers_follow_approvals(before: State, after: State) -> Bool {
-  if after.season != before.season { return true }
-
   sellers_give = after.sales.totals_match(
     before.sales,
     key: sale => sale.seller,
@@ -260,10 +252,18 @@ fn transfers_follow_approvals(before: State, after: State) -> Bool {
 }
 
 fn usable_water_is_safe(before: State, after: State) -> Bool {
-  after.season != before.season or after.accounts.all_changes(before.accounts, (_, was, now) => {
-    (some(earlier), some(later)) = (was?.holding, now?.holding) else return true
-    later.usable() + later.delivered + later.sold - later.bought
-      >= earlier.usable() + earlier.delivered + earlier.sold - earlier.bought
+  if after.season != before.season { return true }
+
+  // Matching the totals takes two more passes over the accounts, which would slow an announcement.
+  changes_a_sale = not after.sales.all_changes(before.sales, (_, _, _) => false)
+  if changes_a_sale and not transfers_follow_approvals(before, after) { return false }
+
+  after.accounts.all_changes(before.accounts, (_, was, now) => {
+    later = now?.holding else return true
+    earlier = was?.holding else return later.sold == 0 and later.bought == 0
+    (sold, bought) = (later.sold - earlier.sold, later.bought - earlier.bought)
+    (changes_a_sale or (sold == 0 and bought == 0))
+      and later.usable() + later.delivered + sold >= earlier.usable() + earlier.delivered + bought
   })
 }
 

@@ -456,7 +456,7 @@ test "a sale keeps its terms, is never removed, and only changes in its own seas
 }
 
 test "water is sold and bought just as a sale is approved" {
-  rule = "water is sold and bought just as a sale is approved"
+  rule = "moves by an approved sale"
   (approves, debits, credits) = (each(true, false), each(true, false), each(true, false))
   done = with_sale(some(approved))
   allowed = is_allowed_in(with_sale(some(:accepted)), rule, "authority", state => {
