@@ -10,7 +10,8 @@ in whole megalitres (ML), and every percentage is a whole number from 0 to 100.
     AUTHORITY_NAME=authority AUTHORITY_PASSWORD='a long password' tmp/main
 
 The two settings create the authority's login on the first start. The server listens on `HOST` and
-`PORT` (127.0.0.1:8080), and saves its data in the folder `DATA` (data/).
+`PORT` (127.0.0.1:8080), and saves its data in the folder `DATA` (data/). A build from before sales
+refuses data that has any, so take a backup before you upgrade.
 
 If the authority's login is lost or stolen, start with an `AUTHORITY_NAME` that nobody has had. That adds
 a new authority, and shuts out every earlier one for good. If the name is taken or the password is
@@ -42,8 +43,8 @@ call $ann GET $farm
 
 The last reply ends with:
 
-    "water":{"carried_in":570,"allocated":0,"delivered":0,"spilled":100,"balance":470,
-             "at_risk":185,"usable":285,"on_order":0,"free_to_sell":285}
+    "water":{"carried_in":570,"allocated":0,"bought":0,"sold":0,"delivered":0,"spilled":100,
+             "balance":470,"at_risk":185,"usable":285,"on_order":0,"on_offer":0,"free_to_sell":285}
 
 ## How the water is worked out
 
@@ -59,8 +60,12 @@ The last reply ends with:
   whose `spilled` is below their exact share, each megalitre comes from the one with the smallest
   (`spilled` + 1) ÷ stake, and in a tie from the older.
 - **A declaration** of low spill risk makes whatever is still at risk usable.
-- **An account's** `balance` is `carried_in + allocated - delivered - spilled`. Its `usable` water is
-  `balance - at_risk`, and `usable - on_order` is `free_to_sell`, which is also the most that it can order.
+- **A sale** is in the seller's `on_offer` while it's `offered` or `accepted`. Once it's `approved`, it's in
+  the seller's `sold` and the buyer's `bought`, which are this season's totals. If it's `canceled` or
+  `refused`, or has `lapsed` at a close, the seller keeps the water. Money is settled elsewhere.
+- **An account's** `balance` is `carried_in + allocated + bought - sold - delivered - spilled`. Its `usable`
+  water is `balance - at_risk`, and `usable - on_order - on_offer` is `free_to_sell`, which is the most
+  that it can order or offer.
 
 ## Routes
 
@@ -71,6 +76,7 @@ The last reply ends with:
 | `POST /password` | Any member | Takes `password` and `new_password`, ends all their sessions and returns a new `token` |
 | `GET /season` | Anyone | The season's number, its percentages and the rules |
 | `GET /notices` | Anyone | What the authority has done to the basin, newest first |
+| `GET /market` | Anyone | Each approved sale's `season`, `approved_at`, `volume` and `price`, latest approval first |
 | `GET /healthz` | Anyone | A readiness check |
 | `POST /password-resets` | Authority | Gives the member with this `name` a `new_password`, and ends their sessions |
 | `PUT /rules` | Authority | Sets all five rules |
@@ -83,11 +89,18 @@ The last reply ends with:
 | `GET /open-orders` | Authority | The open and dispatched orders, oldest first |
 | `POST /accounts/:id/orders/:order_id/dispatch` | Authority | Marks an open order as sent, so that it can't be canceled or lapse |
 | `POST /accounts/:id/orders/:order_id/deliver` | Authority | Records the `volume` that was delivered |
+| `GET /open-sales` | Authority | The accepted sales, oldest offer first |
+| `POST /sales/:id/approve` | Authority | Moves an accepted sale's water to its buyer |
+| `POST /sales/:id/refuse` | Authority | Ends an offered or accepted sale |
 | `GET /accounts`, `GET /accounts/:id` | Owner, broker, authority | Entitlements, brokers and water |
 | `GET /accounts/:id/orders` | Owner, broker, authority | Its orders, newest first |
+| `GET /accounts/:id/sales` | Owner, broker, authority | Its sales on either side, newest offer first |
 | `GET /accounts/:id/statements` | Owner, broker, authority | Its closed seasons, newest first |
 | `POST /accounts/:id/orders` | Owner | Orders a `volume` |
 | `POST /accounts/:id/orders/:order_id/cancel` | Owner | Cancels an open order |
+| `POST /accounts/:id/sales` | Owner | Offers a `volume` to the account whose id is `buyer`, at a `price` in whole dollars per ML |
+| `POST /sales/:id/accept` | Buyer's owner | Accepts an offered sale |
+| `POST /sales/:id/cancel` | Either owner | Cancels an offered sale |
 | `POST /accounts/:id/brokers` | Owner | Lets the member with this `name` see the account |
 | `DELETE /accounts/:id/brokers/:broker_id` | Owner | Dismisses a broker |
 
@@ -123,8 +136,13 @@ checked against these as it's saved (src/rules.stet).
   percentage falls, and the accounts are credited just what announcements' notices say.
 - Delivered water is never taken back, and nothing is delivered beyond what the owner ordered.
 - A dispatched order can only become delivered, and its season can't close until it has.
-- Within a season, usable water leaves only by delivery. At-risk water is spilled or made usable only
-  with a notice, and the accounts' shares add up to that notice's figure.
+- Within a season, usable water leaves only by delivery or an approved sale. At-risk water is spilled or
+  made usable only with a notice, and the accounts' shares add up to that notice's figure.
+- A sale is approved only by the authority, after the seller's owner has offered it and the buyer's has
+  accepted, all in one season. Only one of those owners cancels it, and only the authority refuses it. Its
+  terms never change, and it ends only once.
+- The change that approves a sale adds just its volume to the seller's `sold` and the buyer's `bought`.
+  Nothing else changes those within a season.
 - A close gives every account a statement of what it held. The account starts the next season with
   just what that carries over, and with the entitlements that were waiting.
 - No notice or statement is ever changed or removed.
@@ -135,6 +153,10 @@ checked against these as it's saved (src/rules.stet).
 **Proved for every route, and never checked at run time** (src/audit.stet):
 - An account's `on_order` is the total of its open and dispatched orders, and its `delivered` is the
   total of this season's deliveries.
+- An account's `on_offer` is the total of its own offered and accepted sales, and its `sold` and `bought`
+  are the totals of this season's approved ones.
+- No step in a sale changes the total water in accounts, or anyone's entitlements, allocation, or water
+  that's at risk, spilled, on order or delivered.
 - An announcement allocates nothing that its reading's supply doesn't cover, and holds back no whole
   percent that it covers before rounding.
 - A spill takes its volume, or all the water at risk if that's less, and takes each megalitre from the
@@ -145,22 +167,27 @@ checked against these as it's saved (src/rules.stet).
 - The totals in each notice are those of the accounts or statements that were saved with it.
 
 **Proved of who sees an account:**
-- An account, its orders and its statements are shown only to its owner, its brokers and the
-  authority, and a member's list of accounts has no others.
-- Any other member who tries to order, cancel or change its brokers gets the same 404 as for an account
-  that doesn't exist. That the read routes pass on that 404, and refuse nobody else, is only tested.
+- An account and its lists of orders, sales and statements are shown only to its owner, its brokers and
+  the authority, and a member's list of accounts has no others. An account's list has only the sales that
+  it's a side of, and shows nothing of the other side's account but its id.
+- Any other member who tries to order, cancel, offer or change its brokers gets the same 404 as for an
+  account that doesn't exist. So does one who tries to accept or cancel a sale, and sees neither side.
+  That the read routes pass on that 404, and refuse nobody else, is only tested.
 - A new route can't read the saved data outside a change until it's listed in src/main.stet.
 
 **Proved of what's accepted,** once a request has reached the saved data:
 - The owner's order is accepted exactly when that much is free and the account is under its limit of
   orders, and sets that much aside. An order can be canceled or dispatched exactly when it's open, and
   delivered up to its volume when it's open or dispatched.
-- An announcement is refused only if there are no rules or no entitlements, and a close only if there are
+- The owner's offer is made exactly when the buyer is another account, that much is free and the seller
+  is under its limit of offers. The right caller can take a step exactly when the sale's status allows it,
+  unless an approval would take `bought` over its limit.
+ if there are no rules or no entitlements, and a close only if there are
   no rules, it names another season or an order is dispatched.
 
 **Where the proofs stop.** They trust the server library to store rows and to say who's calling. They
-don't rule out a panic, which fails that request and saves nothing. That `on_order`, `delivered` and
-the allocations are right is proved of a new basin, and of each change from a basin where they're
+don't rule out a panic, which fails that request and saves nothing. That the totals of orders and sales
+and the allocations are right is proved of a new basin, and of each change from a basin where they're
 right. Nothing audits the data that an earlier version saved. The proofs about spills take a stake to be
 `at_risk + spilled`. By the rules above, that's what was at risk as the season began, until a declaration
 leaves nothing to spill, and only a spill changes `spilled`. No one proof joins those steps, so a whole
@@ -168,13 +195,16 @@ season's bound is also tested.
 
 **Only tested:**
 - That the account which a spill treats as older is the one that was opened first.
-- How the limits on accounts, brokers and orders are counted.
+- How the limits on accounts, brokers, orders and offers are counted.
+- That the market names neither account, and that the reply to an offer or a step shows only the sale.
+  Which 403, 409 or 422 a sale is refused with, and that no account is opened for an authority.
+- That data from before sales opens with nothing bought, sold or on offer.
 - That a replaced password or a shut-out login stops working, along with its tokens, and who may
   replace one.
 - Reading requests, including retries and refusing what a route doesn't take.
 - Which figure goes in which field of a reply, and that a list is complete and in order.
-- That opening an account, and setting rules, entitlements or brokers, saves what was sent. That the
-  reading, volume or season that was sent is the one that's announced, spilled or closed.
+- That opening an account, making an offer, and setting rules, entitlements or brokers, saves what was
+  sent. That the reading, volume or season that was sent is the one that's announced, spilled or closed.
 - That a preview saves nothing, and that a close or a change of rules publishes a notice.
 - That the authority's routes, such as `GET /open-orders`, answer nobody else. That nothing else gives an
   account away, such as a page's cursor or `GET /season`. Timing isn't tested, and the totals in
