@@ -169,7 +169,7 @@ checked against these as it's saved (src/rules.stet).
 **Proved of who sees an account:**
 - An account and its lists of orders, sales and statements are shown only to its owner, its brokers and
   the authority, and a member's list of accounts has no others. An account's list has only the sales that
-  it's a side of, and shows nothing of the other side's account but its id.
+  it's a side of.
 - Any other member who tries to order, cancel, offer or change its brokers gets the same 404 as for an
   account that doesn't exist. So does one who tries to accept or cancel a sale, and sees neither side.
   That the read routes pass on that 404, and refuse nobody else, is only tested.
@@ -196,7 +196,7 @@ season's bound is also tested.
 **Only tested:**
 - That the account which a spill treats as older is the one that was opened first.
 - How the limits on accounts, brokers, orders and offers are counted.
-- That the market names neither account, and that the reply to an offer or a step shows only the sale.
+- That the market names neither account, and that a sale shows the other side only an account's id.
   Which 403, 409 or 422 a sale is refused with, and that no account is opened for an authority.
 - That data from before sales opens with nothing bought, sold or on offer.
 - That a replaced password or a shut-out login stops working, along with its tokens, and who may
