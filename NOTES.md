@@ -2,10 +2,12 @@
 
 ## Open questions
 Each says what the service does until the owner decides otherwise.
-- **Should the market show a sale between one person's accounts?** It does, like any other. So someone
-  can post a price that nobody paid, unless the authority refuses the sale.
-- **May the authority approve a sale of an account that it already owns?** It may, since existing accounts
-  stay as they are, and nobody else could approve it.
+- **What should a reversal do if the buyer no longer has the water free?** The ticket doesn't say. If the
+  buyer's `free_to_sell` is less than the sale's volume, it gets 409 `not_enough_water` and nothing changes.
+  Going ahead would make water, or take some that's delivered, resold, at risk, on order or on offer, against
+  rules 3 to 5, 8 and 13. The authority can try again once enough is free, as after it refuses or reverses
+  a resale. So a buyer who uses the water in time keeps the sale, and its price stays on the market. A
+  reversal also tells the seller that the buyer had at least that much free.
 
 ## Rules that must always hold
 1. Low-reliability entitlements get nothing new until the high-reliability ones in force are fully
@@ -27,8 +29,11 @@ Each says what the service does until the owner decides otherwise.
 10. A sale never makes or loses water. The buyer gains exactly what the seller gives up, at the same
     moment, and only once.
 11. Water is sold only on terms that both owners agreed and the authority approved. Within a season, my
-    usable water leaves only by delivery or by such a sale.
+    usable water leaves only by delivery, by such a sale, or by the reversal of one that I bought.
 12. A sale shows the other side nothing of my account but its id, and the market names neither account.
+13. A reversal never makes or loses water. The seller regains exactly what the buyer gives back, at the
+    same moment, and only once.
+14. Only the authority can reverse a sale, and both sides can always see that it did.
 
 ## Decided by the owner
 - The authority's percentage decides what's at risk. That water can't be ordered or sold until the
@@ -45,6 +50,9 @@ Each says what the service does until the owner decides otherwise.
   That water has also left the storage, so record deliveries before taking a reading.
 - The authority approves sales, so it shouldn't own accounts. Opening one for any authority's login, even
   a shut-out one, gets 422 `owner_is_authority`. Accounts that one already owns stay as they are.
+- The authority may approve or reverse a sale of an account that it already owns.
+- The market shows a sale between one person's accounts. Two logins could post a false price just as well,
+  and the authority can refuse or reverse it.
 
 ## Other rules
 - Seasons are numbered from 1, and end when the authority closes them, not on a date.
@@ -71,7 +79,13 @@ Each says what the service does until the owner decides otherwise.
 - An approval that would take the buyer's `bought` over 1,000,000,000 ML gets 409 `too_much_water`, even if
   they've resold it. The sale stays accepted, and its water on offer, until it's refused or lapses.
 - Offered and accepted sales lapse when their season closes.
-- A sale changes no entitlement, allocation, at-risk water or share of a spill, and no announcement's result.
+- A reversal needs neither owner's consent. It's refused with 409 `wrong_status` unless the sale is approved,
+  then `wrong_season` if the sale's season has closed, and then `not_enough_water`, as above. Any of the
+  buyer's free water will do, wherever it came from.
+- A reversed sale takes no further step. It keeps its place in both accounts' lists, and still counts toward
+  the seller's limit of offers, but no longer toward the limit on the buyer's `bought`.
+- Neither a sale nor its reversal changes any entitlement, allocation, at-risk water or share of a spill, or
+  any announcement's result.
 - Anyone may sign up, and sees no account until they own one or are appointed to it.
 - Accounts and logins are never deleted. To retire an account, set its entitlements to zero.
 - A new password follows the rules for joining, and ends all of that member's sessions. Their accounts,
