@@ -182,7 +182,7 @@ checked against these as it's saved (src/rules.stet).
 - The owner's offer is made exactly when the buyer is another account, that much is free and the seller
   is under its limit of offers. The right caller can take a step exactly when the sale's status allows it,
   unless an approval would take `bought` over its limit.
- if there are no rules or no entitlements, and a close only if there are
+- An announcement is refused only if there are no rules or no entitlements, and a close only if there are
   no rules, it names another season or an order is dispatched.
 
 **Where the proofs stop.** They trust the server library to store rows and to say who's calling. They
