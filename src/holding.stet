@@ -147,6 +147,16 @@ pub fn Holding.sell_to(edit self, edit buyer: Holding, volume: Megalitres) -> Bo
   true
 }
 
+// Undoes a sale. Returns false if its buyer no longer has that much free.
+pub fn Holding.take_back_from(edit self, edit buyer: Holding, volume: Megalitres) -> Bool {
+  require volume <= @sold and volume <= buyer.bought
+
+  if volume > buyer.free_to_sell() { return false }
+  buyer.bought -= volume
+  @sold -= volume
+  true
+}
+
 // Whether nothing has changed since `was` but what's on offer, sold and bought.
 pub spec fn Holding.only_trades(self, was: Holding) -> Bool {
   @entitlements == was.entitlements

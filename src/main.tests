@@ -55,11 +55,12 @@ fn set_up_customer(name: Str) -> Customer {
   expect owner.post("{account}/orders/{order_ids[1]}/cancel", "").status() == 200
 
   buyer = open_account(authority, name, 0)
-  offers = List.filled_by(5, _ => sale_path(offer(owner, account, buyer, 1)))
+  offers = List.filled_by(6, _ => sale_path(offer(owner, account, buyer, 1)))
   expect step(owner, offers[0], "cancel").status() == 200
   expect step(authority, offers[1], "refuse").status() == 200
-  for sale in offers[2..=3] { expect step(owner, sale, "accept").status() == 200 }
-  expect step(authority, offers[2], "approve").status() == 200
+  for sale in offers[2..=4] { expect step(owner, sale, "accept").status() == 200 }
+  for sale in offers[2..=3] { expect step(authority, sale, "approve").status() == 200 }
+  expect step(authority, offers[2], "reverse").status() == 200
 
   Customer {
     people: [owner, broker],
@@ -68,7 +69,7 @@ fn set_up_customer(name: Str) -> Customer {
       "POST /accounts", "/accounts/:id/entitlements", "/accounts/:id/orders/:order_id/deliver",
       "/accounts/:id/orders/:order_id/dispatch", "/open-orders", "/rules", "/announcements",
       "/spills", "/low-spill-risk", "/seasons/*", "/password-resets", "/sales/:id/approve",
-      "/sales/:id/refuse", "/open-sales",
+      "/sales/:id/refuse", "/sales/:id/reverse", "/open-sales",
     ],
     refused: [(broker, "POST PUT DELETE /accounts/*"), (broker, "POST /sales/*")],
     leavers: [(leaver, owner.new_request("DELETE", "{account}/brokers/{leaver_id}", ""))],
@@ -202,6 +203,7 @@ fn valid_writes() -> List<(Text, Call)> {
     ("/sales/:id/refuse", authority.new_request("POST", "{offers[1]}/refuse", "")),
     ("/sales/:id/accept", ann.new_request("POST", "{offers[2]}/accept", "")),
     ("/sales/:id/approve", authority.new_request("POST", "{offers[2]}/approve", "")),
+    ("/sales/:id/reverse", authority.new_request("POST", "{offers[2]}/reverse", "")),
     ("/rules", authority.new_request("PUT", "/rules", json.encode(lossless))),
     (
       "/announcements",

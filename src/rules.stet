@@ -82,7 +82,7 @@ pub State is saved_state.Stored {
     proved require kept_as_offered
 
     kept_usable = tx.keeps_rule(
-      "within a season, usable water leaves only by delivery, or moves by an approved sale",
+      "within a season, usable water leaves only by delivery, or moves by an approval or a reversal",
       usable_water_is_safe(before, after),
     )
     proved require kept_usable
@@ -155,7 +155,7 @@ fn owners_sell(before: State, after: State, user_id: Str, by_authority: Bool) ->
       :offered => is_seller
       :accepted => is_buyer
       :canceled => is_seller or is_buyer
-      :approved(_) | :refused => by_authority
+      :approved(_) | :refused | :reversed => by_authority
     }
   })
 }
@@ -227,6 +227,7 @@ fn sales_keep_their_terms(before: State, after: State) -> Bool {
       :accepted | :canceled => earlier.stage is :offered
       :approved(_) => earlier.stage is :accepted
       :refused => earlier.stage is :offered | :accepted
+      :reversed => earlier.stage is :approved(_)
     }
   })
 }

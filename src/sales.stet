@@ -1,5 +1,6 @@
 // The routes for selling water. An offer sets the seller's water aside, and it moves to the buyer
-// once they've accepted and the authority has approved. Money is settled elsewhere.
+// once they've accepted and the authority has approved, and back if the authority reverses that.
+// Money is settled elsewhere.
 import error
 import json { Json }
 import server/http { Anyone, Created, Reply, Request, Response, SignedIn, Staff }
@@ -17,11 +18,24 @@ pub fn add_routes(edit router: http.Router<Text>) {
   router.write("POST /sales/:id/cancel", cancel_sale)
   router.write("POST /sales/:id/approve", approve_sale)
   router.write("POST /sales/:id/refuse", refuse_sale)
+  router.write("POST /sales/:id/reverse", reverse_sale)
   router.read("GET /open-sales", list_open_sales)
   router.read("GET /market", show_market)
 }
 
-type Status = offered | accepted | approved | canceled | refused | lapsed
+type Status = offered | accepted | approved | canceled | refused | lapsed | reversed
+
+fn status_of(sale: Sale, current_season: Int) -> Status {
+  match sale.stage {
+    :offered | :accepted if not sale.is_open(current_season) => :lapsed
+    :offered => :offered
+    :accepted => :accepted
+    :approved(_) => :approved
+    :canceled => :canceled
+    :refused => :refused
+    :reversed => :reversed
+  }
+}
 
 data SaleView is Json {
   id: Text,
@@ -36,15 +50,7 @@ data SaleView is Json {
 
 // Both sides see this, so it mustn't be given either's account.
 fn view(id: Str, sale: Sale, current_season: Int) -> SaleView {
-  status: Status = match sale.stage {
-    :offered | :accepted if not sale.is_open(current_season) => :lapsed
-    :offered => :offered
-    :accepted => :accepted
-    :approved(_) => :approved
-    :canceled => :canceled
-    :refused => :refused
-  }
-
+  status = status_of(sale, current_season)
   Sale { seller, buyer, season, offered_at, volume, price, .. } = sale
   SaleView { id, seller, buyer, season, offered_at, volume, price, status }
 }
@@ -104,23 +110,29 @@ fn offer_sale(
   })
 }
 
-table is_step(from: Stage, to: Stage) -> Bool {
+table is_step(from: Status, to: Stage) -> Bool {
   :offered              | :accepted or :canceled => true
   :accepted             | :approved(_)           => true
   :offered or :accepted | :refused               => true
+  :approved             | :reversed              => true
   _                     | _                      => false
 }
 
 // Moves a sale on to `stage`, along with its water.
 fn take_step(edit state: State, id: Str, take sale: Sale, stage: Stage) -> Response {
-  if not sale.is_open(state.season) or not is_step(sale.stage, stage) {
+  if not is_step(status_of(sale, state.season), stage) {
     fail error.conflict("That sale's status doesn't allow that.", code: "wrong_status")
+  }
+
+  if sale.season != state.season {
+    fail error.conflict("That sale's season has closed.", code: "wrong_season")
   }
 
   match stage {
     :offered | :accepted => {}
     :canceled | :refused => free_water(edit state, sale)
     :approved(_) => transfer_water(edit state, sale)
+    :reversed => return_water(edit state, sale)
   }
 
   sale.stage = stage
@@ -138,6 +150,19 @@ fn transfer_water(edit state: State, sale: Sale) {
   var seller = state.party(sale.seller), buyer = state.party(sale.buyer)
   if not seller.holding.sell_to(edit buyer.holding, sale.volume) {
     fail error.conflict("An account can buy {max_volume} ML in a season.", code: "too_much_water")
+  }
+
+  state.accounts.put(sale.seller, seller)
+  state.accounts.put(sale.buyer, buyer)
+}
+
+fn return_water(edit state: State, sale: Sale) {
+  var seller = state.party(sale.seller), buyer = state.party(sale.buyer)
+  if not seller.holding.take_back_from(edit buyer.holding, sale.volume) {
+    fail error.conflict(
+      "The buyer has only {buyer.holding.free_to_sell()} ML free to give back.",
+      code: "not_enough_water",
+    )
   }
 
   state.accounts.put(sale.seller, seller)
@@ -213,6 +238,13 @@ fn refuse_sale(caller: Staff<Text>, request: Request, id: Str, _: NoQuery, _: No
 
     sale = error.found(state.sales.get(id))
     take_step(edit state, id, sale, :refused)
+  })
+}
+
+fn reverse_sale(caller: Staff<Text>, request: Request, id: Str, _: NoQuery, _: NoBody) -> Response {
+  database.write(request, caller, (state, _) => {
+    sale = error.found(state.sales.get(id))
+    take_step(edit state, id, sale, :reversed)
   })
 }
 

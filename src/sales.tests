@@ -1,11 +1,13 @@
 import tasks
-import server/scenarios { TestClient, anonymous, kill, move_clock, power_loss, start, wait }
+import server/scenarios {
+  TestClient, anonymous, kill, move_clock, power_loss, start, stored_rows, wait,
+}
 import ./fixtures { lossless }
 import ./main
 import ./policy { Policy }
 import ./scene {
-  announce, appoint, deliver, id_of, log_in, new_sale, offer, open_account, order_water, refusal,
-  report_spill, reset, sale_path, set_rules, sign_up, step, with_server,
+  announce, appoint, deliver, dispatch, id_of, log_in, new_sale, offer, open_account, order_water,
+  refusal, report_spill, reset, sale_path, set_rules, sign_up, step, with_server,
 }
 import ./water { max_volume }
 
@@ -27,8 +29,21 @@ fn Farm.agree(self, buyer: Farm, volume: Int, price: Int = 150) -> Text {
   sale
 }
 
+// The same, and has it approved.
+fn Farm.approved_sale(
+  self,
+  buyer: Farm,
+  volume: Int,
+  authority: TestClient,
+  price: Int = 150,
+) -> Text {
+  sale = @agree(buyer, volume, price)
+  expect step(authority, sale, "approve").status() == 200
+  sale
+}
+
 fn Farm.sell(self, buyer: Farm, volume: Int, authority: TestClient) {
-  expect step(authority, @agree(buyer, volume), "approve").status() == 200
+  _ = @approved_sale(buyer, volume, authority)
 }
 
 // The figures with these names, which are separated by spaces.
@@ -176,6 +191,7 @@ test "each step is only for its own caller, whatever the sale's status" with sce
     for client in [ann.owner, bob.owner, cy, di] {
       expect step(client, sale, "refuse").status() == 403
       expect step(client, sale, "approve").status() == 403
+      expect step(client, sale, "reverse").status() == 403
       expect client.get("/open-sales").status() == 403
     }
 
@@ -205,7 +221,11 @@ test "an account can make 1,000 offers in a season, however they end" with scena
     for number in 0..1000 {
       sale = sale_path(ann.offer(bob, 1))
       if number % 4 == 0 { expect step(ann.owner, sale, "cancel").status() == 200 }
-      if number % 4 == 1 { expect step(authority, sale, "refuse").status() == 200 }
+      if number % 8 == 1 { expect step(authority, sale, "refuse").status() == 200 }
+      if number % 8 == 5 {
+        _ = [step(bob.owner, sale, "accept"), step(authority, sale, "approve")]
+        expect step(authority, sale, "reverse").status() == 200
+      }
     }
 
     expect ann.water("free_to_sell") == [0]
@@ -243,7 +263,8 @@ test "each step is taken from just the statuses that allow it" with scenarios {
   (history, status, allowed) = each(
     ("", "offered", "accept cancel refuse"),
     ("accept", "accepted", "approve refuse"),
-    ("accept approve", "approved", ""),
+    ("accept approve", "approved", "reverse"),
+    ("accept approve reverse", "reversed", ""),
     ("cancel", "canceled", ""),
     ("refuse", "refused", ""),
   )
@@ -254,6 +275,7 @@ test "each step is taken from just the statuses that allow it" with scenarios {
       ("cancel", bob.owner),
       ("approve", authority),
       ("refuse", authority),
+      ("reverse", authority),
     ]
     sales = callers.map(_ => sale_path(ann.offer(bob, 10)))
     for sale in sales {
@@ -270,10 +292,12 @@ test "each step is taken from just the statuses that allow it" with scenarios {
     expect ann.sales("status")[0] == if has_lapsed { "lapsed" } else { status }
     for at, (name, client) in callers {
       reply = step(client, sales[at], name)
-      if allowed.contains(name) and not is_closed {
-        expect reply.status() == 200
-      } else {
+      if has_lapsed or not allowed.contains(name) {
         expect refusal(reply) == (409, "wrong_status")
+      } else if is_closed {
+        expect refusal(reply) == (409, "wrong_season")
+      } else {
+        expect reply.status() == 200
       }
     }
   })
@@ -390,6 +414,185 @@ test "the market shows anyone four fields of each sale, latest approval first" w
     for (client, farm) in [(ann.owner, bob), (bob.owner, ann), (cy, ann)] {
       expect client.get(farm.path).status() == 404
     }
+  })
+}
+
+test "a reversal gives the seller its water back, and changes only the sale's status"
+    with scenarios {
+  with_two_farms((authority, ann, bob) => {
+    sale = ann.agree(bob, 200)
+    approved = step(authority, sale, "approve")
+    wait(1h)
+    reversed = step(authority, sale, "reverse")
+    expect reversed.status() == 200 and reversed.text_at("status") == "reversed"
+    expect reversed.body == approved.body.replace("approved", "reversed")
+
+    kill()
+    start([])
+    expect ann.water("sold on_offer balance") == [0, 0, 500]
+    expect bob.water("bought balance") == [0, 100]
+    for farm in [ann, bob] {
+      expect farm.owner.get("{farm.path}/sales").json_at("sales") == "[{reversed.body}]"
+    }
+
+    for list in ["/market", "/open-sales"] { expect listed(authority, list, "volume").is_empty() }
+    expect refusal(order_water(bob.owner, bob.path, 101)) == (409, "not_enough_water")
+    expect order_water(ann.owner, ann.path, 500).status() == 201
+  })
+}
+
+test "a reversal is for the authority, takes no input, and happens once" with scenarios {
+  with_two_farms((authority, ann, bob) => {
+    sale = ann.approved_sale(bob, 200, authority)
+    others = [ann.owner, bob.owner, anonymous()]
+    expect others.map(client => step(client, sale, "reverse").status()) == [403, 403, 401]
+    expect step(authority, "/sales/nothing", "reverse").status() == 404
+    expect step(authority, sale, "reverse?preview=true").status() == 400
+    expect authority.post("{sale}/reverse", `{"volume":50}`).status() == 400
+
+    retrying = authority.with_header("idempotency-key", "reversal")
+    (first, second) = (step(retrying, sale, "reverse"), step(retrying, sale, "reverse"))
+    expect first.status() == 200 and second.status() == 200 and second.body == first.body
+    for name in ["reverse", "approve", "refuse"] {
+      expect refusal(step(authority, sale, name)) == (409, "wrong_status")
+    }
+
+    expect ann.water("balance") == [500]
+  })
+}
+
+test "a sale that was never approved can't be reversed" with scenarios {
+  with_two_farms((authority, ann, bob) => {
+    sales = List.filled_by(4, _ => sale_path(ann.offer(bob, 10)))
+    expect step(bob.owner, sales[1], "accept").status() == 200
+    expect step(bob.owner, sales[2], "cancel").status() == 200
+    expect step(authority, sales[3], "refuse").status() == 200
+    for sale in sales {
+      expect refusal(step(authority, sale, "reverse")) == (409, "wrong_status")
+    }
+
+    expect ann.water("on_offer") == [20]
+  })
+}
+
+test "a reversed sale leaves the market, and keeps its place in each account's list"
+    with scenarios {
+  with_two_farms((authority, ann, bob) => {
+    terms = [(200, 150), (30, 9000), (50, 160)]
+    sales = terms.map(((volume, price)) => ann.approved_sale(bob, volume, authority, price))
+    cursors = [1, 2].map(limit => anonymous().get("/market?limit={limit}").text_at("next"))
+    expect step(authority, sales[1], "reverse").status() == 200
+
+    expect listed(anonymous(), "/market", "volume") == ["50", "200"]
+    expect listed(anonymous(), "/market", "price") == ["160", "150"]
+    for farm in [ann, bob] {
+      expect farm.sales("status") == ["approved", "reversed", "approved"]
+    }
+
+    expect ann.water("sold balance") == [250, 250] and bob.water("bought balance") == [250, 350]
+
+    // Someone who had read up to that sale, or just past it, can read on.
+    for cursor in cursors {
+      rest = anonymous().get("/market?from={cursor}")
+      expect rest.int_at("sales.size") == 1 and rest.int_at("sales.0.volume") == 200
+    }
+  })
+}
+
+test "a reversal leaves a spill and the water at risk as they were" with scenarios {
+  with_two_farms((authority, ann, bob) => {
+    _ = authority.post("/seasons/1/close", "")
+    sale = ann.approved_sale(bob, 250, authority)
+    _ = report_spill(authority, 60)
+    expect step(authority, sale, "reverse").status() == 200
+    expect ann.water("spilled balance at_risk free_to_sell") == [50, 450, 200, 250]
+    expect bob.water("spilled balance at_risk free_to_sell") == [10, 90, 40, 50]
+  })
+}
+
+test "a close leaves reversed sales out of its statements, and makes the rest final"
+    with scenarios {
+  with_two_farms((authority, ann, bob) => {
+    mistaken = ann.approved_sale(bob, 200, authority)
+    kept = ann.approved_sale(bob, 50, authority)
+    expect step(authority, mistaken, "reverse").status() == 200
+    _ = authority.post("/seasons/1/close", "")
+    expect ann.statement("sold carryover.carried") == [50, 450]
+    expect bob.statement("bought carryover.over_limit carryover.carried") == [50, 0, 150]
+
+    expect refusal(step(authority, kept, "reverse")) == (409, "wrong_season")
+    expect refusal(step(authority, mistaken, "reverse")) == (409, "wrong_status")
+    expect listed(anonymous(), "/market", "volume") == ["50"]
+    for farm in [ann, bob] { expect farm.sales("status") == ["approved", "reversed"] }
+
+    // The season is checked before the buyer's water.
+    expect order_water(bob.owner, bob.path, 75).status() == 201
+    expect refusal(step(authority, kept, "reverse")) == (409, "wrong_season")
+  })
+}
+
+type Use = ordered | dispatched | delivered | offered | resold
+
+fn Farm.use_water(self, use: Use, volume: Int, authority: TestClient) {
+  match use {
+    :offered => expect @offer(new_farm(authority, "di", 0), volume).status() == 201
+    :resold => @sell(new_farm(authority, "di", 0), volume, authority)
+    :ordered | :dispatched | :delivered => {
+      order_id = order_water(@owner, @path, volume).text_at("id")
+      if use is :dispatched { expect dispatch(authority, @path, order_id).status() == 200 }
+      if use is :delivered {
+        expect deliver(authority, @path, order_id, volume).status() == 200
+      }
+    }
+  }
+}
+
+test "a reversal takes none of the buyer's water that's gone, spoken for or at risk"
+    with scenarios {
+  (use, used) = (each(Use.all), each(50, 51))
+  with_two_farms((authority, ann, bob) => {
+    // Bob starts with 50 ML that's free, and 50 that's at risk.
+    _ = authority.post("/seasons/1/close", "")
+    sale = ann.approved_sale(bob, 200, authority)
+    bob.use_water(use, used, authority)
+
+    before = stored_rows()
+    reply = step(authority, sale, "reverse")
+    if used == 50 {
+      expect reply.status() == 200 and bob.water("bought at_risk free_to_sell") == [0, 50, 0]
+    } else {
+      expect refusal(reply) == (409, "not_enough_water") and stored_rows() == before
+    }
+  })
+}
+
+test "a sale whose water was sold on or back can be reversed once that sale is" with scenarios {
+  is_sold_back = each(false, true)
+  with_two_farms((authority, ann, bob) => {
+    next_buyer = if is_sold_back { ann } else { new_farm(authority, "di", 0) }
+    sale = ann.approved_sale(bob, 200, authority)
+    resale = bob.approved_sale(next_buyer, 200, authority)
+    retrying = authority.with_header("idempotency-key", "reversal")
+    expect refusal(step(retrying, sale, "reverse")) == (409, "not_enough_water")
+
+    expect step(authority, resale, "reverse").status() == 200
+    expect step(retrying, sale, "reverse").status() == 200
+    expect ann.water("bought sold balance") == [0, 0, 500]
+    expect bob.water("bought sold balance") == [0, 0, 100]
+    expect ann.offer(bob, 500).status() == 201
+  })
+}
+
+test "a reversal makes room under the buyer's limit" with scenarios {
+  with_server(() => {
+    authority = log_in("authority")
+    (ann, bob) = (new_farm(authority, "ann", max_volume), new_farm(authority, "bob", 0))
+    set_rules(authority)
+    _ = announce(authority, max_volume)
+
+    expect step(authority, ann.approved_sale(bob, max_volume, authority), "reverse").status() == 200
+    ann.sell(bob, max_volume, authority)
+    expect bob.water("bought balance") == [max_volume, max_volume]
   })
 }
 

@@ -97,7 +97,7 @@ pub type Price = Int where 0 <= it <= 100_000
 // `id` keeps approvals in order, even if the clock goes back.
 pub data Approval { id: Text, at: Moment }
 
-pub type Stage = offered | accepted | canceled | refused | approved(Approval)
+pub type Stage = offered | accepted | canceled | refused | approved(Approval) | reversed
 
 // `seller` and `buyer` are accounts' ids.
 pub data Sale {

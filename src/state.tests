@@ -407,7 +407,7 @@ fn with_sale(stage: Stage?, terms: Sale = ten_to_bo) -> State {
 }
 
 const approved: Stage = :approved(Approval { id: "approval", at: Moment.epoch() })
-const stages: List<Stage> = [:offered, :accepted, :canceled, :refused, approved]
+const stages: List<Stage> = [:offered, :accepted, :canceled, :refused, approved, :reversed]
 
 // Each step that a sale can take, and who may take it.
 const steps: List<(Stage?, Stage, List<Text>)> = [
@@ -417,6 +417,7 @@ const steps: List<(Stage?, Stage, List<Text>)> = [
   (some(:offered), :refused, ["authority"]),
   (some(:accepted), :refused, ["authority"]),
   (some(:accepted), approved, ["authority"]),
+  (some(approved), :reversed, ["authority"]),
 ]
 
 test "the owners agree a sale, and the authority decides it" {
@@ -455,18 +456,17 @@ test "a sale keeps its terms, is never removed, and only changes in its own seas
   )
 }
 
-test "water is sold and bought just as a sale is approved" {
-  rule = "moves by an approved sale"
-  (approves, debits, credits) = (each(true, false), each(true, false), each(true, false))
-  done = with_sale(some(approved))
-  allowed = is_allowed_in(with_sale(some(:accepted)), rule, "authority", state => {
-    if approves {
-      state.sales.put("sale", Sale { ..ten_to_bo, stage: approved })
-    }
+test "water is sold and bought just as a sale is approved or reversed" {
+  rule = "moves by an approval or a reversal"
+  (from, to) = each((Stage.accepted, approved), (approved, Stage.reversed))
+  (decides, debits, credits) = (each(true, false), each(true, false), each(true, false))
+  done = with_sale(some(to))
+  allowed = is_allowed_in(with_sale(some(from)), rule, "authority", state => {
+    if decides { state.sales.put("sale", Sale { ..ten_to_bo, stage: to }) }
 
     if debits { state.accounts.put("farm", done.party("farm")) }
     if credits { state.accounts.put("paddock", done.party("paddock")) }
   })
 
-  expect allowed == (approves == debits and approves == credits)
+  expect allowed == (decides == debits and decides == credits)
 }
