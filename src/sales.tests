@@ -665,17 +665,14 @@ test "a step that's retried with its key gets its first reply" with scenarios {
   })
 }
 
-// The last build without sales wrote this. It has `with_two_farms`'s basin and an empty account of
-// the authority's. Season 1 is closed, and an order of 40 ML from Ann's account is dispatched.
-const before_sales: [u8] = embed "old_data/before_sales.journal"
-
-test "data from before sales opens with nothing bought, sold or on offer" with scenarios {
+// Like `with_two_farms`, but opens a journal that an earlier build wrote.
+fn with_old_farms(journal: [u8], play: fn(TestClient, Farm, Farm)) {
   // A test can't match the saved password hashes, so a new authority resets them.
   settings: List<Str> = ["AUTHORITY_NAME=authority2", "AUTHORITY_PASSWORD=a long password"]
   scenarios.run(
     main.main,
     settings: settings,
-    files: [("data/state.0", ""), ("data/state.1", before_sales)],
+    files: [("data/state.0", ""), ("data/state.1", journal)],
     () => {
       authority = log_in("authority2")
       accounts = authority.get("/accounts")
@@ -685,15 +682,39 @@ test "data from before sales opens with nothing bought, sold or on offer" with s
 
       ann = Farm { owner: log_in("ann"), path: "/accounts/{accounts.text_at("accounts.0.id")}" }
       bob = Farm { owner: log_in("bob"), path: "/accounts/{accounts.text_at("accounts.1.id")}" }
-      expect accounts.text_at("accounts.2.owner") == "authority"
-
-      expect ann.water("balance on_order free_to_sell bought sold on_offer")
-        == [500, 40, 210, 0, 0, 0]
-      expect ann.statement("bought sold") == [0, 0]
-      ann.sell(bob, 210, authority)
-      order_id = authority.get("/open-orders").text_at("orders.0.id")
-      expect deliver(authority, ann.path, order_id, 40).status() == 200
-      expect ann.water("delivered sold balance free_to_sell") == [40, 210, 250, 0]
+      play(authority, ann, bob)
     },
   )
+}
+
+// The last build without sales wrote this. It has `with_two_farms`'s basin and an empty account of
+// the authority's. Season 1 is closed, and an order of 40 ML from Ann's account is dispatched.
+const before_sales: [u8] = embed "old_data/before_sales.journal"
+
+test "data from before sales opens with nothing bought, sold or on offer" with scenarios {
+  with_old_farms(before_sales, (authority, ann, bob) => {
+    expect authority.get("/accounts").text_at("accounts.2.owner") == "authority"
+
+    expect ann.water("balance on_order free_to_sell bought sold on_offer")
+      == [500, 40, 210, 0, 0, 0]
+    expect ann.statement("bought sold") == [0, 0]
+    ann.sell(bob, 210, authority)
+    order_id = authority.get("/open-orders").text_at("orders.0.id")
+    expect deliver(authority, ann.path, order_id, 40).status() == 200
+    expect ann.water("delivered sold balance free_to_sell") == [40, 210, 250, 0]
+  })
+}
+
+// The last build without reversals wrote this. In `with_two_farms`'s basin, Ann has sold Bob 200
+// ML.
+const before_reversals: [u8] = embed "old_data/before_reversals.journal"
+
+test "a sale that was approved before there were reversals can be reversed" with scenarios {
+  with_old_farms(before_reversals, (authority, ann, bob) => {
+    expect listed(anonymous(), "/market", "volume") == ["200"]
+    expect step(authority, "/sales/{ann.sales("id")[0]}", "reverse").status() == 200
+    expect ann.water("balance") + bob.water("balance") == [500, 100]
+    expect listed(anonymous(), "/market", "volume").is_empty()
+    expect announce(authority, 600).int_at("event.credited") == 0
+  })
 }
