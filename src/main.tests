@@ -55,12 +55,13 @@ fn set_up_customer(name: Str) -> Customer {
   expect owner.post("{account}/orders/{order_ids[1]}/cancel", "").status() == 200
 
   buyer = open_account(authority, name, 0)
-  offers = List.filled_by(6, _ => sale_path(offer(owner, account, buyer, 1)))
-  expect step(owner, offers[0], "cancel").status() == 200
-  expect step(authority, offers[1], "refuse").status() == 200
-  for sale in offers[2..=4] { expect step(owner, sale, "accept").status() == 200 }
-  for sale in offers[2..=3] { expect step(authority, sale, "approve").status() == 200 }
-  expect step(authority, offers[2], "reverse").status() == 200
+  for history in ["accept approve", "accept approve reverse", "cancel", "refuse", "accept", ""] {
+    sale = sale_path(offer(owner, account, buyer, 1))
+    for action in history.words() {
+      caller = if action is "accept" | "cancel" { owner } else { authority }
+      expect step(caller, sale, action).status() == 200
+    }
+  }
 
   Customer {
     people: [owner, broker],

@@ -1,5 +1,5 @@
 // Runs generated seasons through the real server and through a slow model, which calls none of the
-// server's code, and compares their notices, accounts and statements after each step.
+// server's code, and compares their notices, accounts, statements and market after each step.
 import json { Json }
 import sim
 import server/scenarios { Reply, TestClient, anonymous }
@@ -26,6 +26,9 @@ data Order { id: Text, volume: Int, is_dispatched: Bool = false }
 
 // `buyer` is a farm's position.
 data Offer { path: Text, buyer: Int, volume: Int, is_accepted: Bool = false }
+
+// A sale that was approved, in any season.
+data Sale { offer: Offer, seller: Int, season: Int, is_reversed: Bool = false }
 
 // The model keeps water in four separate buckets: `free`, `orders`, `offers` and `at_risk`.
 data Farm {
@@ -59,6 +62,7 @@ type Classes = both | only_high | only_low | sparse
 data Model {
   classes: Classes,
   farms: List<Farm> = [],
+  sales: List<Sale> = [],  // Latest approval first.
   rules: Policy,
   season: Int = 1,
   level: Int = 0,
@@ -208,6 +212,7 @@ type Step =
   | deliver
   | offer
   | settle_offer
+  | reverse
   | spill
   | release
   | close
@@ -242,6 +247,7 @@ fn Model.try_sale_step(edit self, seller: Int, name: Str, caller: TestClient) {
       @farms[seller].sold += @farms[seller].offers.remove(0).volume
       @farms[sale.buyer].bought += sale.volume
       @farms[sale.buyer].free += sale.volume
+      @sales.insert(0, Sale { offer: sale, seller, season: @season })
     }
     else => {
       expect refusal(reply) == (409, "wrong_status")
@@ -250,6 +256,32 @@ fn Model.try_sale_step(edit self, seller: Int, name: Str, caller: TestClient) {
   }
 
   expect reply.status() == 200
+}
+
+fn Model.try_reversal(edit self, at: Int, authority: TestClient) {
+  sale = @sales[at]
+  Offer { path, buyer, volume, .. } = sale.offer
+  reply = authority.post("{path}/reverse", "")
+  if sale.is_reversed {
+    expect refusal(reply) == (409, "wrong_status")
+  } else if sale.season < @season {
+    expect refusal(reply) == (409, "wrong_season")
+  } else if @farms[buyer].free < volume {
+    expect refusal(reply) == (409, "not_enough_water")
+  } else {
+    expect reply.status() == 200
+    @sales[at].is_reversed = true
+    @farms[buyer].bought -= volume
+    @farms[buyer].free -= volume
+    @farms[sale.seller].sold -= volume
+    @farms[sale.seller].free += volume
+  }
+}
+
+fn Model.expect_market(self) {
+  market = anonymous().get("/market?limit=200")
+  shown = List.filled_by(market.int_at("sales.size"), at => market.int_at("sales.{at}.volume"))
+  expect shown == @sales.filter(sale => not sale.is_reversed).map(sale => sale.offer.volume)
 }
 
 fn Model.take_step(edit self, step: Step, authority: TestClient, owner: TestClient) {
@@ -307,6 +339,9 @@ fn Model.take_step(edit self, step: Step, authority: TestClient, owner: TestClie
       for name in names.words() {
         @try_sale_step(seller, name, if name is "approve" | "refuse" { authority } else { owner })
       }
+    }
+    :reverse => for sale in 0..@sales.size {
+      if Sim.below(2) == 0 { @try_reversal(sale, authority) }
     }
     :spill => expect_notice(report_spill(authority, volume), season, @spill(volume))
     :release => expect_notice(authority.post("/low-spill-risk", ""), season, @release())
@@ -371,6 +406,7 @@ test "the server agrees with a slow model" (_run: u32) with scenarios {
     for _ in 0..90 {
       model.take_step(Step.all[Sim.below(Step.all.size)], authority, owner)
       for farm in model.farms { farm.expect_shown(owner) }
+      model.expect_market()
     }
   })
 }

@@ -654,6 +654,54 @@ test "whatever fails, a sale's water is in just one account, and a retry moves i
   })
 }
 
+test "when a reversal races the buyer's order and offer, just one gets the water" with scenarios {
+  with_two_farms((authority, ann, bob) => {
+    sale = ann.approved_sale(bob, 200, authority)
+    statuses = simulate(only: [], () => tasks.map_index(3, i => match i {
+      0 => step(authority, sale, "reverse").status()
+      1 => order_water(bob.owner, bob.path, 200).status()
+      else => bob.offer(ann, 200).status()
+    }))
+
+    outcome = (statuses, ann.water("balance") + bob.water("balance free_to_sell"))
+    expect outcome is ([200, 409, 409], [500, 100, 100])
+      | ([409, 201, 409] | [409, 409, 201], [300, 300, 100])
+  })
+}
+
+test "with two reversals and a close at once, the water goes back at most once" with scenarios {
+  with_two_farms((authority, ann, bob) => {
+    // A second sale leaves enough bought and sold for the first to be reversed twice.
+    sale = ann.approved_sale(bob, 40, authority)
+    ann.sell(bob, 40, authority)
+    statuses = simulate(only: [], () => tasks.map_index(3, i => match i {
+      0 | 1 => step(authority, sale, "reverse").status()
+      else => authority.post("/seasons/1/close", "").status()
+    }))
+
+    outcome = (statuses, ann.water("balance") + bob.water("balance"))
+    expect outcome is ([200, 409, 201] | [409, 200, 201], [460, 140])
+      | ([409, 409, 201], [420, 180])
+  })
+}
+
+test "whatever fails, a reversal is all or nothing, and a retry makes it once" with scenarios {
+  set_time_limit(5m)
+  with_two_farms((authority, ann, bob) => {
+    sale = ann.approved_sale(bob, 150, authority)
+    retrying = authority.with_header("idempotency-key", "reversal")
+    reply = simulate(() => step(retrying, sale, "reverse"))
+    outcome = (ann.sales("status"), ann.water("balance") + bob.water("balance"))
+    expect outcome is (["reversed"], [500, 100])
+      or (outcome is (["approved"], [350, 250]) and reply.end is not :status(200))
+
+    expect step(retrying, sale, "reverse").status() == 200
+    power_loss()
+    start([])
+    expect ann.water("balance") + bob.water("balance") == [500, 100]
+  })
+}
+
 test "a step that's retried with its key gets its first reply" with scenarios {
   name = each("accept", "cancel", "refuse")
   with_two_farms((authority, ann, bob) => {
