@@ -92,7 +92,7 @@ fn every_sale(authority: web.Client, list: Str) -> List<Sale> {
 }
 
 // Has each account sell all of its water to the next, many at a time.
-fn sell_in_a_ring(authority: web.Client) {
+fn sell_in_a_ring(authority: web.Client) -> List<Sale> {
   (owner, accounts) = (enter("login", "ann"), every_account(authority))
   _ = tasks.map_index(account_count, max_tasks: 64, at => {
     (seller, buyer) = (accounts[at], accounts[(at + 1) % account_count])
@@ -101,9 +101,18 @@ fn sell_in_a_ring(authority: web.Client) {
     _ = owner.post_json<Sale>("/sales/{id}/accept", `{}`)
   })
 
-  _ = tasks.map(every_sale(authority, "open-sales"), max_tasks: 64, sale => {
+  tasks.map(every_sale(authority, "open-sales"), max_tasks: 64, sale => {
     authority.post_json<Sale>("/sales/{sale.id}/approve", `{}`)
   })
+}
+
+fn reverse_all(authority: web.Client, sales: [Sale]) {
+  began = Clock.monotonic()
+  _ = tasks.map(sales, max_tasks: 64, sale => {
+    authority.post_json<Sale>("/sales/{sale.id}/reverse", `{}`)
+  })
+
+  Console.print("{sales.size} reversals took {Clock.monotonic() - began}")
 }
 
 fn main() {
@@ -131,7 +140,8 @@ fn main() {
     panic("a notice is wrong")
   }
 
-  sell_in_a_ring(authority)
+  before_sales = every_account(authority)
+  sales = sell_in_a_ring(authority)
   _ = exec.stop(server, :kill, 0s)
   server = start()
   accounts = every_account(authority)
@@ -150,6 +160,11 @@ fn main() {
     every_sale(authority, "market").sum(sale => sale.volume),
   ]
   if traded.any(total => total != 900_000_001) { panic("the saved sales don't add up") }
+
+  reverse_all(authority, sales)
+  if every_account(authority) != before_sales or not every_sale(authority, "market").is_empty() {
+    panic("reversing every sale didn't undo them")
+  }
 
   one_more = NewAccount {
     name: "One more",
