@@ -150,6 +150,16 @@ pub fn Holding.sell_to(edit self, edit buyer: Holding, volume: Megalitres) -> Bo
 // Undoes a sale. Returns false if its buyer no longer has that much free.
 pub fn Holding.take_back_from(edit self, edit buyer: Holding, volume: Megalitres) -> Bool {
   require volume <= @sold and volume <= buyer.bought
+  claim result == (volume <= (old buyer).free_to_sell())
+
+  spec moved = if result { volume } else { 0 }
+  claim @sold == old @sold - moved and buyer.bought == (old buyer).bought - moved
+  claim self == Holding { ..old self, sold: @sold }
+  claim buyer == Holding { ..old buyer, bought: buyer.bought }
+
+  // No water is made or lost, and the seller can order or offer it again at once.
+  claim @balance() + buyer.balance() == (old self).balance() + (old buyer).balance()
+  claim @free_to_sell() == (old self).free_to_sell() + moved
 
   if volume > buyer.free_to_sell() { return false }
   buyer.bought -= volume

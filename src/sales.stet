@@ -50,6 +50,8 @@ data SaleView is Json {
 
 // Both sides see this, so it mustn't be given either's account.
 fn view(id: Str, sale: Sale, current_season: Int) -> SaleView {
+  claim (result.status is :reversed) == (sale.stage is :reversed)
+
   status = status_of(sale, current_season)
   Sale { seller, buyer, season, offered_at, volume, price, .. } = sale
   SaleView { id, seller, buyer, season, offered_at, volume, price, status }
@@ -241,8 +243,18 @@ fn refuse_sale(caller: Staff<Text>, request: Request, id: Str, _: NoQuery, _: No
   })
 }
 
+spec fn can_reverse(state: State, id: Str) -> Bool {
+  sale = state.sales.row(id) else return false
+  buyer = state.accounts.row(sale.buyer) else return false
+  sale.stage is :approved(_)
+    and sale.season == state.season
+    and sale.volume <= buyer.holding.free_to_sell()
+}
+
 fn reverse_sale(caller: Staff<Text>, request: Request, id: Str, _: NoQuery, _: NoBody) -> Response {
   database.write(request, caller, (state, _) => {
+    claim succeeds == can_reverse(old state, id)
+
     sale = error.found(state.sales.get(id))
     take_step(edit state, id, sale, :reversed)
   })
