@@ -11,7 +11,7 @@ in whole megalitres (ML), and every percentage is a whole number from 0 to 100.
 
 The two settings create the authority's login on the first start. The server listens on `HOST` and
 `PORT` (127.0.0.1:8080), and saves its data in the folder `DATA` (data/). A build from before sales
-refuses data that has any, so take a backup before you upgrade.
+or reversals refuses data that has any, so take a backup before you upgrade.
 
 If the authority's login is lost or stolen, start with an `AUTHORITY_NAME` that nobody has had. That adds
 a new authority, and shuts out every earlier one for good. If the name is taken or the password is
@@ -63,6 +63,8 @@ The last reply ends with:
 - **A sale** is in the seller's `on_offer` while it's `offered` or `accepted`. Once it's `approved`, it's in
   the seller's `sold` and the buyer's `bought`, which are this season's totals. If it's `canceled` or
   `refused`, or has `lapsed` at a close, the seller keeps the water. Money is settled elsewhere.
+- **A reversal** takes an approved sale's volume off `sold` and `bought` again, and leaves it `reversed`.
+  That has to be in the sale's own season, and while the buyer's `free_to_sell` covers the whole volume.
 - **An account's** `balance` is `carried_in + allocated + bought - sold - delivered - spilled`. Its `usable`
   water is `balance - at_risk`, and `usable - on_order - on_offer` is `free_to_sell`, which is the most
   that it can order or offer.
@@ -92,6 +94,7 @@ The last reply ends with:
 | `GET /open-sales` | Authority | The accepted sales, oldest offer first |
 | `POST /sales/:id/approve` | Authority | Moves an accepted sale's water to its buyer |
 | `POST /sales/:id/refuse` | Authority | Ends an offered or accepted sale |
+| `POST /sales/:id/reverse` | Authority | Returns an approved sale's water to its seller, and takes the sale off the market |
 | `GET /accounts`, `GET /accounts/:id` | Owner, broker, authority | Entitlements, brokers and water |
 | `GET /accounts/:id/orders` | Owner, broker, authority | Its orders, newest first |
 | `GET /accounts/:id/sales` | Owner, broker, authority | Its sales on either side, newest offer first |
@@ -136,13 +139,15 @@ checked against these as it's saved (src/rules.stet).
   percentage falls, and the accounts are credited just what announcements' notices say.
 - Delivered water is never taken back, and nothing is delivered beyond what the owner ordered.
 - A dispatched order can only become delivered, and its season can't close until it has.
-- Within a season, usable water leaves only by delivery or an approved sale. At-risk water is spilled or
-  made usable only with a notice, and the accounts' shares add up to that notice's figure.
+- Within a season, usable water leaves only by delivery, an approved sale or a reversal. At-risk water is
+  spilled or made usable only with a notice, and the accounts' shares add up to that notice's figure.
 - A sale is approved only by the authority, after the seller's owner has offered it and the buyer's has
   accepted, all in one season. Only one of those owners cancels it, and only the authority refuses it. Its
-  terms never change, and it ends only once.
+  terms never change, it's never removed, and it takes no step twice.
+- Only the authority reverses a sale, and only one that was approved this season. A canceled, refused or
+  reversed sale never changes again.
 - The change that approves a sale adds just its volume to the seller's `sold` and the buyer's `bought`.
-  Nothing else changes those within a season.
+  The one that reverses it takes just that off both. Nothing else changes those within a season.
 - A close gives every account a statement of what it held. The account starts the next season with
   just what that carries over, and with the entitlements that were waiting.
 - No notice or statement is ever changed or removed.
@@ -155,8 +160,8 @@ checked against these as it's saved (src/rules.stet).
   total of this season's deliveries.
 - An account's `on_offer` is the total of its own offered and accepted sales, and its `sold` and `bought`
   are the totals of this season's approved ones.
-- No step in a sale changes the total water in accounts, or anyone's entitlements, allocation, or water
-  that's at risk, spilled, on order or delivered.
+- No step in a sale, even its reversal, changes the total water in accounts, or anyone's entitlements,
+  allocation, or water that's at risk, spilled, on order or delivered.
 - An announcement allocates nothing that its reading's supply doesn't cover, and holds back no whole
   percent that it covers before rounding.
 - A spill takes its volume, or all the water at risk if that's less, and takes each megalitre from the
@@ -169,7 +174,7 @@ checked against these as it's saved (src/rules.stet).
 **Proved of who sees an account:**
 - An account and its lists of orders, sales and statements are shown only to its owner, its brokers and
   the authority, and a member's list of accounts has no others. An account's list has only the sales that
-  it's a side of.
+  it's a side of, and shows one as `reversed` exactly when it has been.
 - Any other member who tries to order, cancel, offer or change its brokers gets the same 404 as for an
   account that doesn't exist. So does one who tries to accept or cancel a sale, and sees neither side.
   That the read routes pass on that 404, and refuse nobody else, is only tested.
@@ -181,7 +186,8 @@ checked against these as it's saved (src/rules.stet).
   delivered up to its volume when it's open or dispatched.
 - The owner's offer is made exactly when the buyer is another account, that much is free and the seller
   is under its limit of offers. The right caller can take a step exactly when the sale's status allows it,
-  unless an approval would take `bought` over its limit.
+  unless an approval would take `bought` over its limit, or a reversal comes after the season's close or
+  needs more than the buyer has free.
 - An announcement is refused only if there are no rules or no entitlements, and a close only if there are
   no rules, it names another season or an order is dispatched.
 
@@ -196,13 +202,16 @@ season's bound is also tested.
 **Only tested:**
 - That the account which a spill treats as older is the one that was opened first.
 - How the limits on accounts, brokers, orders and offers are counted.
-- That the market names neither account, and that a sale shows the other side only an account's id.
-  Which 403, 409 or 422 a sale is refused with, and that no account is opened for an authority.
-- That data from before sales opens with nothing bought, sold or on offer.
+- That the market names neither account and has no reversed sale, and that a sale shows the other side
+  only an account's id.
+- Which 403, 409 or 422 a sale is refused with, and that no account is opened for an authority.
+- That data from before sales opens with nothing bought, sold or on offer, and that a sale from before
+  reversals can be reversed.
 - That a replaced password or a shut-out login stops working, along with its tokens, and who may
   replace one.
 - Reading requests, including retries and refusing what a route doesn't take.
-- Which figure goes in which field of a reply, and that a list is complete and in order.
+- Which figure goes in which field of a reply, and that a list is complete and in order. That includes
+  keeping a reversed sale in both accounts' lists.
 - That opening an account, making an offer, and setting rules, entitlements or brokers, saves what was
   sent. That the reading, volume or season that was sent is the one that's announced, spilled or closed.
 - That a preview saves nothing, and that a close or a change of rules publishes a notice.
@@ -210,6 +219,6 @@ season's bound is also tested.
   account away, such as a page's cursor or `GET /season`. Timing isn't tested, and the totals in
   notices are public (see NOTES.md).
 
-The tests compare the server's accounts, statements and notices with a slow model, and what outsiders
-see with and without a secret. They also break each rule in src/rules.stet that's checked at run time,
-race requests, simulate crashes and disk faults, and run the built server with 10,000 accounts.
+The tests compare the server's accounts, statements, notices and market with a slow model, and what
+outsiders see with and without a secret. They also break each rule in src/rules.stet that's checked at run
+time, race requests, simulate crashes and disk faults, and run the built server with 10,000 accounts.
