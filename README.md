@@ -162,42 +162,47 @@ checked against these as it's saved (src/rules.stet).
   are the totals of this season's approved ones.
 - No step in a sale, even its reversal, changes the total water in accounts, or anyone's entitlements,
   allocation, or water that's at risk, spilled, on order or delivered.
-- An announcement allocates nothing that its reading's supply doesn't cover, and holds back no whole
-  percent that it covers before rounding.
+- An announcement allocates nothing that its supply doesn't cover. Its percentages are at least the highest
+  whole ones that the supply covers, before each account's allocation is rounded down.
 - A spill takes its volume, or all the water at risk if that's less, and takes each megalitre from the
   account that the method above names.
-- A season in which nothing has spilled is even, and every spill keeps an even season so: each account's
-  total loss is less than 1 ML from its exact share. One that an earlier version left uneven has no such
-  bound.
+- After every spill, each account's total loss this season is less than 1 ML from its exact share, unless
+  an earlier version shared some of that season's spills.
 - The totals in each notice are those of the accounts or statements that were saved with it.
 
 **Proved of who sees an account:**
-- An account and its lists of orders, sales and statements are shown only to its owner, its brokers and
-  the authority, and a member's list of accounts has no others. An account's list has only the sales that
-  it's a side of, and shows one as `reversed` exactly when it has been.
+- The `GET /accounts` routes show an account, and its orders, sales and statements, only to its owner, its
+  brokers and the authority. An account's list has only the sales that it's a side of, and shows one as
+  `reversed` exactly when it has been.
 - Any other member who tries to order, cancel, offer or change its brokers gets the same 404 as for an
   account that doesn't exist. So does one who tries to accept or cancel a sale, and sees neither side.
   That the read routes pass on that 404, and refuse nobody else, is only tested.
-- A new route can't read the saved data outside a change until it's listed in src/main.stet.
+- A new route can't read the saved data outside a change until it's listed in src/main.stet. That doesn't
+  limit what a change's reply can show.
 
 **Proved of what's accepted,** once a request has reached the saved data:
 - The owner's order is accepted exactly when that much is free and the account is under its limit of
   orders, and sets that much aside. An order can be canceled or dispatched exactly when it's open, and
   delivered up to its volume when it's open or dispatched.
 - The owner's offer is made exactly when the buyer is another account, that much is free and the seller
-  is under its limit of offers. The right caller can take a step exactly when the sale's status allows it,
-  unless an approval would take `bought` over its limit, or a reversal comes after the season's close or
-  needs more than the buyer has free.
+  is under its limit of offers.
+- The right caller's request to accept, cancel, approve, refuse or reverse a sale succeeds exactly when the
+  sale's status allows it. An approval also needs `bought` to stay within its limit. A reversal also needs
+  the sale's season to be open, and the buyer to have that much free. That the request then gives the sale
+  the status that was asked for is only tested.
 - An announcement is refused only if there are no rules or no entitlements, and a close only if there are
-  no rules, it names another season or an order is dispatched.
+  no rules, it names another season or it finds a dispatched order. That it mistakes no other order for a
+  dispatched one is only tested.
 
-**Where the proofs stop.** They trust the server library to store rows and to say who's calling. They
-don't rule out a panic, which fails that request and saves nothing. That the totals of orders and sales
-and the allocations are right is proved of a new basin, and of each change from a basin where they're
-right. Nothing audits the data that an earlier version saved. The proofs about spills take a stake to be
-`at_risk + spilled`. By the rules above, that's what was at risk as the season began, until a declaration
-leaves nothing to spill, and only a spill changes `spilled`. No one proof joins those steps, so a whole
-season's bound is also tested.
+**Where the proofs stop:**
+- They trust the server library to store rows and to say who's calling. "The owner" is whoever has the
+  owner's login, which can be the authority after it resets their password.
+- They don't rule out a panic, which fails that request and saves nothing.
+- Allocations, and the totals of orders and sales, are proved to start right in a new basin and to stay
+  right. Nothing audits the data that an earlier version saved.
+- The proofs about spills take a stake to be `at_risk + spilled`. The rules above keep that equal to what
+  was at risk as the season began, for as long as anything can spill. No one proof joins the two, so the
+  1 ML bound is also tested over whole seasons.
 
 **Only tested:**
 - That the account which a spill treats as older is the one that was opened first.
@@ -214,7 +219,8 @@ season's bound is also tested.
   keeping a reversed sale in both accounts' lists.
 - That opening an account, making an offer, and setting rules, entitlements or brokers, saves what was
   sent. That the reading, volume or season that was sent is the one that's announced, spilled or closed.
-- That a preview saves nothing, and that a close or a change of rules publishes a notice.
+- That a preview saves nothing, while the real request is saved, and that a close or a change of rules
+  publishes a notice.
 - That the authority's routes, such as `GET /open-orders`, answer nobody else. That nothing else gives an
   account away, such as a page's cursor or `GET /season`. Timing isn't tested, and the totals in
   notices are public (see NOTES.md).
