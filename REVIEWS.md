@@ -46,3 +46,59 @@ NOTES.md aren't repeated.
    cancellation gets 409 `wrong_status`. She has to notice both. Should a reset end or flag them?
 6. **Canceled orders can use up a season.** After 1,000 orders that were all canceled, A has 500 ML free, but
    an order gets 409 `too_many_orders` until the close. Should the authority be able to lift that?
+
+## 2027-01-08, of d0416a0
+**One bug was found.** This review looked where the one above didn't.
+
+### Bug: someone who joins with an email address can never be given an account
+In a new basin, Ann owns account A. Cat sends `POST /join` with
+`{"name":"cat@example.com","password":"a long password"}`. That gets 200 and a token, and she can log in. Then:
+
+| Caller | Request | Right answer |
+|-|-|-|
+| Authority | `POST /accounts` with `{"name":"x","owner":"cat@example.com","entitlements":{"high":1,"low":0}}` | 201 |
+| Ann | `POST /accounts/A/brokers` with `{"name":"cat@example.com"}` | 200 |
+| Authority | `POST /password-resets` with `{"name":"cat@example.com","new_password":"brand new one"}` | 200 |
+
+**Why:** NOTES.md says that anyone may sign up and that names aren't verified, and README.md says that brokers
+and resets go by "the member with this `name`". Neither rules out such a name, and the join accepted it.
+
+**What it did:** all three got 422 `unknown_member`, "Nobody has signed up by that name.", even after a restart.
+Yet joining again gets 409 `taken`. So that login can't own an account or be a broker, the authority can't reset
+its password, and nothing tells Cat to choose another name. The same happens to `cat@farm`, `J@M Farms` and
+`Smith @ Riverbend`, while `@cat` works. The build at 398ff54 also lets her join and refuses her an account, so
+saved data may already have such members.
+
+### What else was tried
+All of this was on the built server, over HTTP, and showed no bug.
+- 96 upgrades in 45 basins, through every combination of four earlier builds, with 27,000 random changes and
+  kills. Figures, lists, tokens and retries survived, totals matched their orders and sales, and spills on old
+  data followed README's method. Older builds refused data that had reversals, and left it unharmed.
+- A close of 2,000 accounts that ran out of room, under eight limits on file size. It got 507 and saved
+  nothing, and its retry closed the season once. With `STET_MEMORY=128M`, one owner's 64,000 writes filled
+  memory, and another's order then got 507. Every offer that had got 201 survived a kill.
+- 60 races of a reset against a change of password and two logins, which left no old token working. 100 seasons
+  in which an announcement, a preview, a spill, a declaration, new rules, a new account and two closes raced.
+  The notices always added up to the accounts.
+- Odd and reused idempotency keys, chunked and cut-off bodies, doubled headers, other methods, odd passwords,
+  and logging in after a burst of guesses.
+- 200,000 open orders, which took under a second to list, and cursors that were kept across a reversal or a close.
+
+A disk that's really full, a clock that goes back and restoring a backup weren't tried.
+
+### More gaps for the owner to decide
+These follow from the documented rules too. Ann's A has 1,000 ML of high reliability and Bob's B has 200. The
+rules have no reserve, losses or evaporation, and a carryover limit of 100%.
+
+7. **A mistyped entitlement takes others' water for the whole season.** A is entered as 10,000, a storage of 600
+   is announced, and A is corrected to 1,000. The correction waits, so a storage of 1,200, which covers both in
+   full, leaves A with 1,100 ML and B with 22. The owner decided that changes wait. Should corrections too?
+8. **A newcomer loses all the unused water that they bought.** An account is opened with 1,000 ML of
+   entitlement after an announcement, and buys 400. The close takes all 400 as `over_limit`, since its
+   entitlement was still waiting. Should that count toward the limit?
+9. **Water that's sent without a recorded dispatch can go uncharged.** Ann orders 300 of her 500 ML, and the
+   season is closed before either step is recorded. The delivery gets 409 `order_closed`, and she carries all
+   500 over. Should a close say that open orders will lapse?
+10. **A reset can say that it's done when it isn't.** The authority resets one member's password, and then Bob's
+    with the same idempotency key. That gets 409 `already_done`, where an order would get `key_reused`, and
+    Bob's token still works. Should a different reset be told apart from a retry?
