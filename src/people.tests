@@ -2,9 +2,11 @@ import tasks
 import server/scenarios {
   Reply, TestClient, anonymous, as_user, count_writes_containing, power_loss, start,
 }
+import ./farms { with_old_farms, with_two_farms }
 import ./fixtures { lossless }
 import ./scene {
-  announce, appoint, open_account, order_water, refusal, reset, set_rules, sign_up, with_server,
+  announce, appoint, new_account, open_account, order_water, refusal, reset, set_rules, sign_up,
+  with_server,
 }
 
 const first_password = "a long password"
@@ -34,6 +36,73 @@ fn before_and_after_a_restart(look: fn()) {
   power_loss()
   start([])
   look()
+}
+
+test "a member whose name has an @ can own an account, be a broker and be reset" with scenarios {
+  with_two_farms((authority, ann, _) => {
+    (cat, broker) = (sign_up("cat@example.com"), sign_up("J@M Farms"))
+    opened = authority.post("/accounts", new_account("CAT@Example.com", 1, 0))
+    expect opened.status() == 201 and opened.text_at("owner") == "cat@example.com"
+    expect cat.get("/accounts/{opened.text_at("id")}").status() == 200
+    expect appoint(ann.owner, ann.path, "J@M Farms").status() == 200
+    expect broker.get(ann.path).status() == 200
+
+    expect reset(authority, "cat@example.com", second_password).status() == 200
+    expect token_status(cat) == 401
+    expect try_login("cat@example.com", second_password).status() == 200
+
+    start([])
+    expect authority.post("/accounts", new_account("cat@example.com", 1, 0)).status() == 201
+    expect refusal(authority.post("/accounts", new_account("dog@example.com", 1, 0)))
+      == (422, "unknown_member")
+  })
+}
+
+test "a spelling finds a member just when they can log in by it" with scenarios {
+  name = each("cat", "@cat", "cat@farm", "cat@example.com", "Smith @ Riverbend", "zoé@café.fr")
+  spellings: List<Text> = [
+    name,
+    unicode.upper(name),
+    name.replace("é", "e\u{301}"),
+    " {name}\n",
+    "\u{A0}{name}",
+    "{name}.",
+    name.cut('.').0,
+  ]
+  with_two_farms((authority, ann, _) => {
+    _ = sign_up(name)
+    for spelling in spellings {
+      can_log_in = try_login(spelling, first_password).status() == 200
+      for (reply, field) in [
+        (authority.post("/accounts", new_account(spelling, 1, 0)), "owner"),
+        (appoint(ann.owner, ann.path, spelling), "brokers.0.name"),
+        (reset(authority, spelling, first_password), "name"),
+      ] {
+        if can_log_in {
+          expect reply.text_at(field) == name
+        } else {
+          expect refusal(reply) == (422, "unknown_member")
+        }
+      }
+    }
+  })
+}
+
+// An earlier build wrote this. In `with_two_farms`'s basin, cat@example.com has joined, and Ann has
+// a second account, which is named " ".
+const odd_names: [u8] = embed "old_data/odd_names.journal"
+
+test "a saved member whose name has an @ is found, and a saved account keeps a blank name"
+    with scenarios {
+  with_old_farms(odd_names, (authority, ann, _) => {
+    expect authority.post("/accounts", new_account("cat@example.com", 1, 0)).status() == 201
+    expect appoint(ann.owner, ann.path, "cat@example.com").status() == 200
+    expect reset(authority, "cat@example.com", second_password).status() == 200
+
+    blank = "/accounts/{ann.owner.get("/accounts").text_at("accounts.1.id")}"
+    expect authority.put("{blank}/entitlements", `{"high":5,"low":0}`).status() == 200
+    before_and_after_a_restart(() => { expect ann.owner.get(blank).text_at("name") == " " })
+  })
 }
 
 test "a new password ends the old one and every old token" with scenarios {

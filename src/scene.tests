@@ -14,7 +14,8 @@ pub fn with_server(scene: fn()) {
 }
 
 fn enter(path: Str, name: Str) -> TestClient {
-  as_user(name).with_login(anonymous().post(path, "name={name}&password=a+long+password", :form))
+  form = "name={name.percent_encode()}&password=a+long+password"
+  as_user(name).with_login(anonymous().post(path, form, :form))
 }
 
 pub fn sign_up(name: Str) -> TestClient { enter("/join", name) }
