@@ -34,6 +34,7 @@ Each says what the service does until the owner decides otherwise.
 13. A reversal never makes or loses water. The seller regains exactly what the buyer gives back, at the
     same moment, and only once.
 14. Only the authority can reverse a sale, and both sides can always see that it did.
+15. If I can log in by a name, that name finds me wherever a member is named.
 
 ## Decided by the owner
 - The authority's percentage decides what's at risk. That water can't be ordered or sold until the
@@ -44,8 +45,8 @@ Each says what the service does until the owner decides otherwise.
   low reliability can be filled while a high-reliability entitlement that's waiting gets nothing.
 - The totals in notices are public, though they give an account's figures away if only one or two hold
   water, and two announcements show how much was delivered between them.
-- Names aren't verified, and an account keeps its owner. Two names can look alike, so confirm one with
-  its holder before you name them as an owner or a broker.
+- Names aren't verified, even if they look like email addresses, and an account keeps its owner. Two names
+  can look alike, so confirm one with its holder before you name them as an owner or a broker.
 - An announcement counts dispatched water as still in its account, since a short delivery frees the rest.
   That water has also left the storage, so record deliveries before taking a reading.
 - The authority approves sales, so it shouldn't own accounts. Opening one for any authority's login, even

@@ -212,6 +212,7 @@ checked against these as it's saved (src/rules.stet).
 - Which 403, 409 or 422 a sale is refused with, and that no account is opened for an authority.
 - That data from before sales opens with nothing bought, sold or on offer, and that a sale from before
   reversals can be reversed.
+- That any spelling which a member can log in by finds them as an owner, as a broker or for a reset.
 - That a replaced password or a shut-out login stops working, along with its tokens, and who may
   replace one.
 - Reading requests, including retries and refusing what a route doesn't take.

@@ -10,3 +10,5 @@ limits src/main.stet
   nobody may use saved_state.Tx.skip_proof
   // A login that's shut out stays so.
   nobody may use members.enable
+  // This misses members whose names look like email addresses. Call `people.person_named`.
+  nobody may use members.Members.by_name

@@ -75,8 +75,9 @@ fn change_password(
   })
 }
 
+// Finds whoever logs in by this name. No name is verified, even if it looks like an email address.
 fn member_named(tx: Tx, name: Str) -> members.Member {
-  tx.members.by_name(name)
+  tx.members.any_by_name(name)
     else fail error.new(422, "Nobody has signed up by that name.", code: "unknown_member")
 }
 
