@@ -1,4 +1,5 @@
 import server/scenarios { anonymous }
+import ./farms { half_at_risk, new_farm, with_two_farms }
 import ./fixtures { lossless }
 import ./scene {
   announce, appoint, deliver, log_in, open_account, order_water, report_spill, set_rules, sign_up,
@@ -144,6 +145,39 @@ test "a season closes only once, and brings in the entitlements that were waitin
     expect ann.get("/season").json_at("announced") == `{"high":0,"low":0}`
     expect ann.get(farm).json_at("entitlements") == `{"high":0,"low":30}`
     expect ann.get(farm).int_at("water.carried_in") == 100
+  })
+}
+
+test "a newcomer carries over what they bought, though their entitlement waits" with scenarios {
+  with_two_farms((authority, ann, _) => {
+    set_rules(authority, Policy { ..half_at_risk, evaporation_percent: 10 })
+    cy = new_farm(authority, "cy", 1000)
+    ann.sell(cy, 400, authority)
+    for query in ["?preview=true", ""] {
+      notice = authority.post("/seasons/1/close{query}", "")
+      totals = ["over_limit", "evaporated", "carried", "at_risk"]
+      expect totals.map(total => notice.int_at("event.{total}")) == [0, 60, 540, 270]
+    }
+
+    expect cy.statement("allocated bought carryover.over_limit") == [0, 400, 0]
+    expect cy.statement("carryover.evaporated carryover.carried carryover.at_risk")
+      == [40, 360, 180]
+  })
+}
+
+test "the carryover limit goes by whichever season's entitlements are larger in total"
+    with scenarios {
+  with_two_farms((authority, ann, bob) => {
+    set_rules(authority, Policy { ..half_at_risk, carryover_limit_percent: 50 })
+    ann.sell(bob, 200, authority)
+    expect authority.put("{ann.path}/entitlements", `{"high":0,"low":0}`).status() == 200
+    expect authority.put("{bob.path}/entitlements", `{"high":100,"low":301}`).status() == 200
+
+    figures = "carryover.over_limit carryover.carried"
+    expect authority.post("/seasons/1/close", "").status() == 201
+    expect ann.statement(figures) == [0, 300] and bob.statement(figures) == [100, 200]
+    expect authority.post("/seasons/2/close", "").status() == 201
+    expect ann.statement(figures) == [300, 0] and bob.statement(figures) == [0, 200]
   })
 }
 
