@@ -239,6 +239,13 @@ pub fn Holding.close_season(edit self, policy: Policy) -> Statement {
   claim @balance() == result.carryover.carried and @balance() <= (old self).balance()
   claim @at_risk == result.carryover.at_risk
 
+  // Nothing is lost to the limit while this season's entitlements, or the next's, have room for it.
+  spec kept = (old self).balance() - result.carryover.over_limit
+  claim if result.carryover.over_limit > 0 {
+    not has_room_for(kept + 1, old @entitlements, policy)
+      and not has_room_for(kept + 1, old @next_entitlements, policy)
+  }
+
   // The entitlements that were waiting come into force, and the new season's totals start at zero.
   claim @entitlements == old @next_entitlements and @next_entitlements == @entitlements
   claim @allocated == 0 and @delivered == 0 and @spilled == 0 and @on_order == 0 and @on_offer == 0
@@ -261,4 +268,8 @@ pub fn Holding.close_season(edit self, policy: Policy) -> Statement {
   }
 
   statement
+}
+
+spec fn has_room_for(volume: Int, entitlements: Entitlements, policy: Policy) -> Bool {
+  volume * 100 <= (entitlements.high + entitlements.low) * policy.carryover_limit_percent
 }

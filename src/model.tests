@@ -129,7 +129,8 @@ fn Model.release(edit self) -> Figures {
 }
 
 fn Farm.close(edit self, season: Int, rules: Policy) {
-  kept = min(@unused(), (@high + @low) * rules.carryover_limit_percent / 100)
+  entitled = max(@high + @low, @next.0 + @next.1)
+  kept = min(@unused(), entitled * rules.carryover_limit_percent / 100)
   evaporated = (kept * rules.evaporation_percent).ceil_div(100)
   carried = kept - evaporated
   at_risk = carried * rules.at_risk_percent / 100
