@@ -35,6 +35,8 @@ Each says what the service does until the owner decides otherwise.
     same moment, and only once.
 14. Only the authority can reverse a sale, and both sides can always see that it did.
 15. If I can log in by a name, that name finds me wherever a member is named.
+16. My carryover limit is the authority's percentage of my total entitlements this season or next,
+    whichever is larger.
 
 ## Decided by the owner
 - The authority's percentage decides what's at risk. That water can't be ordered or sold until the
@@ -64,9 +66,9 @@ Each says what the service does until the owner decides otherwise.
 - A class that nobody holds is announced at 100% as soon as any water reaches it. An announcement is
   refused if nobody holds either class.
 - An announcement's `unallocated` is negative if the accounts already hold more than the supply.
-- The carryover limit counts both classes of the closing season's entitlements. Water that's still at
-  risk, on order or on offer counts as unused, and water that's carried twice evaporates twice. Bought
-  water falls under the buyer's own limit.
+- At a close, water that's still at risk, on order or on offer counts as unused, and water that's carried
+  twice evaporates twice. Bought water falls under the buyer's own limit. A saved statement stands,
+  whatever limit it was worked out by.
 - An open order lapses when its season closes. While any order is dispatched, a close or its preview gets
   409 `deliveries_outstanding`, after its other refusals.
 - A dispatched order stays in `on_order`, and canceling or dispatching it gets 409 `order_dispatched`. One

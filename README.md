@@ -54,6 +54,7 @@ The last reply ends with:
   that's 100. A percentage never falls within a season.
 - **Closing a season** keeps each account's unused water up to `carryover_limit_percent` of its
   entitlements, and takes `evaporation_percent` of that. Of what's carried, `at_risk_percent` is at risk.
+  The limit counts both classes, of `entitlements` or of `next_entitlements`, whichever total is larger.
 - **A spill** takes its volume from the water at risk, or all of that water if there's less. An
   account's *stake* is what it had at risk when the season began, and its *exact share* is its stake's
   proportion of all that's forfeited this season, including the whole of this spill. Among the accounts
@@ -130,7 +131,8 @@ and the questions that the specification leaves open.
 - No account is overdrawn, and no more is at risk or spilled than it carried in. Its `balance`,
   `usable` and `free_to_sell` follow the formulas above.
 - At a season's close, what's over the limit, evaporated and carried adds up to what was unused. Each
-  of those, and what's at risk, follows the authority's rate.
+  of those, and what's at risk, follows the authority's rate. The limit goes by the larger of this
+  season's and next season's total entitlements.
 - New entitlements are in force at once if no percentage above zero is announced, and otherwise wait.
 
 **Proved of the saved data, for every route,** including any that's added later. Each change is also

@@ -6,13 +6,20 @@ import ./water { Entitlements, Held }
 // `at_risk` is the part of `carried` that a spill can take.
 pub data Carryover is Json { over_limit: Held, evaporated: Held, carried: Held, at_risk: Held }
 
-// The limit applies first, and evaporation is taken from what's within it.
-pub fn carry(unused: Held, entitlements: Entitlements, policy: Policy) -> Carryover {
+// The limit goes by this season's entitlements or the next's, whichever add up to more. It applies
+// first, and evaporation is taken from what's within it.
+pub fn carry(
+  unused: Held,
+  in_force: Entitlements,
+  next: Entitlements,
+  policy: Policy,
+) -> Carryover {
   // Every megalitre is accounted for.
   claim result.over_limit + result.evaporated + result.carried == unused
 
   // The limit is kept, and takes no more than it has to.
-  spec limit_hundredths = (entitlements.high + entitlements.low) * policy.carryover_limit_percent
+  spec limit_hundredths =
+    max(in_force.high + in_force.low, next.high + next.low) * policy.carryover_limit_percent
   claim (unused - result.over_limit) * 100 <= limit_hundredths
   claim result.over_limit == 0 or (unused - result.over_limit + 1) * 100 > limit_hundredths
 
@@ -24,7 +31,8 @@ pub fn carry(unused: Held, entitlements: Entitlements, policy: Policy) -> Carryo
   // What's at risk is the authority's share of what's carried, rounded down.
   claim 0 <= result.carried * policy.at_risk_percent - result.at_risk * 100 < 100
 
-  within_limit = min(unused, entitlements.total() * policy.carryover_limit_percent / 100)
+  entitled = max(in_force.total(), next.total())
+  within_limit = min(unused, entitled * policy.carryover_limit_percent / 100)
   carried = within_limit * (100 - policy.evaporation_percent) / 100
   Carryover {
     over_limit: unused - within_limit,

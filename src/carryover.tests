@@ -3,7 +3,8 @@ import ./fixtures { lossless }
 // Returns what's over the limit, what evaporates and what's carried.
 fn split(unused: Int, high: Int, low: Int, carryover_limit_percent: Int) -> (Int, Int, Int) {
   policy = Policy { ..lossless, carryover_limit_percent, evaporation_percent: 5 }
-  carryover = carry(unused, Entitlements { high, low }, policy)
+  entitlements = Entitlements { high, low }
+  carryover = carry(unused, entitlements, entitlements, policy)
   (carryover.over_limit, carryover.evaporated, carryover.carried)
 }
 
@@ -18,7 +19,13 @@ test "the limit counts both classes, and applies before evaporation" {
   expect split(300, 0, 0, 100) == (300, 0, 0)
 }
 
+test "an entitlement that's changing class counts toward the limit only once" {
+  (in_force, next) = (Entitlements { high: 100, low: 0 }, Entitlements { high: 0, low: 100 })
+  expect carry(500, in_force, next, lossless).carried == 100
+}
+
 test "what's at risk is a share of what's left after evaporation, rounded down" {
   policy = Policy { ..lossless, evaporation_percent: 5, at_risk_percent: 50 }
-  expect carry(100, Entitlements { high: 100, low: 0 }, policy).at_risk == 47
+  entitlements = Entitlements { high: 100, low: 0 }
+  expect carry(100, entitlements, entitlements, policy).at_risk == 47
 }

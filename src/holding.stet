@@ -235,7 +235,8 @@ pub fn Holding.close_season(edit self, policy: Policy) -> Statement {
   claim result.carried_in == old @carried_in and result.allocated == old @allocated
   claim result.bought == old @bought and result.sold == old @sold
   claim result.delivered == old @delivered and result.spilled == old @spilled
-  claim result.carryover == carryover.carry((old self).balance(), old @entitlements, policy)
+  claim result.carryover
+    == carryover.carry((old self).balance(), old @entitlements, old @next_entitlements, policy)
   claim @balance() == result.carryover.carried and @balance() <= (old self).balance()
   claim @at_risk == result.carryover.at_risk
 
@@ -258,7 +259,7 @@ pub fn Holding.close_season(edit self, policy: Policy) -> Statement {
     sold: @sold,
     delivered: @delivered,
     spilled: @spilled,
-    carryover: carryover.carry(@balance(), @entitlements, policy),
+    carryover: carryover.carry(@balance(), @entitlements, @next_entitlements, policy),
   }
 
   self = Holding {

@@ -347,7 +347,8 @@ pub fn is_carried_over(before: State, after: State, id: Str) -> Bool {
     and statement.delivered == earlier.delivered
     and statement.spilled == earlier.spilled
     and over_limit + evaporated + carried == earlier.balance()
-    and statement.carryover == carryover.carry(earlier.balance(), earlier.entitlements, policy)
+    and statement.carryover
+      == carryover.carry(earlier.balance(), earlier.entitlements, earlier.next_entitlements, policy)
 
   is_true_record
     and later.carried_in == carried
