@@ -1,6 +1,8 @@
+import shlex
 import tasks
 import server/scenarios {
-  Reply, TestClient, anonymous, as_user, count_writes_containing, power_loss, start,
+  Reply, TestClient, anonymous, as_user, count_writes_containing, power_loss, program_is_running,
+  send_sigterm, start, start_command, stored_rows,
 }
 import ./farms { with_old_farms, with_two_farms }
 import ./fixtures { lossless }
@@ -225,6 +227,55 @@ test "a thief who races a reset is left with no way in" with scenarios {
     expect replies[1..].all(
       reply => reply.status() != 200 or token_status(as_user("thief").with_login(reply)) == 401
     )
+  })
+}
+
+fn start_with(name: Str, password: Str) {
+  start(["AUTHORITY_NAME={name}", "AUTHORITY_PASSWORD={password}"])
+}
+
+type Setting = name | password
+
+// Stops the server. Starting it with this login has to fail, blame just `at_fault` and save
+// nothing.
+fn expect_refused_start(name: Str, password: Str, at_fault: Setting) {
+  if program_is_running() { send_sigterm() }
+  before = stored_rows()
+  server =
+    start_command("AUTHORITY_NAME={shlex.quote(name)} AUTHORITY_PASSWORD={shlex.quote(password)}")
+  expect server.wait_for_exit(10s) == 2
+  said = server.stderr()
+  expect said.contains("AUTHORITY_NAME") == (at_fault is :name)
+  expect said.contains("AUTHORITY_PASSWORD") == (at_fault is :password)
+  expect not said.contains("listening") and stored_rows() == before
+}
+
+test "a start with a member's name or a bad password is refused" with scenarios {
+  with_two_farms((authority, ann, _) => {
+    expect_refused_start("ann", first_password, :name)
+    expect_refused_start("authority2", "x", :password)
+    for (name, password) in [("", ""), ("Authority", second_password)] {
+      start_with(name, password)
+      set_rules(authority)
+      expect try_login("authority", first_password).status() == 200
+      expect ann.owner.put("/rules", json.encode(lossless)).status() == 403
+    }
+  })
+}
+
+test "an authority's name can have an @, and a start with a shut-out one's is refused"
+    with scenarios {
+  with_two_farms((first, ann, _) => {
+    start_with("ops@example.com", first_password)
+    expect token_status(first) == 401
+    ops = scene.log_in("ops@example.com")
+    expect refusal(ops.post("/accounts", new_account("ops@example.com", 1, 0)))
+      == (422, "owner_is_authority")
+    expect reset(ops, "ops@example.com", second_password).status() == 403
+
+    expect_refused_start("authority", first_password, :name)
+    start_with("ops@example.com", first_password)
+    expect ops.get(ann.path).int_at("water.balance") == 500
   })
 }
 
