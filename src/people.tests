@@ -1,4 +1,5 @@
 import shlex
+import sim
 import tasks
 import server/scenarios {
   Reply, TestClient, anonymous, as_user, count_writes_containing, power_loss, program_is_running,
@@ -6,6 +7,7 @@ import server/scenarios {
 }
 import ./farms { with_old_farms, with_two_farms }
 import ./fixtures { lossless }
+import ./main
 import ./scene {
   announce, appoint, new_account, open_account, order_water, refusal, reset, set_rules, sign_up,
   with_server,
@@ -313,12 +315,50 @@ test "a start that adds nobody shuts out nobody" with scenarios {
   })
 }
 
-test "whatever fails as an authority is replaced, just one of the two works" with scenarios {
+test "a server that starts has just the authority that it was told to" (_run: u32) with scenarios {
+  set_time_limit(5m)
+  good_names: List<Text> = ["authority", "authority2", "ann", "ops@example.com", "zoé"]
+  bad_names: List<Text> = [" ", " ops", "a/b", "x".repeat(65), "in\u{200B}visible"]
+  bad_passwords: List<Text> = ["", "x", "password"]
+
+  // This begins with no members, since the library refuses a first one in a different way.
+  scenarios.run(main.main, () => {
+    var irrigators = Set<Text>(), authorities = Map<Text, TestClient>(), working = ""
+    for _ in 0..10 {
+      name = sim.one_of(good_names + [sim.one_of(bad_names)])
+      spelling = sim.one_of([copy name, unicode.upper(name)])
+      password: Text = if Sim.below(2) == 0 { first_password } else { sim.one_of(bad_passwords) }
+      if name == working {
+        start_with(spelling, password)
+      } else if bad_names.has(name) or irrigators.has(name) or authorities.has(name) {
+        expect_refused_start(spelling, password, :name)
+        continue
+      } else if bad_passwords.has(password) {
+        expect_refused_start(spelling, password, :password)
+        continue
+      } else {
+        start_with(spelling, password)
+        authorities[name] = scene.log_in(name)
+        working = name
+      }
+
+      for login, client in authorities {
+        expect client.get("/open-orders").status() == if login == working { 200 } else { 401 }
+      }
+
+      joiner = sim.one_of(good_names)
+      if try_join(joiner, first_password).status() == 200 { irrigators.add(joiner) }
+    }
+  })
+}
+
+test "whatever fails as an authority is replaced, the server starts with only the new one"
+    with scenarios {
   set_time_limit(5m)
   with_server(() => {
     first = scene.log_in("authority")
     simulate(() => start(["AUTHORITY_NAME=authority2"]))
     outcome = (token_status(first), try_login("authority2", first_password).status())
-    expect outcome is (401, 200) | (200, 401)
+    expect outcome == (401, 200)
   })
 }
