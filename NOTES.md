@@ -37,6 +37,7 @@ Each says what the service does until the owner decides otherwise.
 15. If I can log in by a name, that name finds me wherever a member is named.
 16. My carryover limit is the authority's percentage of my total entitlements this season or next,
     whichever is larger.
+17. If the server starts with an `AUTHORITY_NAME`, that login is the working authority.
 
 ## Decided by the owner
 - The authority's percentage decides what's at risk. That water can't be ordered or sold until the
@@ -94,7 +95,8 @@ Each says what the service does until the owner decides otherwise.
 - A new password follows the rules for joining, and ends all of that member's sessions. Their accounts,
   brokers and orders stay as they were.
 - A start that adds an authority shuts out every earlier one for good, and their logins get 403
-  `shut_out`. A start that adds nobody shuts out nobody.
+  `shut_out`. A start that adds nobody shuts out nobody. So if an early version left several
+  authorities working, any of their names starts the server, and they all work until one is added.
 - The two password routes take only JSON. A reset that repeats its idempotency key gets 409
   `already_done`, and a repeated change of password gets 401, since its token has ended.
 - A basin has at most 10,000 accounts. Each has a name of up to 200 characters, at most 20 brokers, and at

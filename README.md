@@ -14,8 +14,11 @@ The two settings create the authority's login on the first start. The server lis
 or reversals refuses data that has any, so take a backup before you upgrade.
 
 If the authority's login is lost or stolen, start with an `AUTHORITY_NAME` that nobody has had. That adds
-a new authority, and shuts out every earlier one for good. If the name is taken or the password is
-refused, the server starts with its logins as they were, so check that the new one works.
+a new authority, and shuts out every earlier one for good. If the name is a member's or a shut-out
+authority's, or the name or the password is refused, the server exits with status 2 before it listens. It
+says on standard error which setting to change, and leaves every login as it was. It also refuses to start
+if it can't save the new authority. With the working authority's name, or none, it starts with its logins
+as they were, and ignores `AUTHORITY_PASSWORD`.
 
 In this example, Ann is allocated 81% of her entitlement and uses 210 ML. She carries the rest over,
 and loses 100 ML of it in a spill.
@@ -216,7 +219,7 @@ checked against these as it's saved (src/rules.stet).
   reversals can be reversed.
 - That any spelling which a member can log in by finds them as an owner, as a broker or for a reset.
 - That a replaced password or a shut-out login stops working, along with its tokens, and who may
-  replace one.
+  replace one. That the server starts with an `AUTHORITY_NAME` only if that's then the working authority.
 - Reading requests, including retries and refusing what a route doesn't take.
 - Which figure goes in which field of a reply, and that a list is complete and in order. That includes
   keeping a reversed sale in both accounts' lists.

@@ -284,19 +284,21 @@ test "an authority's name can have an @, and a start with a shut-out one's is re
 test "a start that adds an authority shuts out the earlier one for good" with scenarios {
   with_server(() => {
     (first, ann) = (scene.log_in("authority"), sign_up("ann"))
-    start(["AUTHORITY_NAME=ann"])
+    expect_refused_start("ann", first_password, :name)
+    start([])
     set_rules(first)
     expect ann.put("/rules", json.encode(lossless)).status() == 403
 
     start(["AUTHORITY_NAME=authority2"])
     second = scene.log_in("authority2")
-    for name in ["authority", "Authority", "AUTHORITY2", "authority2"] {
+    for earlier in ["authority", "Authority", "AUTHORITY", "aUTHORITY"] {
       set_rules(second)
       expect reset(second, "authority", first_password).status() == 403
       expect [first, ann].map(token_status) == [401, 200]
       expect refusal(try_login("authority", first_password)) == (403, "shut_out")
       power_loss()
-      start(["AUTHORITY_NAME={name}"])
+      expect_refused_start(earlier, first_password, :name)
+      start(["AUTHORITY_NAME={earlier}2"])
     }
 
     start(["AUTHORITY_NAME=authority3"])
@@ -309,7 +311,13 @@ test "a start that adds nobody shuts out nobody" with scenarios {
     each(("authority", second_password), ("authority2", "x"), ("authority2", ""), ("", ""))
   with_server(() => {
     authority = scene.log_in("authority")
-    start(["AUTHORITY_NAME={name}", "AUTHORITY_PASSWORD={password}"])
+    if name == "authority2" {
+      expect_refused_start(name, password, :password)
+      start([])
+    } else {
+      start_with(name, password)
+    }
+
     set_rules(authority)
     expect try_login("authority", first_password).status() == 200
   })
