@@ -177,6 +177,45 @@ test "the authority resets a member's password, and they keep all that they had"
   })
 }
 
+test "a reset is carried out each time, whatever its idempotency key" with scenarios {
+  (second, third) = ("a second password", "a third password")
+  with_two_farms((authority, ann, bob) => {
+    keyed = authority.with_header("idempotency-key", "one key")
+    expect reset(keyed, "ann", second).status() == 200
+    expect reset(keyed, "bob", second).status() == 200
+    expect reset(keyed, "ann", third).status() == 200
+    before_and_after_a_restart(() => {
+      expect [ann.owner, bob.owner].map(token_status) == [401, 401]
+      expect try_login("bob", second).status() == 200
+      passwords: List<Text> = [first_password, second, third]
+      expect passwords.map(password => try_login("ann", password).status()) == [401, 401, 200]
+    })
+
+    returned = as_user("ann").with_login(try_login("ann", third))
+    for _ in 0..2 {
+      expect order_water(returned.with_header("idempotency-key", "order"), ann.path, 10).status()
+        == 201
+    }
+
+    expect returned.get(ann.path).int_at("water.on_order") == 10
+  })
+}
+
+test "a late retry of a reset replaces the password that the member chose since" with scenarios {
+  with_server(() => {
+    keyed = scene.log_in("authority").with_header("idempotency-key", "one key")
+    _ = sign_up("ann")
+    expect reset(keyed, "ann", first_password).status() == 200
+    expect change(scene.log_in("ann"), first_password, second_password).status() == 200
+
+    // A reset neither uses its key up, nor minds that another route has.
+    set_rules(keyed)
+    expect reset(keyed, "ann", first_password).status() == 200
+    expect try_login("ann", second_password).status() == 401
+    expect try_login("ann", first_password).status() == 200
+  })
+}
+
 test "a new password is accepted just when it would be for joining" with scenarios {
   password: Text = each(
     "",
