@@ -97,8 +97,7 @@ Each says what the service does until the owner decides otherwise.
 - A start that adds an authority shuts out every earlier one for good, and their logins get 403
   `shut_out`. A start that adds nobody shuts out nobody. So if an early version left several
   authorities working, any of their names starts the server, and they all work until one is added.
-- The two password routes take only JSON. A reset that repeats its idempotency key gets 409
-  `already_done`, and a repeated change of password gets 401, since its token has ended.
+- The two password routes take only JSON. A repeated change of password gets 401, since its token has ended.
 - A basin has at most 10,000 accounts. Each has a name of up to 200 characters, at most 20 brokers, and at
   most 1,000 orders and 1,000 offers of its own in a season, however they ended. No volume that's entered
   is over 1,000,000,000 ML, and a price is 0 to 100,000 whole dollars per ML.

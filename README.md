@@ -120,7 +120,9 @@ or body has anything that its route doesn't take, such as a misspelled `preview`
 
 Send an `idempotency-key` header with every change, and a retry within a day won't repeat it. Without
 one, a retry is a new request. An announcement that's sent again after a delivery, for example, is
-taken as a new reading, and allocates the delivered water again.
+taken as a new reading, and allocates the delivered water again. A password reset is the exception: it
+ignores its key, and is carried out each time that it's sent. So a late retry replaces any password that
+the member has chosen since.
 
 A list takes `limit` (up to 200), and the last page's `next` as `from`. A refusal looks like
 `{"error":"not_enough_water","message":"Only 40 ML can be ordered."}`. NOTES.md has the finer rules,

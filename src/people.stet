@@ -140,19 +140,17 @@ pub fn owner_named(tx: Tx, name: Str) -> Person {
 data PasswordReset is Json { name: Text, new_password: Text }
 data ResetView is Json { id: Text, name: Text }
 
-fn reset_password(
-  caller: Staff<Text>,
-  request: Request,
-  _: NoQuery,
-  reset: PasswordReset,
-) -> Response {
+fn reset_password(caller: Staff<Text>, _: NoQuery, reset: PasswordReset) -> ResetView {
   hash = members.hash_password(reset.new_password, database)
-  database.write(request, caller, (_, tx) => {
+
+  // `change` ignores an idempotency key. `write` keeps nothing of a request that has a password, so
+  // it would take any other reset with that key for a retry.
+  database.change(caller, (_, tx) => {
     Person { id, name } = person_named(tx, reset.name)
 
     // `as_staff` only covers lower roles, so an authority's name gets 403.
     members.set_password(edit tx, id, hash, members.as_staff(caller), database)
     refuse_name_as_password(name, reset.new_password)
-    http.json_of(200, ResetView { id, name })
+    ResetView { id, name }
   })
 }
