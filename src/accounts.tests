@@ -1,4 +1,5 @@
-import server/scenarios { anonymous, start }
+import server/scenarios { TestClient, anonymous, start }
+import ./farms { with_two_farms }
 import ./scene {
   announce, appoint, log_in, new_account, open_account, order_water, refusal, set_rules, sign_up,
   with_server,
@@ -36,6 +37,22 @@ test "an entitlement that's out of range is refused" with scenarios {
     (authority, _) = (log_in("authority"), sign_up("ann"))
     expect authority.post("/accounts", new_account("ann", -1, 0)).status() == 400
     expect authority.post("/accounts", new_account("ann", 0, 1_000_000_001)).status() == 400
+  })
+}
+
+fn open_named(authority: TestClient, name: Str) -> scenarios.Reply {
+  authority.post("/accounts", new_account("ann", 1, 0, name: name))
+}
+
+test "an account's name can't be blank, but can have spaces around it" with scenarios {
+  with_two_farms((authority, _, _) => {
+    for name in ["", " ", "\t\n", "\u{A0}", "\u{3000}"] {
+      expect open_named(authority, name).status() == 400
+    }
+
+    expect authority.get("/accounts").int_at("accounts.size") == 2
+    expect open_named(authority, " Orchard ").status() == 201
+    expect authority.get("/accounts").text_at("accounts.2.name") == " Orchard "
   })
 }
 

@@ -21,9 +21,9 @@ fn enter(path: Str, name: Str) -> TestClient {
 pub fn sign_up(name: Str) -> TestClient { enter("/join", name) }
 pub fn log_in(name: Str) -> TestClient { enter("/login", name) }
 
-pub fn new_account(owner: Str, high: Int, low: Int) -> Text {
+pub fn new_account(owner: Str, high: Int, low: Int, name: Str? = none) -> Text {
   json.object()
-    .put("name", "{owner}'s farm")
+    .put("name", name else "{owner}'s farm")
     .put("owner", owner)
     .object("entitlements", json.object().put("high", high).put("low", low))
     .finish()
