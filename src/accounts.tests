@@ -56,6 +56,29 @@ test "an account's name can't be blank, but can have spaces around it" with scen
   })
 }
 
+// Every character that has Unicode's White_Space property.
+const white_space = "\t\n\u{B}\u{C}\r \u{85}\u{A0}\u{1680}\u{2028}\u{2029}\u{202F}\u{205F}\u{3000}"
+  + "\u{2000}\u{2001}\u{2002}\u{2003}\u{2004}\u{2005}\u{2006}\u{2007}\u{2008}\u{2009}\u{200A}"
+
+// These don't, though other definitions of a blank count most of them.
+const not_white_space = "a🌾\u{0}\u{1F}\u{180E}\u{200B}\u{200D}\u{2060}\u{FEFF}"
+
+test "a name is refused if it's all white space, and otherwise saved as sent" with scenarios {
+  with_server(() => {
+    (authority, ann) = (log_in("authority"), sign_up("ann"))
+    for char in (white_space + not_white_space).chars {
+      for name in ["{char}", "{white_space}{char}{white_space}", "{char}".repeat(200)] {
+        reply = open_named(authority, name)
+        if white_space.contains("{char}") {
+          expect refusal(reply) == (400, "bad_request") and reply.text_at("field") == "name"
+        } else {
+          expect ann.get("/accounts/{reply.text_at("id")}").text_at("name") == name
+        }
+      }
+    }
+  })
+}
+
 test "irrigators list their own accounts, and the authority pages through them all" with scenarios {
   with_server(() => {
     (authority, ann, bo) = (log_in("authority"), sign_up("ann"), sign_up("bo"))
