@@ -91,6 +91,8 @@ Each says what the service does until the owner decides otherwise.
 - Neither a sale nor its reversal changes any entitlement, allocation, at-risk water or share of a spill, or
   any announcement's result.
 - Anyone may sign up, and sees no account until they own one or are appointed to it.
+- A new account's name gets 400 if it's empty or all white space, as Unicode defines it, which leaves out
+  zero-width characters. Any other is saved exactly as sent. A saved account keeps its name, even a blank one.
 - Accounts and logins are never deleted. To retire an account, set its entitlements to zero.
 - A new password follows the rules for joining, and ends all of that member's sessions. Their accounts,
   brokers and orders stay as they were.

@@ -222,7 +222,7 @@ checked against these as it's saved (src/rules.stet).
 - That any spelling which a member can log in by finds them as an owner, as a broker or for a reset.
 - That a replaced password or a shut-out login stops working, along with its tokens, and who may
   replace one. That the server starts with an `AUTHORITY_NAME` only if that's then the working authority.
-- Reading requests, including retries and refusing what a route doesn't take.
+- Reading requests, including retries, and refusing a blank name or what a route doesn't take.
 - Which figure goes in which field of a reply, and that a list is complete and in order. That includes
   keeping a reversed sale in both accounts' lists.
 - That opening an account, making an offer, and setting rules, entitlements or brokers, saves what was

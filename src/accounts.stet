@@ -1,6 +1,7 @@
 // The routes for the register of water accounts.
 import error
 import json { Json }
+import unicode
 import server/http { Created, Reply, Request, Response, SignedIn, Staff }
 import server/verbs { Verbs }
 import ./access { is_shown_to }
@@ -77,7 +78,10 @@ fn view(id: Str, account: Account) -> AccountView {
   }
 }
 
-data NewAccount is Json { name: AccountName, owner: Text, entitlements: Entitlements }
+// Saved accounts may have blank names. `is_blank` would also refuse zero-width characters.
+type NewName = AccountName where not unicode.trim(it).is_empty(), "can't be all white space"
+
+data NewAccount is Json { name: NewName, owner: Text, entitlements: Entitlements }
 
 fn open(caller: Staff<Text>, request: Request, _: NoQuery, new: NewAccount) -> Response {
   database.write(request, caller, (state, tx) => {
