@@ -1,13 +1,7 @@
 # Notes
 
 ## Open questions
-Each says what the service does until the owner decides otherwise.
-- **What should a reversal do if the buyer no longer has the water free?** The ticket doesn't say. If the
-  buyer's `free_to_sell` is less than the sale's volume, it gets 409 `not_enough_water` and nothing changes.
-  Going ahead would make water, or take some that's delivered, resold, at risk, on order or on offer, against
-  rules 3 to 5, 8 and 13. The authority can try again once enough is free, as after it refuses or reverses
-  a resale. So a buyer who uses the water in time keeps the sale, and its price stays on the market. A
-  reversal also tells the seller that the buyer had at least that much free.
+None.
 
 ## Rules that must always hold
 1. Low-reliability entitlements get nothing new until the high-reliability ones in force are fully
@@ -57,6 +51,15 @@ Each says what the service does until the owner decides otherwise.
 - The authority may approve or reverse a sale of an account that it already owns.
 - The market shows a sale between one person's accounts. Two logins could post a false price just as well,
   and the authority can refuse or reverse it.
+- A reversal gets 409 `not_enough_water` if the buyer's `free_to_sell` is less than the sale's volume, so one
+  that succeeds may tell the seller that the buyer had enough. The authority can free ordered water by a
+  delivery of 0, and offered water by a refusal.
+- The authority is trusted with resets, though it could then sign in as an owner and sell their water.
+- A reset leaves the member's brokers, orders and sales as they are.
+- Open orders lapse at a close without warning.
+- Idempotency keys are optional.
+- Canceled orders count toward a season's limit.
+- A corrected entitlement waits like any other change.
 
 ## Other rules
 - Seasons are numbered from 1, and end when the authority closes them, not on a date.
@@ -70,8 +73,8 @@ Each says what the service does until the owner decides otherwise.
 - At a close, water that's still at risk, on order or on offer counts as unused, and water that's carried
   twice evaporates twice. Bought water falls under the buyer's own limit. A saved statement stands,
   whatever limit it was worked out by.
-- An open order lapses when its season closes. While any order is dispatched, a close or its preview gets
-  409 `deliveries_outstanding`, after its other refusals.
+- While any order is dispatched, a close or its preview gets 409 `deliveries_outstanding`, after its other
+  refusals.
 - A dispatched order stays in `on_order`, and canceling or dispatching it gets 409 `order_dispatched`. One
   that's canceled, delivered or lapsed gets 409 `order_closed`.
 - An order is delivered once. If less than was ordered is delivered, even none, the rest is free again.
@@ -95,7 +98,7 @@ Each says what the service does until the owner decides otherwise.
   zero-width characters. Any other is saved exactly as sent. A saved account keeps its name, even a blank one.
 - Accounts and logins are never deleted. To retire an account, set its entitlements to zero.
 - A new password follows the rules for joining, and ends all of that member's sessions. Their accounts,
-  brokers and orders stay as they were.
+  brokers, orders and sales stay as they were.
 - A start that adds an authority shuts out every earlier one for good, and their logins get 403
   `shut_out`. A start that adds nobody shuts out nobody. So if an early version left several
   authorities working, any of their names starts the server, and they all work until one is added.

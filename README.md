@@ -112,7 +112,12 @@ The last reply ends with:
 | `DELETE /accounts/:id/brokers/:broker_id` | Owner | Dismisses a broker |
 
 A reset trusts the authority not to sign in as that member, since it knows the new password. The member
-should change it straight away. An authority's own password can't be reset, and that gets 403.
+should change it straight away. They should also check their brokers, orders and sales, since a reset
+leaves those as they are, even if a thief set them up. An authority's own password can't be reset, and
+that gets 403.
+
+Open orders lapse at a close without warning, and can't be delivered afterward. So the authority should
+check `GET /open-orders` before a close, and record any water that has been sent.
 
 An announcement, a spill, a declaration and a close can't be undone, so each takes `?preview=true`,
 which shows its notice and saves nothing. A change to the basin or to a password gets 400 if its query
@@ -126,7 +131,7 @@ the member has chosen since.
 
 A list takes `limit` (up to 200), and the last page's `next` as `from`. A refusal looks like
 `{"error":"not_enough_water","message":"Only 40 ML can be ordered."}`. NOTES.md has the finer rules,
-and the questions that the specification leaves open.
+and the owner's decisions.
 
 ## What's proved, checked and tested
 
