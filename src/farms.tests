@@ -4,7 +4,8 @@ import ./fixtures { lossless }
 import ./main
 import ./policy { Policy }
 import ./scene {
-  announce, log_in, offer, open_account, reset, sale_path, set_rules, sign_up, step, with_server,
+  announce, authority_settings, first_password, log_in, offer, open_account, reset, sale_path,
+  set_rules, sign_up, step, with_server,
 }
 
 // An owner, and the path of their account.
@@ -70,16 +71,15 @@ pub fn with_two_farms(play: fn(TestClient, Farm, Farm)) {
 // Like `with_two_farms`, but opens a journal that an earlier build wrote.
 pub fn with_old_farms(journal: [u8], play: fn(TestClient, Farm, Farm)) {
   // A test can't match the saved password hashes, so a new authority resets them.
-  settings: List<Str> = ["AUTHORITY_NAME=authority2", "AUTHORITY_PASSWORD=a long password"]
   scenarios.run(
     main.main,
-    settings: settings,
+    settings: authority_settings("authority2"),
     files: [("data/state.0", ""), ("data/state.1", journal)],
     () => {
       authority = log_in("authority2")
       accounts = authority.get("/accounts")
       for name in ["ann", "bob"] {
-        expect reset(authority, name, "a long password").status() == 200
+        expect reset(authority, name, first_password).status() == 200
       }
 
       ann = Farm { owner: log_in("ann"), path: "/accounts/{accounts.text_at("accounts.0.id")}" }

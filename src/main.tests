@@ -11,8 +11,9 @@ import server/two_worlds
 import ./fixtures { lossless }
 import ./policy { Policy }
 import ./scene {
-  announce, appoint, deliver, dispatch, log_in, new_account, new_sale, offer, open_account,
-  order_water, report_spill, reset, sale_path, set_rules, sign_up, step, with_server,
+  announce, appoint, deliver, dispatch, first_password, log_in, new_account, new_sale, offer,
+  open_account, order_water, password_change, password_reset, report_spill, reset, sale_path,
+  second_password, set_password, set_rules, sign_up, step, with_server,
 }
 
 // Runs a scene in a basin's second season. Every irrigator's account is opened here, since one
@@ -33,8 +34,6 @@ fn with_basin(play: fn()) {
   })
 }
 
-const password_change = `{"password":"a long password","new_password":"another long password"}`
-
 // Gives an irrigator brokers, orders and sales, and so sends a request that works to each route
 // that needs one.
 fn set_up_customer(name: Str) -> Customer {
@@ -42,8 +41,8 @@ fn set_up_customer(name: Str) -> Customer {
   (broker, leaver) = (sign_up("{name}-broker"), sign_up("{name}-leaver"))
   account = "/accounts/{owner.get("/accounts").text_at("accounts.0.id")}"
 
-  expect sign_up("{name}-former").post("/password", password_change).status() == 200
-  expect reset(authority, "{name}-former", "a long password").status() == 200
+  expect set_password(sign_up("{name}-former"), first_password, second_password).status() == 200
+  expect reset(authority, "{name}-former", first_password).status() == 200
   former_id = appoint(owner, account, "{name}-former").text_at("brokers.0.id")
   expect owner.delete("{account}/brokers/{former_id}").status() == 204
   leaver_id = appoint(owner, account, "{name}-leaver").text_at("brokers.0.id")
@@ -107,7 +106,7 @@ test "an outsider can't tell what happens in an account" with scenarios {
     (authority, ann, bo, bea) = (log_in("authority"), sign_up("ann"), sign_up("bo"), sign_up("bea"))
     _ = sign_up("cy")
     for outsider in [bo, bea] {
-      _ = outsider.post("/password", `{"password":"a wrong password","new_password":"never saved"}`)
+      _ = set_password(outsider, "a wrong password", "never saved")
     }
 
     // Ann's rows lie between Bo's, so that a page or a cursor that strays reaches them.
@@ -147,7 +146,7 @@ test "the market doesn't tell an outsider who sold or bought" with scenarios {
     farms = ["ann", "ann", "ann", "bo"].map(owner => open_account(authority, owner, 100))
     set_rules(authority)
     _ = announce(authority, 400)
-    _ = bo.post("/password", `{"password":"a wrong password","new_password":"never saved"}`)
+    _ = set_password(bo, "a wrong password", "never saved")
     _ = step(bo, sale_path(offer(bo, farms[3], farms[0], 1)), "cancel")
 
     // There are two sales, so that a page of one has a cursor.
@@ -213,14 +212,13 @@ fn valid_writes() -> List<(Text, Call)> {
     ("/spills", authority.new_request("POST", "/spills", volume)),
     ("/low-spill-risk", authority.new_request("POST", "/low-spill-risk", "")),
     ("/seasons/:season/close", authority.new_request("POST", "/seasons/1/close", "")),
-    ("/password", ann.new_request("POST", "/password", password_change)),
+    (
+      "/password",
+      ann.new_request("POST", "/password", password_change(first_password, second_password)),
+    ),
     (
       "/password-resets",
-      authority.new_request(
-        "POST",
-        "/password-resets",
-        `{"name":"bea","new_password":"another long password"}`,
-      ),
+      authority.new_request("POST", "/password-resets", password_reset("bea", second_password)),
     ),
   ]
 }

@@ -9,28 +9,9 @@ import ./farms { with_old_farms, with_two_farms }
 import ./fixtures { lossless }
 import ./main
 import ./scene {
-  announce, appoint, new_account, open_account, order_water, refusal, reset, set_rules, sign_up,
-  with_server,
-}
-
-const first_password = "a long password"
-const second_password = "another long password"
-
-fn login_body(name: Str, password: Str) -> Text {
-  json.object().put("name", name).put("password", password).finish()
-}
-
-fn try_join(name: Str, password: Str) -> Reply {
-  anonymous().post("/join", login_body(name, password))
-}
-
-fn try_login(name: Str, password: Str) -> Reply {
-  anonymous().post("/login", login_body(name, password))
-}
-
-fn change(member: TestClient, password: Str, new_password: Str, query: Str = "") -> Reply {
-  body = json.object().put("password", password).put("new_password", new_password).finish()
-  member.post("/password{query}", body)
+  announce, appoint, authority_settings, first_password, new_account, open_account, order_water,
+  password_change, refusal, reset, second_password, set_password, set_rules, sign_up, try_join,
+  try_login, with_server,
 }
 
 fn token_status(member: TestClient) -> Int { member.get("/accounts").status() }
@@ -40,6 +21,23 @@ fn before_and_after_a_restart(look: fn()) {
   power_loss()
   start([])
   look()
+}
+
+test "joining and logging in take JSON as well as a form" with scenarios {
+  (name, password): (Text, Text) = each(
+    ("ann", first_password),
+    ("J@M Farms", "a nul \u{0} inside"),
+    ("zoé@café.fr", " cafe\u{301} ﬁne "),
+    ("bob", "🌾💧".repeat(512)),
+  )
+  with_server(() => {
+    body = json.object().put("name", name).put("password", password).finish()
+    for path in ["/join", "/login"] {
+      expect token_status(as_user(name).with_login(anonymous().post(path, body))) == 200
+    }
+
+    expect try_login(name, password).status() == 200
+  })
 }
 
 test "a member whose name has an @ can own an account, be a broker and be reset" with scenarios {
@@ -114,14 +112,18 @@ test "a new password ends the old one and every old token" with scenarios {
   with_server(() => {
     _ = sign_up("ann")
     sessions = [scene.log_in(name), scene.log_in(name)]
-    expect change(anonymous(), first_password, second_password).status() == 401
-    expect change(sessions[0], "a wrong password", second_password).status() == 403
-    expect change(sessions[0], first_password, "x").status() == 400
-    expect change(sessions[0], first_password, second_password, "?preview=true").status() == 400
-    expect sessions[0].post("/password", `{"new_password":"another long password"}`).status() == 400
+    expect set_password(anonymous(), first_password, second_password).status() == 401
+    expect set_password(sessions[0], "a wrong password", second_password).status() == 403
+    expect set_password(sessions[0], first_password, "x").status() == 400
+    change = password_change(first_password, second_password)
+    expect sessions[0].post("/password?preview=true", change).status() == 400
+    expect sessions[0].post(
+      "/password",
+      json.object().put("new_password", second_password).finish(),
+    ).status() == 400
     expect sessions.map(token_status) == [200, 200]
 
-    changed = change(sessions[0], first_password, second_password)
+    changed = set_password(sessions[0], first_password, second_password)
     expect changed.status() == 200
     before_and_after_a_restart(() => {
       expect sessions.map(token_status) == [401, 401]
@@ -137,7 +139,10 @@ test "of two changes of one password at once, only one happens" with scenarios {
     sessions = [sign_up("ann"), scene.log_in("ann")]
     replies = simulate(
       only: [],
-      () => tasks.map_index(2, i => change(sessions[i], first_password, "{second_password} {i}")),
+      () => tasks.map_index(
+        2,
+        i => set_password(sessions[i], first_password, "{second_password} {i}"),
+      ),
     )
     expect replies.count(reply => reply.status() == 200) == 1
     for i, reply in replies {
@@ -170,7 +175,7 @@ test "the authority resets a member's password, and they keep all that they had"
       expect try_login("ann", first_password).status() == 401
     })
 
-    returned = as_user("ann").with_login(try_login("ann", second_password))
+    returned = scene.log_in("ann", second_password)
     expect pages.map(page => returned.get(page).body) == before
     expect order_water(returned, farm, 5).status() == 201
     expect count_writes_containing(second_password) == 0
@@ -191,7 +196,7 @@ test "a reset is carried out each time, whatever its idempotency key" with scena
       expect passwords.map(password => try_login("ann", password).status()) == [401, 401, 200]
     })
 
-    returned = as_user("ann").with_login(try_login("ann", third))
+    returned = scene.log_in("ann", third)
     for _ in 0..2 {
       expect order_water(returned.with_header("idempotency-key", "order"), ann.path, 10).status()
         == 201
@@ -206,7 +211,7 @@ test "a late retry of a reset replaces the password that the member chose since"
     keyed = scene.log_in("authority").with_header("idempotency-key", "one key")
     _ = sign_up("ann")
     expect reset(keyed, "ann", first_password).status() == 200
-    expect change(scene.log_in("ann"), first_password, second_password).status() == 200
+    expect set_password(scene.log_in("ann"), first_password, second_password).status() == 200
 
     // A reset neither uses its key up, nor minds that another route has.
     set_rules(keyed)
@@ -233,7 +238,7 @@ test "a new password is accepted just when it would be for joining" with scenari
     (authority, bo, _) = (scene.log_in("authority"), sign_up("bo"), sign_up("cy"))
     joined = try_join("ann", password).status()
     statuses = [
-      change(bo, first_password, password).status(),
+      set_password(bo, first_password, password).status(),
       reset(authority, "cy", password).status(),
     ]
     expect (joined, statuses) is (200, [200, 200]) | (400, [400, 400])
@@ -249,7 +254,11 @@ test "a member's name can't be their password, in either case" with scenarios {
   with_server(() => {
     joined = try_join(name, password)
     (authority, member) = (scene.log_in("authority"), sign_up(name))
-    replies = [joined, change(member, first_password, password), reset(authority, name, password)]
+    replies = [
+      joined,
+      set_password(member, first_password, password),
+      reset(authority, name, password),
+    ]
     expect replies.all(reply => refusal(reply) == (400, "bad_password"))
     expect token_status(member) == 200 and try_login(name, first_password).status() == 200
   })
@@ -260,7 +269,7 @@ test "a thief who races a reset is left with no way in" with scenarios {
     (authority, thief) = (scene.log_in("authority"), sign_up("ann"))
     replies = simulate(only: [], () => tasks.map_index(3, i => match i {
       0 => reset(authority, "ann", second_password)
-      1 => change(thief, first_password, "the thief's password")
+      1 => set_password(thief, first_password, "the thief's password")
       else => try_login("ann", first_password)
     }))
 
@@ -269,10 +278,6 @@ test "a thief who races a reset is left with no way in" with scenarios {
       reply => reply.status() != 200 or token_status(as_user("thief").with_login(reply)) == 401
     )
   })
-}
-
-fn start_with(name: Str, password: Str) {
-  start(["AUTHORITY_NAME={name}", "AUTHORITY_PASSWORD={password}"])
 }
 
 type Setting = name | password
@@ -296,7 +301,7 @@ test "a start with a member's name or a bad password is refused" with scenarios 
     expect_refused_start("ann", first_password, :name)
     expect_refused_start("authority2", "x", :password)
     for (name, password) in [("", ""), ("Authority", second_password)] {
-      start_with(name, password)
+      start(authority_settings(name, password))
       set_rules(authority)
       expect try_login("authority", first_password).status() == 200
       expect ann.owner.put("/rules", json.encode(lossless)).status() == 403
@@ -307,7 +312,7 @@ test "a start with a member's name or a bad password is refused" with scenarios 
 test "an authority's name can have an @, and a start with a shut-out one's is refused"
     with scenarios {
   with_two_farms((first, ann, _) => {
-    start_with("ops@example.com", first_password)
+    start(authority_settings("ops@example.com"))
     expect token_status(first) == 401
     ops = scene.log_in("ops@example.com")
     expect refusal(ops.post("/accounts", new_account("ops@example.com", 1, 0)))
@@ -315,7 +320,7 @@ test "an authority's name can have an @, and a start with a shut-out one's is re
     expect reset(ops, "ops@example.com", second_password).status() == 403
 
     expect_refused_start("authority", first_password, :name)
-    start_with("ops@example.com", first_password)
+    start(authority_settings("ops@example.com"))
     expect ops.get(ann.path).int_at("water.balance") == 500
   })
 }
@@ -354,7 +359,7 @@ test "a start that adds nobody shuts out nobody" with scenarios {
       expect_refused_start(name, password, :password)
       start([])
     } else {
-      start_with(name, password)
+      start(authority_settings(name, password))
     }
 
     set_rules(authority)
@@ -376,7 +381,7 @@ test "a server that starts has just the authority that it was told to" (_run: u3
       spelling = sim.one_of([copy name, unicode.upper(name)])
       password: Text = if Sim.below(2) == 0 { first_password } else { sim.one_of(bad_passwords) }
       if name == working {
-        start_with(spelling, password)
+        start(authority_settings(spelling, password))
       } else if bad_names.has(name) or irrigators.has(name) or authorities.has(name) {
         expect_refused_start(spelling, password, :name)
         continue
@@ -384,7 +389,7 @@ test "a server that starts has just the authority that it was told to" (_run: u3
         expect_refused_start(spelling, password, :password)
         continue
       } else {
-        start_with(spelling, password)
+        start(authority_settings(spelling, password))
         authorities[name] = scene.log_in(name)
         working = name
       }

@@ -5,21 +5,51 @@ import ./fixtures { lossless }
 import ./main
 import ./policy { Policy }
 
+// Every login's password, until a test replaces it.
+pub const first_password = "a long password"
+pub const second_password = "another long password"
+
+pub fn authority_settings(name: Str, password: Str = first_password) -> List<Text> {
+  ["AUTHORITY_NAME={name}", "AUTHORITY_PASSWORD={password}"]
+}
+
 pub fn with_server(scene: fn()) {
-  scenarios.run(
-    main.main,
-    settings: ["AUTHORITY_NAME=authority", "AUTHORITY_PASSWORD=a long password"],
-    scene,
-  )
+  scenarios.run(main.main, settings: authority_settings("authority"), scene)
 }
 
-fn enter(path: Str, name: Str) -> TestClient {
-  form = "name={name.percent_encode()}&password=a+long+password"
-  as_user(name).with_login(anonymous().post(path, form, :form))
+fn login_form(name: Str, password: Str) -> Text {
+  "name={name.percent_encode()}&password={password.percent_encode()}"
 }
 
-pub fn sign_up(name: Str) -> TestClient { enter("/join", name) }
-pub fn log_in(name: Str) -> TestClient { enter("/login", name) }
+pub fn try_join(name: Str, password: Str = first_password) -> Reply {
+  anonymous().post("/join", login_form(name, password), :form)
+}
+
+pub fn try_login(name: Str, password: Str = first_password) -> Reply {
+  anonymous().post("/login", login_form(name, password), :form)
+}
+
+pub fn sign_up(name: Str) -> TestClient { as_user(name).with_login(try_join(name)) }
+
+pub fn log_in(name: Str, password: Str = first_password) -> TestClient {
+  as_user(name).with_login(try_login(name, password))
+}
+
+pub fn password_change(password: Str, new_password: Str) -> Text {
+  json.object().put("password", password).put("new_password", new_password).finish()
+}
+
+pub fn set_password(member: TestClient, password: Str, new_password: Str) -> Reply {
+  member.post("/password", password_change(password, new_password))
+}
+
+pub fn password_reset(name: Str, new_password: Str) -> Text {
+  json.object().put("name", name).put("new_password", new_password).finish()
+}
+
+pub fn reset(authority: TestClient, name: Str, new_password: Str) -> Reply {
+  authority.post("/password-resets", password_reset(name, new_password))
+}
 
 pub fn new_account(owner: Str, high: Int, low: Int, name: Str? = none) -> Text {
   json.object()
@@ -83,8 +113,3 @@ pub fn report_spill(authority: TestClient, volume: Int) -> Reply {
 }
 
 pub fn refusal(reply: Reply) -> (Int, Text) { (reply.status(), reply.text_at("error")) }
-
-pub fn reset(authority: TestClient, name: Str, new_password: Str) -> Reply {
-  body = json.object().put("name", name).put("new_password", new_password).finish()
-  authority.post("/password-resets", body)
-}

@@ -8,8 +8,9 @@ import web
 const account_count = 10_000
 const broker_count = 20
 const max_volume = 1_000_000_000
+const password = "a long password"
 
-data Login is Json { name: Text, password: Text = "a long password" }
+data Login is Json { name: Text, password: Text }
 data Session is Json { token: Text }
 data Named is Json { name: Text }
 data Entitlements is Json { high: Int, low: Int }
@@ -31,7 +32,7 @@ fn start() -> exec.Child {
     overrides: exec.any_environment(),
     settings: [
       exec.EnvVar { name: "AUTHORITY_NAME", value: "authority" },
-      exec.EnvVar { name: "AUTHORITY_PASSWORD", value: "a long password" },
+      exec.EnvVar { name: "AUTHORITY_PASSWORD", value: password },
     ],
   }
 
@@ -44,7 +45,7 @@ fn start() -> exec.Child {
 fn enter(route: Str, name: Str) -> web.Client {
   url = settings.url("URL") else panic("URL isn't set")
   var client = web.Client { site: web.site(url) }
-  session = client.post_json<Session>("/{route}", json.encode(Login { name }))
+  session = client.post_json<Session>("/{route}", json.encode(Login { name, password }))
   client.auth = web.bearer_from_secret(copy session.token, url)
   client
 }
