@@ -1,4 +1,4 @@
-import ./fixtures { lossless }
+import ./fixtures { half_at_risk, lossless }
 
 // Returns what's over the limit, what evaporates and what's carried.
 fn split(unused: Int, high: Int, low: Int, carryover_limit_percent: Int) -> (Int, Int, Int) {
@@ -25,7 +25,7 @@ test "an entitlement that's changing class counts toward the limit only once" {
 }
 
 test "what's at risk is a share of what's left after evaporation, rounded down" {
-  policy = Policy { ..lossless, evaporation_percent: 5, at_risk_percent: 50 }
+  policy = Policy { ..half_at_risk, evaporation_percent: 5 }
   entitlements = Entitlements { high: 100, low: 0 }
   expect carry(100, entitlements, entitlements, policy).at_risk == 47
 }

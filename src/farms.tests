@@ -1,8 +1,7 @@
 // A basin with two farms, for the scenes that start from one.
 import server/scenarios { TestClient }
-import ./fixtures { lossless }
+import ./fixtures { half_at_risk }
 import ./main
-import ./policy { Policy }
 import ./scene {
   announce, authority_settings, first_password, log_in, offer, open_account, reset, sale_path,
   set_rules, sign_up, step, with_server,
@@ -54,8 +53,6 @@ pub fn Farm.statement(self, names: Str) -> List<Int> {
   reply = @owner.get("{@path}/statements")
   names.words().map(name => reply.int_at("statements.0.{name}"))
 }
-
-pub const half_at_risk = Policy { ..lossless, at_risk_percent: 50 }
 
 // Runs a scene with the authority, Ann's account, which has 500 ML, and Bob's, which has 100.
 pub fn with_two_farms(play: fn(TestClient, Farm, Farm)) {

@@ -8,3 +8,5 @@ pub const lossless = Policy {
   evaporation_percent: 0,
   at_risk_percent: 0,
 }
+
+pub const half_at_risk = Policy { ..lossless, at_risk_percent: 50 }

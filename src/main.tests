@@ -8,10 +8,9 @@ import server/scenarios {
   Call, Reply, TestClient, anonymous, power_loss, served_routes, start, stored_rows,
 }
 import server/two_worlds
-import ./fixtures { lossless }
-import ./policy { Policy }
+import ./fixtures { half_at_risk, lossless }
 import ./scene {
-  announce, appoint, deliver, dispatch, first_password, log_in, new_account, new_sale, offer,
+  announce, appoint, close, deliver, dispatch, first_password, log_in, new_account, new_sale, offer,
   open_account, order_water, password_change, password_reset, report_spill, reset, sale_path,
   second_password, set_password, set_rules, sign_up, step, with_server,
 }
@@ -26,9 +25,9 @@ fn with_basin(play: fn()) {
       _ = open_account(authority, name, 20 + position * 7, 4)
     }
 
-    set_rules(authority, Policy { ..lossless, at_risk_percent: 50 })
+    set_rules(authority, half_at_risk)
     expect announce(authority, 20).status() == 201
-    expect authority.post("/seasons/1/close", "").status() == 201
+    expect close(authority, 1).status() == 201
     expect announce(authority, 50).status() == 201
     play()
   })
@@ -114,7 +113,7 @@ test "an outsider can't tell what happens in an account" with scenarios {
     _ = appoint(bo, farms[0], "bea")
     set_rules(authority)
     _ = announce(authority, 300)
-    _ = authority.post("/seasons/1/close", "")
+    _ = close(authority, 1)
     _ = announce(authority, 450)
     _ = order_water(bo, farms[0], 5)
     _ = order_water(bo, farms[2], 5)
@@ -294,9 +293,9 @@ test "whatever fails, a spill is all or nothing, and nothing is lost or done twi
     (authority, ann) = (log_in("authority"), sign_up("ann"))
     farm = open_account(authority, "ann", 200)
     _ = open_account(authority, "ann", 100)
-    set_rules(authority, Policy { ..lossless, at_risk_percent: 50 })
+    set_rules(authority, half_at_risk)
     _ = announce(authority, 300)
-    _ = authority.post("/seasons/1/close", "")
+    _ = close(authority, 1)
 
     replies = simulate(() => order_and_spill(authority, ann, farm))
     if replies[0].end is :status(201) { expect of_both_accounts(ann, "on_order") == [10, 0] }

@@ -5,8 +5,8 @@ import sim
 import server/scenarios { Reply, TestClient, anonymous }
 import ./policy { Policy }
 import ./scene {
-  announce, deliver, dispatch, log_in, offer, open_account, order_water, refusal, report_spill,
-  sale_path, set_rules, sign_up, with_server,
+  announce, close, declare_low_risk, deliver, dispatch, log_in, offer, open_account, order_water,
+  refusal, report_spill, sale_path, set_rules, sign_up, with_server,
 }
 
 data Carryover { over_limit: Int, evaporated: Int, carried: Int, at_risk: Int }
@@ -345,17 +345,16 @@ fn Model.take_step(edit self, step: Step, authority: TestClient, owner: TestClie
       if Sim.below(2) == 0 { @try_reversal(sale, authority) }
     }
     :spill => expect_notice(report_spill(authority, volume), season, @spill(volume))
-    :release => expect_notice(authority.post("/low-spill-risk", ""), season, @release())
+    :release => expect_notice(declare_low_risk(authority), season, @release())
     :close => {
-      close = authority.new_request("POST", "/seasons/{season}/close", "")
       for edit farm in @farms {
         while farm.orders.any(order => order.is_dispatched) {
-          expect refusal(close.send()) == (409, "deliveries_outstanding")
+          expect refusal(close(authority, season)) == (409, "deliveries_outstanding")
           farm.deliver_newest(authority, volume)
         }
       }
 
-      expect_notice(close.send(), season, @close())
+      expect_notice(close(authority, season), season, @close())
     }
     :reissue => {
       (high, low) = @some_entitlements()

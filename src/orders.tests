@@ -1,8 +1,8 @@
 import tasks
 import server/scenarios { TestClient, kill, start }
 import ./scene {
-  announce, deliver, dispatch, log_in, open_account, order_water, refusal, set_rules, sign_up,
-  with_server,
+  announce, close, deliver, dispatch, log_in, open_account, order_water, refusal, set_rules,
+  sign_up, with_server,
 }
 
 // Runs a scene with the authority, Ann, and the path of her account, which has `volume` in it.
@@ -77,13 +77,12 @@ test "a season doesn't close until the water that's been sent is charged" with s
     waiting = order_water(ann, farm, 20).text_at("id")
     _ = dispatch(authority, farm, sent)
     for query in ["", "?preview=true"] {
-      expect refusal(authority.post("/seasons/1/close{query}", ""))
-        == (409, "deliveries_outstanding")
+      expect refusal(close(authority, 1, query)) == (409, "deliveries_outstanding")
     }
 
-    expect refusal(authority.post("/seasons/2/close", "")) == (409, "wrong_season")
+    expect refusal(close(authority, 2)) == (409, "wrong_season")
     expect deliver(authority, farm, sent, 0).status() == 200
-    closed = authority.post("/seasons/1/close", "")
+    closed = close(authority, 1)
     expect closed.status() == 201 and closed.int_at("event.carried") == 100
     expect ann.get("{farm}/orders").text_at("orders.0.status") == "lapsed"
     expect refusal(dispatch(authority, farm, waiting)) == (409, "order_closed")
@@ -119,11 +118,7 @@ test "when a delivery races a close, its water is either delivered or carried ov
   with_farm(100, (authority, ann, farm) => {
     id = order_water(ann, farm, 60).text_at("id")
     statuses = simulate(only: [], () => tasks.map_index(3, i => {
-      if i == 0 {
-        deliver(authority, farm, id, 60).status()
-      } else {
-        authority.post("/seasons/1/close", "").status()
-      }
+      if i == 0 { deliver(authority, farm, id, 60).status() } else { close(authority, 1).status() }
     }))
 
     expect statuses[1..].sorted() == [201, 409]
@@ -144,7 +139,7 @@ test "a dispatch that races a cancellation and a close either stops both or is r
     statuses = simulate(only: [], () => tasks.map_index(3, i => match i {
       0 => dispatch(authority, farm, id).status()
       1 => ann.post("{farm}/orders/{id}/cancel", "").status()
-      else => authority.post("/seasons/1/close", "").status()
+      else => close(authority, 1).status()
     }))
 
     outcome = (statuses, ann.get("{farm}/orders").text_at("orders.0.status"))

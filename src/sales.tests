@@ -2,11 +2,13 @@ import tasks
 import server/scenarios {
   TestClient, anonymous, kill, move_clock, power_loss, start, stored_rows, wait,
 }
-import ./farms { Farm, half_at_risk, new_farm, with_old_farms, with_two_farms }
+import ./farms { Farm, new_farm, with_old_farms, with_two_farms }
+import ./fixtures { half_at_risk }
 import ./policy { Policy }
 import ./scene {
-  announce, appoint, deliver, dispatch, id_of, log_in, new_sale, offer, open_account, order_water,
-  refusal, report_spill, reset, sale_path, set_rules, sign_up, step, with_server,
+  announce, appoint, close, declare_low_risk, deliver, dispatch, id_of, log_in, new_sale, offer,
+  open_account, order_water, refusal, report_spill, sale_path, set_rules, sign_up, step,
+  with_server,
 }
 import ./water { max_volume }
 
@@ -172,7 +174,7 @@ test "an account can make 1,000 offers in a season, however they end" with scena
     expect refusal(ann.offer(ann, 1)) == (422, "bad_buyer")
     expect bob.offer(ann, 1).status() == 201
 
-    _ = authority.post("/seasons/1/close", "")
+    _ = close(authority, 1)
     expect ann.offer(bob, 1).status() == 201
   })
 }
@@ -223,9 +225,7 @@ test "each step is taken from just the statuses that allow it" with scenarios {
       }
     }
 
-    if is_closed {
-      expect authority.post("/seasons/1/close", "").status() == 201
-    }
+    if is_closed { expect close(authority, 1).status() == 201 }
 
     has_lapsed = is_closed and status is "offered" | "accepted"
     expect ann.sales("status")[0] == if has_lapsed { "lapsed" } else { status }
@@ -256,7 +256,7 @@ test "a sale changes no announcement's result" with scenarios {
 
 test "at-risk water can't be sold, and a sale changes nobody's share of a spill" with scenarios {
   with_two_farms((authority, ann, bob) => {
-    _ = authority.post("/seasons/1/close", "")
+    _ = close(authority, 1)
     expect refusal(ann.offer(bob, 251)) == (409, "not_enough_water")
     ann.sell(bob, 250, authority)
     expect bob.water("balance at_risk usable") == [350, 50, 300]
@@ -264,7 +264,7 @@ test "at-risk water can't be sold, and a sale changes nobody's share of a spill"
     _ = report_spill(authority, 60)
     expect ann.water("spilled balance free_to_sell") == [50, 200, 0]
       and bob.water("spilled") == [10]
-    _ = authority.post("/low-spill-risk", "")
+    _ = declare_low_risk(authority)
     expect ann.offer(bob, 200).status() == 201
   })
 }
@@ -274,10 +274,10 @@ test "at a close, open sales lapse, and bought water falls under the buyer's lim
     set_rules(authority, Policy { ..half_at_risk, evaporation_percent: 10 })
     ann.sell(bob, 250, authority)
     (accepted, offered) = (ann.agree(bob, 50), sale_path(ann.offer(bob, 20)))
-    expect authority.post("/seasons/1/close?preview=true", "").status() == 200
+    expect close(authority, 1, "?preview=true").status() == 200
     expect ann.sales("status") == ["offered", "accepted", "approved"]
 
-    _ = authority.post("/seasons/1/close", "")
+    _ = close(authority, 1)
     figures =
       "bought sold carryover.over_limit carryover.evaporated carryover.carried carryover.at_risk"
     expect ann.statement(figures) == [0, 250, 0, 25, 225, 112]
@@ -301,7 +301,7 @@ test "bought water can be resold at once, even to an account with no entitlement
 
     order_id = order_water(di.owner, di.path, 120).text_at("id")
     expect deliver(authority, di.path, order_id, 120).status() == 200
-    _ = authority.post("/seasons/1/close", "")
+    _ = close(authority, 1)
     expect di.statement("bought delivered carryover.over_limit carryover.carried")
       == [300, 120, 180, 0]
   })
@@ -440,7 +440,7 @@ test "a reversed sale leaves the market, and keeps its place in each account's l
 
 test "a reversal leaves a spill and the water at risk as they were" with scenarios {
   with_two_farms((authority, ann, bob) => {
-    _ = authority.post("/seasons/1/close", "")
+    _ = close(authority, 1)
     sale = ann.approved_sale(bob, 250, authority)
     _ = report_spill(authority, 60)
     expect step(authority, sale, "reverse").status() == 200
@@ -455,7 +455,7 @@ test "a close leaves reversed sales out of its statements, and makes the rest fi
     mistaken = ann.approved_sale(bob, 200, authority)
     kept = ann.approved_sale(bob, 50, authority)
     expect step(authority, mistaken, "reverse").status() == 200
-    _ = authority.post("/seasons/1/close", "")
+    _ = close(authority, 1)
     expect ann.statement("sold carryover.carried") == [50, 450]
     expect bob.statement("bought carryover.over_limit carryover.carried") == [50, 0, 150]
 
@@ -491,7 +491,7 @@ test "a reversal takes none of the buyer's water that's gone, spoken for or at r
   (use, used) = (each(Use.all), each(50, 51))
   with_two_farms((authority, ann, bob) => {
     // Bob starts with 50 ML that's free, and 50 that's at risk.
-    _ = authority.post("/seasons/1/close", "")
+    _ = close(authority, 1)
     sale = ann.approved_sale(bob, 200, authority)
     bob.use_water(use, used, authority)
 
@@ -565,7 +565,7 @@ test "of two approvals, a refusal and a close at once, just one ends the sale" w
     statuses = simulate(only: [], () => tasks.map_index(4, i => match i {
       0 | 1 => step(authority, sale, "approve").status()
       2 => step(authority, sale, "refuse").status()
-      else => authority.post("/seasons/1/close", "").status()
+      else => close(authority, 1).status()
     }))
 
     outcome = (statuses, ann.sales("status"), ann.water("free_to_sell") + bob.water("free_to_sell"))
@@ -615,7 +615,7 @@ test "with two reversals and a close at once, the water goes back at most once" 
     ann.sell(bob, 40, authority)
     statuses = simulate(only: [], () => tasks.map_index(3, i => match i {
       0 | 1 => step(authority, sale, "reverse").status()
-      else => authority.post("/seasons/1/close", "").status()
+      else => close(authority, 1).status()
     }))
 
     outcome = (statuses, ann.water("balance") + bob.water("balance"))

@@ -112,4 +112,10 @@ pub fn report_spill(authority: TestClient, volume: Int) -> Reply {
   authority.post("/spills", volume_body(volume))
 }
 
+pub fn declare_low_risk(authority: TestClient) -> Reply { authority.post("/low-spill-risk", "") }
+
+pub fn close(authority: TestClient, season: Int, query: Str = "") -> Reply {
+  authority.post("/seasons/{season}/close{query}", "")
+}
+
 pub fn refusal(reply: Reply) -> (Int, Text) { (reply.status(), reply.text_at("error")) }

@@ -1,9 +1,9 @@
 import server/scenarios { anonymous }
-import ./farms { half_at_risk, new_farm, with_two_farms }
-import ./fixtures { lossless }
+import ./farms { new_farm, with_two_farms }
+import ./fixtures { half_at_risk, lossless }
 import ./scene {
-  announce, appoint, deliver, log_in, open_account, order_water, report_spill, set_rules, sign_up,
-  with_server,
+  announce, appoint, close, declare_low_risk, deliver, log_in, open_account, order_water,
+  report_spill, set_rules, sign_up, with_server,
 }
 
 test "announcements follow the authority's rules, and credit high reliability first"
@@ -72,9 +72,9 @@ test "each preview shows the notice that would be published, and changes nothing
   with_server(() => {
     (authority, ann) = (log_in("authority"), sign_up("ann"))
     farm = open_account(authority, "ann", 100)
-    set_rules(authority, Policy { ..lossless, at_risk_percent: 50 })
+    set_rules(authority, half_at_risk)
     _ = announce(authority, 100)
-    _ = authority.post("/seasons/1/close", "")
+    _ = close(authority, 1)
 
     pages: List<Text> = [farm, "{farm}/statements", "/season", "/notices"]
     before = pages.map(page => ann.get(page).body)
@@ -111,7 +111,7 @@ test "closing a season carries unused water over, and open orders lapse" with sc
     _ = deliver(authority, farm, order_water(ann, farm, 300).text_at("id"), 300)
     waiting = order_water(ann, farm, 100).text_at("id")
 
-    closed = authority.post("/seasons/1/close", "")
+    closed = close(authority, 1)
     expect closed.int_at("season") == 1 and closed.int_at("event.carried") == 450
     expect closed.int_at("event.over_limit") == 200 and closed.int_at("event.evaporated") == 50
     expect ann.get(farm).int_at("water.free_to_sell") == 450
@@ -133,14 +133,14 @@ test "a season closes only once, and brings in the entitlements that were waitin
   with_server(() => {
     (authority, ann) = (log_in("authority"), sign_up("ann"))
     farm = open_account(authority, "ann", 100)
-    expect authority.post("/seasons/1/close", "").text_at("error") == "no_rules"
+    expect close(authority, 1).text_at("error") == "no_rules"
     set_rules(authority)
     _ = announce(authority, 100)
     expect authority.put("{farm}/entitlements", `{"high":0,"low":30}`).status() == 200
 
-    expect authority.post("/seasons/2/close", "").text_at("error") == "wrong_season"
-    expect authority.post("/seasons/1/close", "").status() == 201
-    expect authority.post("/seasons/1/close", "").text_at("error") == "wrong_season"
+    expect close(authority, 2).text_at("error") == "wrong_season"
+    expect close(authority, 1).status() == 201
+    expect close(authority, 1).text_at("error") == "wrong_season"
     expect ann.get("/season").int_at("season") == 2
     expect ann.get("/season").json_at("announced") == `{"high":0,"low":0}`
     expect ann.get(farm).json_at("entitlements") == `{"high":0,"low":30}`
@@ -154,7 +154,7 @@ test "a newcomer carries over what they bought, though their entitlement waits" 
     cy = new_farm(authority, "cy", 1000)
     ann.sell(cy, 400, authority)
     for query in ["?preview=true", ""] {
-      notice = authority.post("/seasons/1/close{query}", "")
+      notice = close(authority, 1, query)
       totals = ["over_limit", "evaporated", "carried", "at_risk"]
       expect totals.map(total => notice.int_at("event.{total}")) == [0, 60, 540, 270]
     }
@@ -174,9 +174,9 @@ test "the carryover limit goes by whichever season's entitlements are larger in 
     expect authority.put("{bob.path}/entitlements", `{"high":100,"low":301}`).status() == 200
 
     figures = "carryover.over_limit carryover.carried"
-    expect authority.post("/seasons/1/close", "").status() == 201
+    expect close(authority, 1).status() == 201
     expect ann.statement(figures) == [0, 300] and bob.statement(figures) == [100, 200]
-    expect authority.post("/seasons/2/close", "").status() == 201
+    expect close(authority, 2).status() == 201
     expect ann.statement(figures) == [300, 0] and bob.statement(figures) == [0, 200]
   })
 }
@@ -188,14 +188,14 @@ test "at-risk water can't be ordered or sold until the risk is declared low" wit
     _ = appoint(ann, farm, "bea")
     set_rules(authority, Policy { ..lossless, at_risk_percent: 60 })
     _ = announce(authority, 100)
-    expect authority.post("/seasons/1/close", "").int_at("event.at_risk") == 60
+    expect close(authority, 1).int_at("event.at_risk") == 60
 
     expect order_water(ann, farm, 41).text_at("error") == "not_enough_water"
     expect order_water(ann, farm, 15).status() == 201
     figures = ["water.usable", "water.at_risk", "water.free_to_sell"]
     expect figures.map(figure => broker.get(farm).int_at(figure)) == [40, 60, 25]
 
-    expect authority.post("/low-spill-risk", "").int_at("event.released") == 60
+    expect declare_low_risk(authority).int_at("event.released") == 60
     expect figures.map(figure => broker.get(farm).int_at(figure)) == [100, 0, 85]
   })
 }
@@ -205,10 +205,10 @@ test "a spill takes at-risk water, and leaves allocations, orders and deliveries
     (authority, ann, bo) = (log_in("authority"), sign_up("ann"), sign_up("bo"))
     (orchard, paddock) =
       (open_account(authority, "ann", 200), open_account(authority, "bo", 0, 100))
-    set_rules(authority, Policy { ..lossless, at_risk_percent: 50 })
+    set_rules(authority, half_at_risk)
     _ = announce(authority, 300)
     expect report_spill(authority, 1000).int_at("event.forfeited") == 0
-    _ = authority.post("/seasons/1/close", "")
+    _ = close(authority, 1)
     _ = announce(authority, 400)
     _ = deliver(authority, orchard, order_water(ann, orchard, 120).text_at("id"), 120)
     waiting = order_water(ann, orchard, 80).text_at("id")
@@ -220,7 +220,7 @@ test "a spill takes at-risk water, and leaves allocations, orders and deliveries
 
     expect report_spill(authority, 1000).int_at("event.forfeited") == 50
     expect deliver(authority, orchard, waiting, 80).status() == 200
-    _ = authority.post("/seasons/2/close", "")
+    _ = close(authority, 2)
     expect ann.get("{orchard}/statements").int_at("statements.0.spilled") == 100
   })
 }
@@ -230,7 +230,7 @@ test "a retry with its key doesn't announce or release again, whatever came betw
   with_server(() => {
     (authority, ann) = (log_in("authority"), sign_up("ann"))
     farm = open_account(authority, "ann", 1000)
-    set_rules(authority, Policy { ..lossless, at_risk_percent: 50 })
+    set_rules(authority, half_at_risk)
 
     // Without its key, the old reading would allocate the delivered water a second time.
     announcer = authority.with_header("idempotency-key", "announcement")
@@ -240,9 +240,9 @@ test "a retry with its key doesn't announce or release again, whatever came betw
     expect ann.get(farm).int_at("water.allocated") == 500
 
     declarer = authority.with_header("idempotency-key", "declaration")
-    expect declarer.post("/low-spill-risk", "").status() == 201
-    _ = authority.post("/seasons/1/close", "")
-    expect declarer.post("/low-spill-risk", "").int_at("season") == 1
+    expect declare_low_risk(declarer).status() == 201
+    _ = close(authority, 1)
+    expect declare_low_risk(declarer).int_at("season") == 1
     expect ann.get(farm).int_at("water.at_risk") == 100
   })
 }

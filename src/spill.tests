@@ -1,7 +1,9 @@
 import server/scenarios { TestClient, kill, start }
 import ./fixtures { lossless }
 import ./policy { Policy }
-import ./scene { announce, log_in, open_account, report_spill, set_rules, sign_up, with_server }
+import ./scene {
+  announce, close, log_in, open_account, report_spill, set_rules, sign_up, with_server,
+}
 import ./water { Entitlements, Percentages, max_volume }
 
 fn holding_at_risk(volume: Int) -> Holding {
@@ -76,7 +78,7 @@ fn basin_with_stakes(stakes: [Int]) -> TestClient {
   for stake in stakes { _ = open_account(authority, "ann", stake) }
   set_rules(authority, Policy { ..lossless, at_risk_percent: 100 })
   expect announce(authority, stakes.sum()).status() == 201
-  expect authority.post("/seasons/1/close", "").status() == 201
+  expect close(authority, 1).status() == 201
   authority
 }
 
