@@ -1,9 +1,6 @@
 import server/scenarios { TestClient, anonymous, start }
-import ./farms { with_two_farms }
-import ./scene {
-  announce, appoint, log_in, new_account, open_account, order_water, refusal, set_rules, sign_up,
-  with_server,
-}
+import ./farms { new_farm, open_farm, with_two_farms }
+import ./scene { announce, log_in, new_account, refusal, set_rules, sign_up, with_server }
 
 test "only the authority opens an account, and only for someone who has signed up" with scenarios {
   with_server(() => {
@@ -81,11 +78,11 @@ test "a name is refused if it's all white space, and otherwise saved as sent" wi
 
 test "irrigators list their own accounts, and the authority pages through them all" with scenarios {
   with_server(() => {
-    (authority, ann, bo) = (log_in("authority"), sign_up("ann"), sign_up("bo"))
-    farm = open_account(authority, "ann", 100)
-    _ = open_account(authority, "bo", 200)
-    expect ann.get(farm).int_at("entitlements.high") == 100
-    expect bo.get(farm).status() == 404
+    (authority, bo) = (log_in("authority"), sign_up("bo"))
+    ann = new_farm(authority, "ann", 100)
+    _ = open_farm(authority, bo, 200)
+    expect ann.get().int_at("entitlements.high") == 100
+    expect bo.get(ann.path).status() == 404
     expect bo.get("/accounts").int_at("accounts.size") == 1
 
     first = authority.get("/accounts?limit=1")
@@ -96,68 +93,69 @@ test "irrigators list their own accounts, and the authority pages through them a
 
 test "a broker sees an account from their appointment until their dismissal" with scenarios {
   with_server(() => {
-    (authority, ann, bea) = (log_in("authority"), sign_up("ann"), sign_up("bea"))
-    farm = open_account(authority, "ann", 100)
-    expect appoint(bea, farm, "bea").status() == 404
-    expect appoint(authority, farm, "bea").status() == 403
+    (authority, bea) = (log_in("authority"), sign_up("bea"))
+    ann = new_farm(authority, "ann", 100)
+    expect ann.used_by(bea).appoint("bea").status() == 404
+    expect ann.used_by(authority).appoint("bea").status() == 403
 
-    broker_id = appoint(ann, farm, "bea").text_at("brokers.0.id")
-    expect appoint(ann, farm, "BEA").int_at("brokers.size") == 1
-    expect bea.get(farm).status() == 200 and bea.get("/accounts").int_at("accounts.size") == 1
-    expect appoint(bea, farm, "authority").status() == 403
+    broker_id = ann.appoint("bea").text_at("brokers.0.id")
+    expect ann.appoint("BEA").int_at("brokers.size") == 1
+    expect bea.get(ann.path).status() == 200 and bea.get("/accounts").int_at("accounts.size") == 1
+    expect ann.used_by(bea).appoint("authority").status() == 403
 
-    expect ann.delete("{farm}/brokers/{broker_id}").status() == 204
-    expect bea.get(farm).status() == 404 and bea.get("/accounts").int_at("accounts.size") == 0
+    expect ann.owner.delete("{ann.path}/brokers/{broker_id}").status() == 204
+    expect bea.get(ann.path).status() == 404 and bea.get("/accounts").int_at("accounts.size") == 0
   })
 }
 
 test "an account has at most 20 brokers, and is listed once if its owner is one" with scenarios {
   with_server(() => {
-    (authority, ann) = (log_in("authority"), sign_up("ann"))
-    farm = open_account(authority, "ann", 100)
-    expect appoint(ann, farm, "ann").status() == 200
-    expect ann.get("/accounts").int_at("accounts.size") == 1
+    authority = log_in("authority")
+    ann = new_farm(authority, "ann", 100)
+    expect ann.appoint("ann").status() == 200
+    expect ann.owner.get("/accounts").int_at("accounts.size") == 1
     for number in 2..=21 {
       _ = sign_up("broker{number}")
-      expect appoint(ann, farm, "broker{number}").status() == if number <= 20 { 200 } else { 409 }
+      expect ann.appoint("broker{number}").status() == if number <= 20 { 200 } else { 409 }
     }
   })
 }
 
 test "entitlements change at once until water is announced, and then wait a season" with scenarios {
   with_server(() => {
-    (authority, ann) = (log_in("authority"), sign_up("ann"))
-    farm = open_account(authority, "ann", 100)
+    authority = log_in("authority")
+    ann = new_farm(authority, "ann", 100)
     set_rules(authority)
     expect announce(authority, 0).int_at("event.announced.high") == 0
-    expect ann.put("{farm}/entitlements", `{"high":200,"low":0}`).status() == 403
-    expect authority.put("{farm}/entitlements", `{"high":200,"low":0}`).status() == 200
+    expect ann.owner.put("{ann.path}/entitlements", `{"high":200,"low":0}`).status() == 403
+    expect authority.put("{ann.path}/entitlements", `{"high":200,"low":0}`).status() == 200
     expect announce(authority, 100).int_at("event.announced.high") == 50
 
-    cut = authority.put("{farm}/entitlements", `{"high":10,"low":0}`)
+    cut = authority.put("{ann.path}/entitlements", `{"high":10,"low":0}`)
     expect cut.int_at("entitlements.high") == 200 and cut.int_at("next_entitlements.high") == 10
-    late = open_account(authority, "ann", 190)
+    late = open_farm(authority, ann.owner, 190)
     expect announce(authority, 200).int_at("event.announced.high") == 100
-    expect ann.get(farm).int_at("water.allocated") == 200
-    expect ann.get(late).int_at("water.allocated") == 0
-    expect ann.get(late).int_at("next_entitlements.high") == 190
+    expect ann.water("allocated") == [200]
+    expect late.water("allocated") == [0]
+    expect late.get().int_at("next_entitlements.high") == 190
   })
 }
 
 test "a broker can read an account's orders and statements, but only its owner can order"
     with scenarios {
   with_server(() => {
-    (authority, ann, bea, bo) = (log_in("authority"), sign_up("ann"), sign_up("bea"), sign_up("bo"))
-    farm = open_account(authority, "ann", 100)
-    _ = appoint(ann, farm, "bea")
-    for path in [farm, "{farm}/orders", "{farm}/statements"] {
-      statuses = [ann, bea, authority, bo, anonymous()].map(client => client.get(path).status())
+    (authority, bea, bo) = (log_in("authority"), sign_up("bea"), sign_up("bo"))
+    ann = new_farm(authority, "ann", 100)
+    _ = ann.appoint("bea")
+    for path in [ann.path, "{ann.path}/orders", "{ann.path}/statements"] {
+      statuses =
+        [ann.owner, bea, authority, bo, anonymous()].map(client => client.get(path).status())
       expect statuses == [200, 200, 200, 404, 401]
     }
 
     set_rules(authority)
     _ = announce(authority, 100)
-    statuses = [ann, bea, authority, bo].map(client => order_water(client, farm, 1).status())
+    statuses = [ann.owner, bea, authority, bo].map(client => ann.used_by(client).order(1).status())
     expect statuses == [201, 403, 403, 404]
   })
 }

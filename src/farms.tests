@@ -1,20 +1,62 @@
-// A basin with two farms, for the scenes that start from one.
-import server/scenarios { TestClient }
+// An owner's account as the scenes use it, and a basin of two that many of them start from.
+import server/scenarios { Reply, TestClient }
 import ./fixtures { half_at_risk }
 import ./main
 import ./scene {
-  announce, authority_settings, first_password, log_in, offer, open_account, reset, sale_path,
-  set_rules, sign_up, step, with_server,
+  announce, appoint, authority_settings, deliver, dispatch, figures, first_password, log_in, offer,
+  open_account, order_water, reset, sale_path, set_rules, sign_up, step, with_server,
 }
 
 // An owner, and the path of their account.
 pub data Farm { owner: TestClient, path: Text }
 
-pub fn new_farm(authority: TestClient, name: Str, high: Int, low: Int = 0) -> Farm {
-  Farm { owner: sign_up(name), path: open_account(authority, name, high, low) }
+pub fn open_farm(authority: TestClient, owner: TestClient, high: Int, low: Int = 0) -> Farm {
+  Farm { owner, path: open_account(authority, owner.name, high, low) }
 }
 
-pub fn Farm.offer(self, buyer: Farm, volume: Int, price: Int = 150) -> scenarios.Reply {
+// The same, for someone who hasn't signed up yet.
+pub fn new_farm(authority: TestClient, name: Str, high: Int, low: Int = 0) -> Farm {
+  open_farm(authority, sign_up(name), high, low)
+}
+
+// The same account, with another client sending its owner's requests.
+pub fn Farm.used_by(self, client: TestClient) -> Farm { Farm { ..self, owner: client } }
+
+// Reads the account, or something under it, such as "/orders".
+pub fn Farm.get(self, rest: Str = "") -> Reply { @owner.get("{@path}{rest}") }
+
+pub fn Farm.water(self, names: Str) -> List<Int> { figures(@get(), "water", names) }
+
+// One figure of each of these accounts.
+pub fn water_in(farms: [Farm], name: Str) -> List<Int> { farms.flat_map(farm => farm.water(name)) }
+
+// Figures from the latest statement.
+pub fn Farm.statement(self, names: Str) -> List<Int> {
+  figures(@get("/statements"), "statements.0", names)
+}
+
+pub fn Farm.appoint(self, broker: Str) -> Reply { appoint(@owner, @path, broker) }
+
+pub fn Farm.order(self, volume: Int) -> Reply { order_water(@owner, @path, volume) }
+
+pub fn Farm.cancel(self, order_id: Str) -> Reply {
+  @owner.post("{@path}/orders/{order_id}/cancel", "")
+}
+
+pub fn Farm.dispatch(self, order_id: Str, authority: TestClient) -> Reply {
+  dispatch(authority, @path, order_id)
+}
+
+pub fn Farm.deliver(self, order_id: Str, volume: Int, authority: TestClient) -> Reply {
+  deliver(authority, @path, order_id, volume)
+}
+
+// Orders water, and has all of it delivered.
+pub fn Farm.consume(self, volume: Int, authority: TestClient) {
+  expect @deliver(@order(volume).text_at("id"), volume, authority).status() == 200
+}
+
+pub fn Farm.offer(self, buyer: Farm, volume: Int, price: Int = 150) -> Reply {
   offer(@owner, @path, buyer.path, volume, price)
 }
 
@@ -40,18 +82,6 @@ pub fn Farm.approved_sale(
 
 pub fn Farm.sell(self, buyer: Farm, volume: Int, authority: TestClient) {
   _ = @approved_sale(buyer, volume, authority)
-}
-
-// The figures with these names, which are separated by spaces.
-pub fn Farm.water(self, names: Str) -> List<Int> {
-  account = @owner.get(@path)
-  names.words().map(name => account.int_at("water.{name}"))
-}
-
-// The same, from the latest statement.
-pub fn Farm.statement(self, names: Str) -> List<Int> {
-  reply = @owner.get("{@path}/statements")
-  names.words().map(name => reply.int_at("statements.0.{name}"))
 }
 
 // Runs a scene with the authority, Ann's account, which has 500 ML, and Bob's, which has 100.

@@ -5,13 +5,12 @@ import server/scenarios {
   Reply, TestClient, anonymous, as_user, count_writes_containing, power_loss, program_is_running,
   send_sigterm, start, start_command, stored_rows,
 }
-import ./farms { with_old_farms, with_two_farms }
+import ./farms { new_farm, with_old_farms, with_two_farms }
 import ./fixtures { lossless }
 import ./main
 import ./scene {
-  announce, appoint, authority_settings, first_password, new_account, open_account, order_water,
-  password_change, refusal, reset, second_password, set_password, set_rules, sign_up, try_join,
-  try_login, with_server,
+  announce, authority_settings, first_password, new_account, password_change, refusal, reset,
+  second_password, set_password, set_rules, sign_up, try_join, try_login, with_server,
 }
 
 fn token_status(member: TestClient) -> Int { member.get("/accounts").status() }
@@ -46,7 +45,7 @@ test "a member whose name has an @ can own an account, be a broker and be reset"
     opened = authority.post("/accounts", new_account("CAT@Example.com", 1, 0))
     expect opened.status() == 201 and opened.text_at("owner") == "cat@example.com"
     expect cat.get("/accounts/{opened.text_at("id")}").status() == 200
-    expect appoint(ann.owner, ann.path, "J@M Farms").status() == 200
+    expect ann.appoint("J@M Farms").status() == 200
     expect broker.get(ann.path).status() == 200
 
     expect reset(authority, "cat@example.com", second_password).status() == 200
@@ -77,7 +76,7 @@ test "a spelling finds a member just when they can log in by it" with scenarios 
       can_log_in = try_login(spelling, first_password).status() == 200
       for (reply, field) in [
         (authority.post("/accounts", new_account(spelling, 1, 0)), "owner"),
-        (appoint(ann.owner, ann.path, spelling), "brokers.0.name"),
+        (ann.appoint(spelling), "brokers.0.name"),
         (reset(authority, spelling, first_password), "name"),
       ] {
         if can_log_in {
@@ -98,7 +97,7 @@ test "a saved member whose name has an @ is found, and a saved account keeps a b
     with scenarios {
   with_old_farms(odd_names, (authority, ann, _) => {
     expect authority.post("/accounts", new_account("cat@example.com", 1, 0)).status() == 201
-    expect appoint(ann.owner, ann.path, "cat@example.com").status() == 200
+    expect ann.appoint("cat@example.com").status() == 200
     expect reset(authority, "cat@example.com", second_password).status() == 200
 
     blank = "/accounts/{ann.owner.get("/accounts").text_at("accounts.1.id")}"
@@ -154,30 +153,30 @@ test "of two changes of one password at once, only one happens" with scenarios {
 
 test "the authority resets a member's password, and they keep all that they had" with scenarios {
   with_server(() => {
-    (authority, ann, bob) = (scene.log_in("authority"), sign_up("ann"), sign_up("bob"))
-    farm = open_account(authority, "ann", 100)
+    (authority, bob) = (scene.log_in("authority"), sign_up("bob"))
+    ann = new_farm(authority, "ann", 100)
     set_rules(authority)
     _ = announce(authority, 100)
-    expect appoint(ann, farm, "bob").status() == 200 and order_water(ann, farm, 5).status() == 201
-    pages: List<Text> = [farm, "{farm}/orders"]
-    before = pages.map(page => ann.get(page).body)
+    expect ann.appoint("bob").status() == 200 and ann.order(5).status() == 201
+    pages: List<Text> = [ann.path, "{ann.path}/orders"]
+    before = pages.map(page => ann.owner.get(page).body)
 
     expect reset(bob, "ann", second_password).status() == 403
     expect refusal(reset(authority, "nobody", second_password)) == (422, "unknown_member")
     expect reset(authority, "authority", second_password).status() == 403
     expect reset(authority, "Authority", "authority").status() == 403
-    expect token_status(ann) == 200
+    expect token_status(ann.owner) == 200
 
     done = reset(authority, "ann", second_password)
     expect done.status() == 200 and not done.contains("token")
     before_and_after_a_restart(() => {
-      expect [ann, bob, authority].map(token_status) == [401, 200, 200]
+      expect [ann.owner, bob, authority].map(token_status) == [401, 200, 200]
       expect try_login("ann", first_password).status() == 401
     })
 
     returned = scene.log_in("ann", second_password)
     expect pages.map(page => returned.get(page).body) == before
-    expect order_water(returned, farm, 5).status() == 201
+    expect ann.used_by(returned).order(5).status() == 201
     expect count_writes_containing(second_password) == 0
   })
 }
@@ -196,13 +195,9 @@ test "a reset is carried out each time, whatever its idempotency key" with scena
       expect passwords.map(password => try_login("ann", password).status()) == [401, 401, 200]
     })
 
-    returned = scene.log_in("ann", third)
-    for _ in 0..2 {
-      expect order_water(returned.with_header("idempotency-key", "order"), ann.path, 10).status()
-        == 201
-    }
-
-    expect returned.get(ann.path).int_at("water.on_order") == 10
+    returned = ann.used_by(scene.log_in("ann", third).with_header("idempotency-key", "order"))
+    for _ in 0..2 { expect returned.order(10).status() == 201 }
+    expect returned.water("on_order") == [10]
   })
 }
 
@@ -321,7 +316,7 @@ test "an authority's name can have an @, and a start with a shut-out one's is re
 
     expect_refused_start("authority", first_password, :name)
     start(authority_settings("ops@example.com"))
-    expect ops.get(ann.path).int_at("water.balance") == 500
+    expect ann.used_by(ops).water("balance") == [500]
   })
 }
 

@@ -6,8 +6,8 @@ import ./farms { Farm, new_farm, with_old_farms, with_two_farms }
 import ./fixtures { half_at_risk }
 import ./policy { Policy }
 import ./scene {
-  announce, appoint, close, declare_low_risk, deliver, dispatch, id_of, log_in, new_sale, offer,
-  open_account, order_water, refusal, report_spill, sale_path, set_rules, sign_up, step,
+  announce, appoint, close, declare_low_risk, deliver, dispatch, figures, id_of, log_in, new_sale,
+  offer, open_account, order_water, refusal, report_spill, sale_path, set_rules, sign_up, step,
   with_server,
 }
 import ./water { max_volume }
@@ -247,8 +247,7 @@ test "a sale changes no announcement's result" with scenarios {
     ann.sell(bob, 200, authority)
     expect announce(authority, 600).int_at("event.credited") == 0
     wetter = announce(authority, 900)
-    figures = ["event.announced.high", "event.credited", "event.unallocated"]
-    expect figures.map(figure => wetter.int_at(figure)) == [75, 300, 0]
+    expect figures(wetter, "event", "announced.high credited unallocated") == [75, 300, 0]
     expect ann.water("allocated balance") == [750, 550]
     expect bob.water("allocated balance") == [150, 350]
   })
@@ -278,10 +277,10 @@ test "at a close, open sales lapse, and bought water falls under the buyer's lim
     expect ann.sales("status") == ["offered", "accepted", "approved"]
 
     _ = close(authority, 1)
-    figures =
+    names =
       "bought sold carryover.over_limit carryover.evaporated carryover.carried carryover.at_risk"
-    expect ann.statement(figures) == [0, 250, 0, 25, 225, 112]
-    expect bob.statement(figures) == [250, 0, 150, 20, 180, 90]
+    expect ann.statement(names) == [0, 250, 0, 25, 225, 112]
+    expect bob.statement(names) == [250, 0, 150, 20, 180, 90]
     expect ann.sales("status") == ["lapsed", "lapsed", "approved"]
     expect refusal(step(authority, accepted, "approve")) == (409, "wrong_status")
     expect refusal(step(bob.owner, offered, "accept")) == (409, "wrong_status")

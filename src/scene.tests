@@ -119,3 +119,8 @@ pub fn close(authority: TestClient, season: Int, query: Str = "") -> Reply {
 }
 
 pub fn refusal(reply: Reply) -> (Int, Text) { (reply.status(), reply.text_at("error")) }
+
+// The numbers in the reply's `object` that have these names, which are separated by spaces.
+pub fn figures(reply: Reply, object: Str, names: Str) -> List<Int> {
+  names.words().map(name => reply.int_at("{object}.{name}"))
+}

@@ -1,9 +1,8 @@
 import server/scenarios { TestClient, kill, start }
+import ./farms { Farm, open_farm, water_in }
 import ./fixtures { lossless }
 import ./policy { Policy }
-import ./scene {
-  announce, close, log_in, open_account, report_spill, set_rules, sign_up, with_server,
-}
+import ./scene { announce, close, log_in, report_spill, set_rules, sign_up, with_server }
 import ./water { Entitlements, Percentages, max_volume }
 
 fn holding_at_risk(volume: Int) -> Holding {
@@ -71,50 +70,42 @@ test "the largest spill is shared among the largest basin" {
   expect losses(List.filled(10_000, 2 * max_volume), max_volume).all(loss => loss == 100_000)
 }
 
-// Opens an account for each stake, starts a season with all of it at risk, and returns the
-// authority.
-fn basin_with_stakes(stakes: [Int]) -> TestClient {
-  (authority, _) = (log_in("authority"), sign_up("ann"))
-  for stake in stakes { _ = open_account(authority, "ann", stake) }
-  set_rules(authority, Policy { ..lossless, at_risk_percent: 100 })
-  expect announce(authority, stakes.sum()).status() == 201
-  expect close(authority, 1).status() == 201
-  authority
+// Runs a scene with the authority and an account for each stake, in a season that starts with all
+// of their water at risk.
+fn with_stakes(stakes: [Int], play: fn(TestClient, [Farm])) {
+  with_server(() => {
+    (authority, ann) = (log_in("authority"), sign_up("ann"))
+    farms = stakes.map(stake => open_farm(authority, ann, stake))
+    set_rules(authority, Policy { ..lossless, at_risk_percent: 100 })
+    expect announce(authority, stakes.sum()).status() == 201
+    expect close(authority, 1).status() == 201
+    play(authority, farms)
+  })
 }
 
-fn of_each_account(authority: TestClient, figure: Str) -> List<Int> {
-  listed = authority.get("/accounts")
-  List.filled_by(
-    listed.int_at("accounts.size"),
-    at => listed.int_at("accounts.{at}.water.{figure}"),
-  )
-}
-
-fn spilled_after(authority: TestClient, volume: Int) -> List<Int> {
+fn spilled_after(authority: TestClient, farms: [Farm], volume: Int) -> List<Int> {
   expect report_spill(authority, volume).int_at("event.forfeited") == volume
-  of_each_account(authority, "spilled")
+  water_in(farms, "spilled")
 }
 
 test "small spills even out over a season, and over a restart" with scenarios {
-  with_server(() => {
-    authority = basin_with_stakes([600, 400])
-    expect List.filled_by(5, _ => spilled_after(authority, 1))
+  with_stakes([600, 400], (authority, farms) => {
+    expect List.filled_by(5, _ => spilled_after(authority, farms, 1))
       == [[1, 0], [1, 1], [2, 1], [3, 1], [3, 2]]
 
     kill()
     start([])
-    for _ in 0..95 { _ = spilled_after(authority, 1) }
-    expect of_each_account(authority, "spilled") == [60, 40]
-    expect of_each_account(authority, "at_risk") == [540, 360]
+    for _ in 0..95 { _ = spilled_after(authority, farms, 1) }
+    expect water_in(farms, "spilled") == [60, 40]
+    expect water_in(farms, "at_risk") == [540, 360]
   })
 }
 
 test "a tie goes against the older account, and a spill stops at the stakes" with scenarios {
-  with_server(() => {
-    authority = basin_with_stakes([6, 6, 2])
-    expect spilled_after(authority, 10) == [5, 4, 1]
-    expect spilled_after(authority, 1) == [5, 5, 1]
+  with_stakes([6, 6, 2], (authority, farms) => {
+    expect spilled_after(authority, farms, 10) == [5, 4, 1]
+    expect spilled_after(authority, farms, 1) == [5, 5, 1]
     expect report_spill(authority, 10).int_at("event.forfeited") == 3
-    expect of_each_account(authority, "spilled") == [6, 6, 2]
+    expect water_in(farms, "spilled") == [6, 6, 2]
   })
 }
