@@ -1,22 +1,29 @@
 // An owner's account as the scenes use it, and a basin of two that many of them start from.
+import json
 import server/scenarios { Reply, TestClient }
 import ./fixtures { half_at_risk }
 import ./main
 import ./scene {
-  announce, appoint, authority_settings, deliver, dispatch, figures, first_password, log_in, offer,
-  open_account, order_water, reset, sale_path, set_rules, sign_up, step, with_server,
+  announce, authority_settings, figures, first_password, id_of, log_in, new_account, reset,
+  sale_path, set_rules, sign_up, step, volume_body, with_server,
 }
 
 // An owner, and the path of their account.
 pub data Farm { owner: TestClient, path: Text }
 
 pub fn open_farm(authority: TestClient, owner: TestClient, high: Int, low: Int = 0) -> Farm {
-  Farm { owner, path: open_account(authority, owner.name, high, low) }
+  opened = authority.post("/accounts", new_account(owner.name, high, low))
+  Farm { owner, path: "/accounts/{opened.text_at("id")}" }
 }
 
 // The same, for someone who hasn't signed up yet.
 pub fn new_farm(authority: TestClient, name: Str, high: Int, low: Int = 0) -> Farm {
   open_farm(authority, sign_up(name), high, low)
+}
+
+// The account at this position in its owner's list.
+pub fn listed_farm(owner: TestClient, at: Int = 0) -> Farm {
+  Farm { owner, path: "/accounts/{owner.get("/accounts").text_at("accounts.{at}.id")}" }
 }
 
 // The same account, with another client sending its owner's requests.
@@ -35,20 +42,22 @@ pub fn Farm.statement(self, names: Str) -> List<Int> {
   figures(@get("/statements"), "statements.0", names)
 }
 
-pub fn Farm.appoint(self, broker: Str) -> Reply { appoint(@owner, @path, broker) }
+pub fn Farm.appoint(self, broker: Str) -> Reply {
+  @owner.post("{@path}/brokers", json.object().put("name", broker).finish())
+}
 
-pub fn Farm.order(self, volume: Int) -> Reply { order_water(@owner, @path, volume) }
+pub fn Farm.order(self, volume: Int) -> Reply { @owner.post("{@path}/orders", volume_body(volume)) }
 
 pub fn Farm.cancel(self, order_id: Str) -> Reply {
   @owner.post("{@path}/orders/{order_id}/cancel", "")
 }
 
 pub fn Farm.dispatch(self, order_id: Str, authority: TestClient) -> Reply {
-  dispatch(authority, @path, order_id)
+  authority.post("{@path}/orders/{order_id}/dispatch", "")
 }
 
 pub fn Farm.deliver(self, order_id: Str, volume: Int, authority: TestClient) -> Reply {
-  deliver(authority, @path, order_id, volume)
+  authority.post("{@path}/orders/{order_id}/deliver", volume_body(volume))
 }
 
 // Orders water, and has all of it delivered.
@@ -56,8 +65,12 @@ pub fn Farm.consume(self, volume: Int, authority: TestClient) {
   expect @deliver(@order(volume).text_at("id"), volume, authority).status() == 200
 }
 
+pub fn new_sale(buyer: Farm, volume: Int, price: Int = 150) -> Text {
+  json.object().put("buyer", id_of(buyer.path)).put("volume", volume).put("price", price).finish()
+}
+
 pub fn Farm.offer(self, buyer: Farm, volume: Int, price: Int = 150) -> Reply {
-  offer(@owner, @path, buyer.path, volume, price)
+  @owner.post("{@path}/sales", new_sale(buyer, volume, price))
 }
 
 // Offers water and has it accepted. Returns the sale's path.
@@ -104,14 +117,11 @@ pub fn with_old_farms(journal: [u8], play: fn(TestClient, Farm, Farm)) {
     files: [("data/state.0", ""), ("data/state.1", journal)],
     () => {
       authority = log_in("authority2")
-      accounts = authority.get("/accounts")
       for name in ["ann", "bob"] {
         expect reset(authority, name, first_password).status() == 200
       }
 
-      ann = Farm { owner: log_in("ann"), path: "/accounts/{accounts.text_at("accounts.0.id")}" }
-      bob = Farm { owner: log_in("bob"), path: "/accounts/{accounts.text_at("accounts.1.id")}" }
-      play(authority, ann, bob)
+      play(authority, listed_farm(log_in("ann")), listed_farm(log_in("bob")))
     },
   )
 }

@@ -8,11 +8,12 @@ import server/scenarios {
   Call, Reply, TestClient, anonymous, power_loss, served_routes, start, stored_rows,
 }
 import server/two_worlds
+import ./farms { Farm, listed_farm, new_farm, new_sale, open_farm, water_in }
 import ./fixtures { half_at_risk, lossless }
 import ./scene {
-  announce, appoint, close, deliver, dispatch, first_password, log_in, new_account, new_sale, offer,
-  open_account, order_water, password_change, password_reset, report_spill, reset, sale_path,
-  second_password, set_password, set_rules, sign_up, step, with_server,
+  announce, close, first_password, log_in, new_account, password_change, password_reset,
+  report_spill, reset, sale_path, second_password, set_password, set_rules, sign_up, step,
+  with_server,
 }
 
 // Runs a scene in a basin's second season. Every irrigator's account is opened here, since one
@@ -20,10 +21,7 @@ import ./scene {
 fn with_basin(play: fn()) {
   with_server(() => {
     authority = log_in("authority")
-    for position, name in access_test.names {
-      _ = sign_up(name)
-      _ = open_account(authority, name, 20 + position * 7, 4)
-    }
+    for position, name in access_test.names { _ = new_farm(authority, name, 20 + position * 7, 4) }
 
     set_rules(authority, half_at_risk)
     expect announce(authority, 20).status() == 201
@@ -38,23 +36,23 @@ fn with_basin(play: fn()) {
 fn set_up_customer(name: Str) -> Customer {
   (authority, owner) = (log_in("authority"), log_in(name))
   (broker, leaver) = (sign_up("{name}-broker"), sign_up("{name}-leaver"))
-  account = "/accounts/{owner.get("/accounts").text_at("accounts.0.id")}"
+  farm = listed_farm(owner)
 
   expect set_password(sign_up("{name}-former"), first_password, second_password).status() == 200
   expect reset(authority, "{name}-former", first_password).status() == 200
-  former_id = appoint(owner, account, "{name}-former").text_at("brokers.0.id")
-  expect owner.delete("{account}/brokers/{former_id}").status() == 204
-  leaver_id = appoint(owner, account, "{name}-leaver").text_at("brokers.0.id")
-  expect appoint(owner, account, "{name}-broker").status() == 200
+  former_id = farm.appoint("{name}-former").text_at("brokers.0.id")
+  expect owner.delete("{farm.path}/brokers/{former_id}").status() == 204
+  leaver_id = farm.appoint("{name}-leaver").text_at("brokers.0.id")
+  expect farm.appoint("{name}-broker").status() == 200
 
-  order_ids = [2, 1, 2].map(volume => order_water(owner, account, volume).text_at("id"))
-  expect dispatch(authority, account, order_ids[0]).status() == 200
-  expect deliver(authority, account, order_ids[0], 1).status() == 200
-  expect owner.post("{account}/orders/{order_ids[1]}/cancel", "").status() == 200
+  order_ids = [2, 1, 2].map(volume => farm.order(volume).text_at("id"))
+  expect farm.dispatch(order_ids[0], authority).status() == 200
+  expect farm.deliver(order_ids[0], 1, authority).status() == 200
+  expect farm.cancel(order_ids[1]).status() == 200
 
-  buyer = open_account(authority, name, 0)
+  buyer = open_farm(authority, owner, 0)
   for history in ["accept approve", "accept approve reverse", "cancel", "refuse", "accept", ""] {
-    sale = sale_path(offer(owner, account, buyer, 1))
+    sale = sale_path(farm.offer(buyer, 1))
     for action in history.words() {
       caller = if action is "accept" | "cancel" { owner } else { authority }
       expect step(caller, sale, action).status() == 200
@@ -71,7 +69,7 @@ fn set_up_customer(name: Str) -> Customer {
       "/sales/:id/refuse", "/sales/:id/reverse", "/open-sales",
     ],
     refused: [(broker, "POST PUT DELETE /accounts/*"), (broker, "POST /sales/*")],
-    leavers: [(leaver, owner.new_request("DELETE", "{account}/brokers/{leaver_id}", ""))],
+    leavers: [(leaver, owner.new_request("DELETE", "{farm.path}/brokers/{leaver_id}", ""))],
   }
 }
 
@@ -103,38 +101,38 @@ test "an outsider can't tell what happens in an account" with scenarios {
   except: List<Str> = if secret is :account { ["POST /accounts/:id/sales"] } else { [] }
   two_worlds.run(with_server, worlds => {
     (authority, ann, bo, bea) = (log_in("authority"), sign_up("ann"), sign_up("bo"), sign_up("bea"))
-    _ = sign_up("cy")
+    cy = sign_up("cy")
     for outsider in [bo, bea] {
       _ = set_password(outsider, "a wrong password", "never saved")
     }
 
     // Ann's rows lie between Bo's, so that a page or a cursor that strays reaches them.
-    farms = ["bo", "ann", "bo"].map(owner => open_account(authority, owner, 100))
-    _ = appoint(bo, farms[0], "bea")
+    farms = [bo, ann, bo].map(owner => open_farm(authority, owner, 100))
+    _ = farms[0].appoint("bea")
     set_rules(authority)
     _ = announce(authority, 300)
     _ = close(authority, 1)
     _ = announce(authority, 450)
-    _ = order_water(bo, farms[0], 5)
-    _ = order_water(bo, farms[2], 5)
-    waiting = order_water(ann, farms[1], 20).text_at("id")
+    _ = farms[0].order(5)
+    _ = farms[2].order(5)
+    waiting = farms[1].order(20).text_at("id")
 
     // Bo is still an outsider when he's on the other side of a sale.
-    _ = [offer(ann, farms[1], farms[0], 5), offer(bo, farms[0], farms[1], 5)]
-    buyer = open_account(authority, "cy", 0)
+    _ = [farms[1].offer(farms[0], 5), farms[0].offer(farms[1], 5)]
+    buyer = open_farm(authority, cy, 0)
 
     _ = worlds.secretly(owner: ann, outsiders: [bo, bea, anonymous()], () => match secret {
-      :order => order_water(ann, farms[1], 30)
-      :delivery => deliver(authority, farms[1], waiting, 15)
-      :broker => appoint(ann, farms[1], "cy")
-      :entitlements => authority.put("{farms[1]}/entitlements", `{"high":7,"low":9}`)
+      :order => farms[1].order(30)
+      :delivery => farms[1].deliver(waiting, 15, authority)
+      :broker => farms[1].appoint("cy")
+      :entitlements => authority.put("{farms[1].path}/entitlements", `{"high":7,"low":9}`)
       :account => authority.post("/accounts", new_account("ann", 7, 9))
-      :offer => offer(ann, farms[1], buyer, 30)
+      :offer => farms[1].offer(buyer, 30)
     })
 
     worlds.also_get(["/accounts?limit=1", "/accounts?limit=2"])
-    worlds.also_get(farms.map(farm => "{farm}/orders?limit=1"))
-    worlds.also_get(farms.map(farm => "{farm}/sales?limit=1"))
+    worlds.also_get(farms.map(farm => "{farm.path}/orders?limit=1"))
+    worlds.also_get(farms.map(farm => "{farm.path}/sales?limit=1"))
   }, except)
 }
 
@@ -142,52 +140,46 @@ test "the market doesn't tell an outsider who sold or bought" with scenarios {
   set_time_limit(5m)
   two_worlds.run(with_server, worlds => {
     (authority, ann, bo) = (log_in("authority"), sign_up("ann"), sign_up("bo"))
-    farms = ["ann", "ann", "ann", "bo"].map(owner => open_account(authority, owner, 100))
+    farms = [ann, ann, ann, bo].map(owner => open_farm(authority, owner, 100))
     set_rules(authority)
     _ = announce(authority, 400)
     _ = set_password(bo, "a wrong password", "never saved")
-    _ = step(bo, sale_path(offer(bo, farms[3], farms[0], 1)), "cancel")
+    _ = step(bo, sale_path(farms[3].offer(farms[0], 1)), "cancel")
 
     // There are two sales, so that a page of one has a cursor.
-    _ = sell(ann, farms[0], farms[1], authority)
+    farms[0].sell(farms[1], 10, authority)
     _ = worlds.secretly_either(
       owner: ann,
       outsiders: [bo, anonymous()],
-      () => sell(ann, farms[0], farms[1], authority),
-      () => sell(ann, farms[1], farms[2], authority),
+      () => step(authority, farms[0].agree(farms[1], 10), "approve"),
+      () => step(authority, farms[1].agree(farms[2], 10), "approve"),
     )
     worlds.also_get(["/market?limit=1"])
   })
-}
-
-fn sell(owner: TestClient, seller: Str, buyer: Str, authority: TestClient) -> Reply {
-  sale = sale_path(offer(owner, seller, buyer, 10))
-  expect step(owner, sale, "accept").status() == 200
-  step(authority, sale, "approve")
 }
 
 // A request that works for each route that changes the basin or a password, in an order in which
 // they all do.
 fn valid_writes() -> List<(Text, Call)> {
   (authority, ann, _) = (log_in("authority"), sign_up("ann"), sign_up("bea"))
-  farm = open_account(authority, "ann", 100)
-  broker = "{farm}/brokers/{appoint(ann, farm, "bea").text_at("brokers.0.id")}"
+  farm = open_farm(authority, ann, 100)
+  broker = "{farm.path}/brokers/{farm.appoint("bea").text_at("brokers.0.id")}"
   set_rules(authority)
   _ = announce(authority, 50)
-  orders = [10, 10].map(volume => "{farm}/orders/{order_water(ann, farm, volume).text_at("id")}")
-  buyer = open_account(authority, "ann", 0)
-  offers = List.filled_by(3, _ => sale_path(offer(ann, farm, buyer, 1)))
+  orders = [10, 10].map(volume => "{farm.path}/orders/{farm.order(volume).text_at("id")}")
+  buyer = open_farm(authority, ann, 0)
+  offers = List.filled_by(3, _ => sale_path(farm.offer(buyer, 1)))
 
   volume = `{"volume":5}`
   [
     ("/accounts", authority.new_request("POST", "/accounts", new_account("ann", 1, 1))),
     (
       "/accounts/:id/entitlements",
-      authority.new_request("PUT", "{farm}/entitlements", `{"high":1,"low":1}`),
+      authority.new_request("PUT", "{farm.path}/entitlements", `{"high":1,"low":1}`),
     ),
     ("/accounts/:id/brokers/:broker_id", ann.new_request("DELETE", broker, "")),
-    ("/accounts/:id/brokers", ann.new_request("POST", "{farm}/brokers", `{"name":"bea"}`)),
-    ("/accounts/:id/orders", ann.new_request("POST", "{farm}/orders", volume)),
+    ("/accounts/:id/brokers", ann.new_request("POST", "{farm.path}/brokers", `{"name":"bea"}`)),
+    ("/accounts/:id/orders", ann.new_request("POST", "{farm.path}/orders", volume)),
     ("/accounts/:id/orders/:order_id/cancel", ann.new_request("POST", "{orders[0]}/cancel", "")),
     (
       "/accounts/:id/orders/:order_id/dispatch",
@@ -197,7 +189,7 @@ fn valid_writes() -> List<(Text, Call)> {
       "/accounts/:id/orders/:order_id/deliver",
       authority.new_request("POST", "{orders[1]}/deliver", volume),
     ),
-    ("/accounts/:id/sales", ann.new_request("POST", "{farm}/sales", new_sale(buyer, 5))),
+    ("/accounts/:id/sales", ann.new_request("POST", "{farm.path}/sales", new_sale(buyer, 5))),
     ("/sales/:id/cancel", ann.new_request("POST", "{offers[0]}/cancel", "")),
     ("/sales/:id/refuse", authority.new_request("POST", "{offers[1]}/refuse", "")),
     ("/sales/:id/accept", ann.new_request("POST", "{offers[2]}/accept", "")),
@@ -272,41 +264,35 @@ test "a write is refused whole if it has anything that its route doesn't take" (
 }
 
 // Sends an order and a spill at the same time, each with an idempotency key.
-fn order_and_spill(authority: TestClient, owner: TestClient, account: Str) -> List<Reply> {
+fn order_and_spill(authority: TestClient, farm: Farm) -> List<Reply> {
   tasks.map_index(2, i => {
     if i == 0 {
-      return order_water(owner.with_header("idempotency-key", "order"), account, 10)
+      return farm.used_by(farm.owner.with_header("idempotency-key", "order")).order(10)
     }
 
     report_spill(authority.with_header("idempotency-key", "spill"), 30)
   })
 }
 
-fn of_both_accounts(owner: TestClient, figure: Str) -> List<Int> {
-  listed = owner.get("/accounts")
-  [0, 1].map(position => listed.int_at("accounts.{position}.water.{figure}"))
-}
-
 test "whatever fails, a spill is all or nothing, and nothing is lost or done twice" with scenarios {
   set_time_limit(5m)
   with_server(() => {
     (authority, ann) = (log_in("authority"), sign_up("ann"))
-    farm = open_account(authority, "ann", 200)
-    _ = open_account(authority, "ann", 100)
+    farms = [200, 100].map(high => open_farm(authority, ann, high))
     set_rules(authority, half_at_risk)
     _ = announce(authority, 300)
     _ = close(authority, 1)
 
-    replies = simulate(() => order_and_spill(authority, ann, farm))
-    if replies[0].end is :status(201) { expect of_both_accounts(ann, "on_order") == [10, 0] }
-    spilled = of_both_accounts(ann, "spilled")
+    replies = simulate(() => order_and_spill(authority, farms[0]))
+    if replies[0].end is :status(201) { expect water_in(farms, "on_order") == [10, 0] }
+    spilled = water_in(farms, "spilled")
     expect spilled == [20, 10] or (spilled == [0, 0] and replies[1].end is not :status(201))
 
     // A client that got no reply can't tell what was saved, so it tries again.
-    expect order_and_spill(authority, ann, farm).all(reply => reply.status() == 201)
+    expect order_and_spill(authority, farms[0]).all(reply => reply.status() == 201)
     power_loss()
     start([])
-    expect of_both_accounts(ann, "on_order") == [10, 0]
-    expect of_both_accounts(ann, "spilled") == [20, 10]
+    expect water_in(farms, "on_order") == [10, 0]
+    expect water_in(farms, "spilled") == [20, 10]
   })
 }

@@ -3,10 +3,11 @@
 import json { Json }
 import sim
 import server/scenarios { Reply, TestClient, anonymous }
+import ./farms
 import ./policy { Policy }
 import ./scene {
-  announce, close, declare_low_risk, deliver, dispatch, log_in, offer, open_account, order_water,
-  refusal, report_spill, sale_path, set_rules, sign_up, with_server,
+  announce, close, declare_low_risk, log_in, refusal, report_spill, sale_path, set_rules, sign_up,
+  with_server,
 }
 
 data Carryover { over_limit: Int, evaporated: Int, carried: Int, at_risk: Int }
@@ -32,7 +33,7 @@ data Sale { offer: Offer, seller: Int, season: Int, is_reversed: Bool = false }
 
 // The model keeps water in four separate buckets: `free`, `orders`, `offers` and `at_risk`.
 data Farm {
-  path: Text,
+  real: farms.Farm,  // Its account on the server.
   high: Int = 0,
   low: Int = 0,
   next: (Int, Int) = (0, 0),
@@ -145,10 +146,10 @@ fn Farm.close(edit self, season: Int, rules: Policy) {
     carryover: Carryover { over_limit: @unused() - kept, evaporated, carried, at_risk },
   })
 
-  Farm { path, next, statements, .. } = self
+  Farm { real, next, statements, .. } = self
   (high, low) = next
   self = Farm {
-    path,
+    real,
     high,
     low,
     next,
@@ -199,9 +200,9 @@ fn some_rules() -> Policy {
   }
 }
 
-fn Model.open_farm(edit self, authority: TestClient) {
+fn Model.open_farm(edit self, authority: TestClient, owner: TestClient) {
   (high, low) = @some_entitlements()
-  @farms.push(Farm { path: open_account(authority, "ann", high, low) })
+  @farms.push(Farm { real: farms.open_farm(authority, owner, high, low) })
   @issue(@farms.size - 1, high, low)
 }
 
@@ -231,7 +232,7 @@ fn expect_notice(reply: Reply, season: Int, figures: Figures) {
 fn Farm.deliver_newest(edit self, authority: TestClient, at_most: Int) {
   order = @orders.pop() else return
   sent = min(at_most, order.volume)
-  expect deliver(authority, @path, order.id, sent).status() == 200
+  expect @real.deliver(order.id, sent, authority).status() == 200
   @delivered += sent
   @free += order.volume - sent
 }
@@ -287,7 +288,7 @@ fn Model.expect_market(self) {
 
 fn Model.take_step(edit self, step: Step, authority: TestClient, owner: TestClient) {
   (at, volume) = (Sim.below(@farms.size), 1 + Sim.below(25))
-  (path, season) = (copy @farms[at].path, @season)
+  (real, season) = (copy @farms[at].real, @season)
   match step {
     :announce => {
       storage = Sim.below(sim.one_of([10, 100 * @farms.size, 100 * @farms.size]))
@@ -300,7 +301,7 @@ fn Model.take_step(edit self, step: Step, authority: TestClient, owner: TestClie
       expect_notice(reply, season, @allocate(storage, volume))
     }
     :order => {
-      reply = order_water(owner, path, volume)
+      reply = real.order(volume)
       expect reply.status() == if volume <= @farms[at].free { 201 } else { 409 }
       if reply.status() == 201 {
         @farms[at].free -= volume
@@ -309,7 +310,7 @@ fn Model.take_step(edit self, step: Step, authority: TestClient, owner: TestClie
     }
     :cancel => {
       order = @farms[at].orders.pop() else return
-      reply = owner.post("{path}/orders/{order.id}/cancel", "")
+      reply = real.cancel(order.id)
       if order.is_dispatched {
         expect refusal(reply) == (409, "order_dispatched")
         @farms[at].orders.push(order)
@@ -320,14 +321,14 @@ fn Model.take_step(edit self, step: Step, authority: TestClient, owner: TestClie
     }
     :dispatch => {
       order = @farms[at].orders.pop() else return
-      expect dispatch(authority, path, order.id).status()
+      expect real.dispatch(order.id, authority).status()
         == if order.is_dispatched { 409 } else { 200 }
       @farms[at].orders.push(Order { ..order, is_dispatched: true })
     }
     :deliver => @farms[at].deliver_newest(authority, volume)
     :offer => {
       buyer = (at + 1 + Sim.below(@farms.size - 1)) % @farms.size
-      reply = offer(owner, path, @farms[buyer].path, volume)
+      reply = real.offer(@farms[buyer].real, volume)
       expect reply.status() == if volume <= @farms[at].free { 201 } else { 409 }
       if reply.status() == 201 {
         @farms[at].free -= volume
@@ -359,10 +360,10 @@ fn Model.take_step(edit self, step: Step, authority: TestClient, owner: TestClie
     :reissue => {
       (high, low) = @some_entitlements()
       body = json.object().put("high", high).put("low", low).finish()
-      expect authority.put("{path}/entitlements", body).status() == 200
+      expect authority.put("{real.path}/entitlements", body).status() == 200
       @issue(at, high, low)
     }
-    :open => @open_farm(authority)
+    :open => @open_farm(authority, owner)
     :change_rules => {
       @rules = some_rules()
       set_rules(authority, @rules)
@@ -370,7 +371,7 @@ fn Model.take_step(edit self, step: Step, authority: TestClient, owner: TestClie
   }
 }
 
-fn Farm.expect_shown(self, owner: TestClient) {
+fn Farm.expect_shown(self) {
   figures: Figures = [
     ("entitlements.high", @high),
     ("entitlements.low", @low),
@@ -390,9 +391,9 @@ fn Farm.expect_shown(self, owner: TestClient) {
     ("water.free_to_sell", @free),
   ]
 
-  account = owner.get(@path)
+  account = @real.get()
   expect figures.map(((name, _)) => (name, account.int_at(name))) == figures
-  expect owner.get("{@path}/statements?limit=200").json_at("statements") == json.encode(@statements)
+  expect @real.get("/statements?limit=200").json_at("statements") == json.encode(@statements)
 }
 
 test "the server agrees with a slow model" (_run: u32) with scenarios {
@@ -401,11 +402,11 @@ test "the server agrees with a slow model" (_run: u32) with scenarios {
     (authority, owner) = (log_in("authority"), sign_up("ann"))
     var model = Model { classes: sim.one_of(Classes.all), rules: some_rules() }
     set_rules(authority, model.rules)
-    for _ in 0..3 { model.open_farm(authority) }
+    for _ in 0..3 { model.open_farm(authority, owner) }
 
     for _ in 0..90 {
       model.take_step(Step.all[Sim.below(Step.all.size)], authority, owner)
-      for farm in model.farms { farm.expect_shown(owner) }
+      for farm in model.farms { farm.expect_shown() }
       model.expect_market()
     }
   })

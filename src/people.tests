@@ -5,7 +5,7 @@ import server/scenarios {
   Reply, TestClient, anonymous, as_user, count_writes_containing, power_loss, program_is_running,
   send_sigterm, start, start_command, stored_rows,
 }
-import ./farms { new_farm, with_old_farms, with_two_farms }
+import ./farms { listed_farm, new_farm, with_old_farms, with_two_farms }
 import ./fixtures { lossless }
 import ./main
 import ./scene {
@@ -100,9 +100,9 @@ test "a saved member whose name has an @ is found, and a saved account keeps a b
     expect ann.appoint("cat@example.com").status() == 200
     expect reset(authority, "cat@example.com", second_password).status() == 200
 
-    blank = "/accounts/{ann.owner.get("/accounts").text_at("accounts.1.id")}"
-    expect authority.put("{blank}/entitlements", `{"high":5,"low":0}`).status() == 200
-    before_and_after_a_restart(() => { expect ann.owner.get(blank).text_at("name") == " " })
+    blank = listed_farm(ann.owner, 1)
+    expect authority.put("{blank.path}/entitlements", `{"high":5,"low":0}`).status() == 200
+    before_and_after_a_restart(() => { expect blank.get().text_at("name") == " " })
   })
 }
 

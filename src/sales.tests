@@ -2,13 +2,12 @@ import tasks
 import server/scenarios {
   TestClient, anonymous, kill, move_clock, power_loss, start, stored_rows, wait,
 }
-import ./farms { Farm, new_farm, with_old_farms, with_two_farms }
+import ./farms { Farm, new_farm, new_sale, open_farm, with_old_farms, with_two_farms }
 import ./fixtures { half_at_risk }
 import ./policy { Policy }
 import ./scene {
-  announce, appoint, close, declare_low_risk, deliver, dispatch, figures, id_of, log_in, new_sale,
-  offer, open_account, order_water, refusal, report_spill, sale_path, set_rules, sign_up, step,
-  with_server,
+  announce, close, declare_low_risk, figures, id_of, log_in, refusal, report_spill, sale_path,
+  set_rules, sign_up, step, with_server,
 }
 import ./water { max_volume }
 
@@ -40,41 +39,42 @@ test "an offer sets its water aside, and shows both sides just its terms" with s
         .put("price", 150)
         .put("status", "offered")
         .finish()
-    expect bob.owner.get("{bob.path}/sales").json_at("sales") == "[{offered.body}]"
+    expect bob.get("/sales").json_at("sales") == "[{offered.body}]"
 
     expect ann.water("balance usable on_offer free_to_sell") == [500, 500, 200, 300]
     expect bob.water("balance on_offer free_to_sell") == [100, 0, 100]
-    expect refusal(order_water(ann.owner, ann.path, 301)) == (409, "not_enough_water")
+    expect refusal(ann.order(301)) == (409, "not_enough_water")
   })
 }
 
 test "an offer needs its owner, good terms, another account and free water" with scenarios {
   with_two_farms((authority, ann, bob) => {
     broker = sign_up("cy")
-    _ = appoint(ann.owner, ann.path, "cy")
+    _ = ann.appoint("cy")
+    missing = Farm { ..bob, path: "nothing" }
     others = [broker, authority, bob.owner, anonymous()]
-    expect others.map(client => offer(client, ann.path, "nothing", 1).status())
+    expect others.map(client => ann.used_by(client).offer(missing, 1).status())
       == [403, 403, 404, 401]
 
-    expect order_water(ann.owner, ann.path, 100).status() == 201
+    expect ann.order(100).status() == 201
     expect ann.offer(bob, 400, 100_000).status() == 201
     expect refusal(ann.offer(bob, 1)) == (409, "not_enough_water")
     buyers: List<Text> = [ann.path, "nothing", "", "\u{0}", "x".repeat(60_000)]
     for buyer in buyers {
-      expect refusal(offer(ann.owner, ann.path, buyer, 1)) == (422, "bad_buyer")
+      expect refusal(ann.offer(Farm { ..bob, path: buyer }, 1)) == (422, "bad_buyer")
     }
 
     for (volume, price) in [(0, 150), (1_000_000_001, 150), (1, 100_001), (1, -1)] {
       expect ann.offer(bob, volume, price).status() == 400
     }
 
-    expect ann.owner.post("{ann.path}/sales?preview=true", new_sale(bob.path, 1)).status() == 400
+    expect ann.owner.post("{ann.path}/sales?preview=true", new_sale(bob, 1)).status() == 400
   })
 }
 
 test "an account lists its sales on either side, newest offer first" with scenarios {
   with_two_farms((authority, ann, bob) => {
-    paddock = Farm { ..ann, path: open_account(authority, "ann", 0) }
+    paddock = open_farm(authority, ann.owner, 0)
     _ = [ann.offer(bob, 1), bob.offer(ann, 2), ann.offer(paddock, 3), bob.offer(paddock, 4)]
     expect ann.sales("volume") == ["3", "2", "1"]
     expect bob.sales("volume") == ["4", "2", "1"]
@@ -84,11 +84,11 @@ test "an account lists its sales on either side, newest offer first" with scenar
 
 test "a sale that's canceled or refused frees its water" with scenarios {
   with_two_farms((authority, ann, bob) => {
-    _ = order_water(ann.owner, ann.path, 100)
+    _ = ann.order(100)
     expect step(bob.owner, sale_path(ann.offer(bob, 400)), "cancel").status() == 200
     expect ann.water("free_to_sell") == [400]
 
-    retrying = Farm { ..ann, owner: ann.owner.with_header("idempotency-key", "offer") }
+    retrying = ann.used_by(ann.owner.with_header("idempotency-key", "offer"))
     sale = sale_path(retrying.offer(bob, 400))
     expect sale_path(retrying.offer(bob, 400)) == sale
     expect step(bob.owner, sale, "accept").status() == 200
@@ -108,7 +108,7 @@ test "each step is only for its own caller, whatever the sale's status" with sce
   is_over = each(false, true)
   with_two_farms((authority, ann, bob) => {
     (bea, cy, di) = (sign_up("bea"), sign_up("cy"), sign_up("di"))
-    _ = [appoint(ann.owner, ann.path, "bea"), appoint(bob.owner, bob.path, "cy")]
+    _ = [ann.appoint("bea"), bob.appoint("cy")]
     sale = sale_path(ann.offer(bob, 200))
     _ = ann.offer(bob, 30, 0)
     if is_over {
@@ -185,7 +185,7 @@ test "water moves when its sale is approved, and only once" with scenarios {
     expect listed(authority, "/open-sales", "id").is_empty()
     expect refusal(step(authority, sale, "approve")) == (409, "wrong_status")
     expect step(bob.owner, sale, "accept").status() == 200
-    expect refusal(order_water(bob.owner, bob.path, 101)) == (409, "not_enough_water")
+    expect refusal(bob.order(101)) == (409, "not_enough_water")
 
     kill()
     start([])
@@ -196,7 +196,7 @@ test "water moves when its sale is approved, and only once" with scenarios {
     expect listed(authority, "/open-sales", "id").is_empty()
     expect ann.water("bought sold on_offer balance") == [0, 200, 0, 300]
     expect bob.water("bought sold on_offer balance") == [200, 0, 0, 300]
-    expect order_water(bob.owner, bob.path, 300).status() == 201
+    expect bob.order(300).status() == 201
   })
 }
 
@@ -298,8 +298,7 @@ test "bought water can be resold at once, even to an account with no entitlement
     bob.sell(di, 300, authority)
     expect bob.water("bought sold balance") == [200, 300, 0]
 
-    order_id = order_water(di.owner, di.path, 120).text_at("id")
-    expect deliver(authority, di.path, order_id, 120).status() == 200
+    di.consume(120, authority)
     _ = close(authority, 1)
     expect di.statement("bought delivered carryover.over_limit carryover.carried")
       == [300, 120, 180, 0]
@@ -330,7 +329,7 @@ test "the market shows anyone four fields of each sale, latest approval first" w
   clock_change = each(0s, -30m)
   with_two_farms((authority, ann, bob) => {
     cy = sign_up("cy")
-    _ = appoint(bob.owner, bob.path, "cy")
+    _ = bob.appoint("cy")
     (large, gift) = (ann.agree(bob, 200), ann.agree(bob, 30, 0))
     wait(1h)
     expect step(authority, gift, "approve").status() == 200
@@ -370,12 +369,12 @@ test "a reversal gives the seller its water back, and changes only the sale's st
     expect ann.water("sold on_offer balance") == [0, 0, 500]
     expect bob.water("bought balance") == [0, 100]
     for farm in [ann, bob] {
-      expect farm.owner.get("{farm.path}/sales").json_at("sales") == "[{reversed.body}]"
+      expect farm.get("/sales").json_at("sales") == "[{reversed.body}]"
     }
 
     for list in ["/market", "/open-sales"] { expect listed(authority, list, "volume").is_empty() }
-    expect refusal(order_water(bob.owner, bob.path, 101)) == (409, "not_enough_water")
-    expect order_water(ann.owner, ann.path, 500).status() == 201
+    expect refusal(bob.order(101)) == (409, "not_enough_water")
+    expect ann.order(500).status() == 201
   })
 }
 
@@ -464,7 +463,7 @@ test "a close leaves reversed sales out of its statements, and makes the rest fi
     for farm in [ann, bob] { expect farm.sales("status") == ["approved", "reversed"] }
 
     // The season is checked before the buyer's water.
-    expect order_water(bob.owner, bob.path, 75).status() == 201
+    expect bob.order(75).status() == 201
     expect refusal(step(authority, kept, "reverse")) == (409, "wrong_season")
   })
 }
@@ -475,13 +474,9 @@ fn Farm.use_water(self, use: Use, volume: Int, authority: TestClient) {
   match use {
     :offered => expect @offer(new_farm(authority, "di", 0), volume).status() == 201
     :resold => @sell(new_farm(authority, "di", 0), volume, authority)
-    :ordered | :dispatched | :delivered => {
-      order_id = order_water(@owner, @path, volume).text_at("id")
-      if use is :dispatched { expect dispatch(authority, @path, order_id).status() == 200 }
-      if use is :delivered {
-        expect deliver(authority, @path, order_id, volume).status() == 200
-      }
-    }
+    :ordered => expect @order(volume).status() == 201
+    :dispatched => expect @dispatch(@order(volume).text_at("id"), authority).status() == 200
+    :delivered => @consume(volume, authority)
   }
 }
 
@@ -537,7 +532,7 @@ test "a reversal makes room under the buyer's limit" with scenarios {
 test "offers and orders that arrive together can't share the same water" with scenarios {
   with_two_farms((_, ann, bob) => {
     statuses = simulate(only: [], () => tasks.map_index(3, i => match i {
-      0 => order_water(ann.owner, ann.path, 200).status()
+      0 => ann.order(200).status()
       else => ann.offer(bob, 200).status()
     }))
 
@@ -597,7 +592,7 @@ test "when a reversal races the buyer's order and offer, just one gets the water
     sale = ann.approved_sale(bob, 200, authority)
     statuses = simulate(only: [], () => tasks.map_index(3, i => match i {
       0 => step(authority, sale, "reverse").status()
-      1 => order_water(bob.owner, bob.path, 200).status()
+      1 => bob.order(200).status()
       else => bob.offer(ann, 200).status()
     }))
 
@@ -664,7 +659,7 @@ test "data from before sales opens with nothing bought, sold or on offer" with s
     expect ann.statement("bought sold") == [0, 0]
     ann.sell(bob, 210, authority)
     order_id = authority.get("/open-orders").text_at("orders.0.id")
-    expect deliver(authority, ann.path, order_id, 40).status() == 200
+    expect ann.deliver(order_id, 40, authority).status() == 200
     expect ann.water("delivered sold balance free_to_sell") == [40, 210, 250, 0]
   })
 }

@@ -59,15 +59,6 @@ pub fn new_account(owner: Str, high: Int, low: Int, name: Str? = none) -> Text {
     .finish()
 }
 
-// Returns the new account's path.
-pub fn open_account(authority: TestClient, owner: Str, high: Int, low: Int = 0) -> Text {
-  "/accounts/{authority.post("/accounts", new_account(owner, high, low)).text_at("id")}"
-}
-
-pub fn appoint(owner: TestClient, account: Str, broker: Str) -> Reply {
-  owner.post("{account}/brokers", json.object().put("name", broker).finish())
-}
-
 pub fn set_rules(authority: TestClient, policy: Policy = lossless) {
   expect authority.put("/rules", json.encode(policy)).status() == 200
 }
@@ -79,30 +70,10 @@ pub fn announce(authority: TestClient, storage: Int, inflows: Int = 0) -> Reply 
   )
 }
 
-fn volume_body(volume: Int) -> Text { json.object().put("volume", volume).finish() }
-
-pub fn order_water(owner: TestClient, account: Str, volume: Int) -> Reply {
-  owner.post("{account}/orders", volume_body(volume))
-}
-
-pub fn dispatch(authority: TestClient, account: Str, order_id: Str) -> Reply {
-  authority.post("{account}/orders/{order_id}/dispatch", "")
-}
-
-pub fn deliver(authority: TestClient, account: Str, order_id: Str, volume: Int) -> Reply {
-  authority.post("{account}/orders/{order_id}/deliver", volume_body(volume))
-}
+pub fn volume_body(volume: Int) -> Text { json.object().put("volume", volume).finish() }
 
 // The id at the end of an account's or a sale's path.
 pub fn id_of(path: Str) -> Text { path.cut_last('/').1 else path }
-
-pub fn new_sale(buyer: Str, volume: Int, price: Int = 150) -> Text {
-  json.object().put("buyer", id_of(buyer)).put("volume", volume).put("price", price).finish()
-}
-
-pub fn offer(owner: TestClient, seller: Str, buyer: Str, volume: Int, price: Int = 150) -> Reply {
-  owner.post("{seller}/sales", new_sale(buyer, volume, price))
-}
 
 pub fn sale_path(offered: Reply) -> Text { "/sales/{offered.text_at("id")}" }
 
