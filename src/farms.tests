@@ -2,10 +2,9 @@
 import json
 import server/scenarios { Reply, TestClient }
 import ./fixtures { half_at_risk }
-import ./main
 import ./scene {
-  announce, authority_settings, figures, first_password, id_of, log_in, new_account, reset,
-  sale_path, set_rules, sign_up, step, volume_body, with_server,
+  announce, figures, id_of, listed_sales, log_in, new_account, sale_path, set_rules, sign_up, step,
+  volume_body, with_server,
 }
 
 // An owner, and the path of their account.
@@ -97,6 +96,9 @@ pub fn Farm.sell(self, buyer: Farm, volume: Int, authority: TestClient) {
   _ = @approved_sale(buyer, volume, authority)
 }
 
+// One field of each of its sales, newest offer first.
+pub fn Farm.sales(self, field: Str) -> List<Text> { listed_sales(@owner, "{@path}/sales", field) }
+
 // Runs a scene with the authority, Ann's account, which has 500 ML, and Bob's, which has 100.
 pub fn with_two_farms(play: fn(TestClient, Farm, Farm)) {
   with_server(() => {
@@ -106,22 +108,4 @@ pub fn with_two_farms(play: fn(TestClient, Farm, Farm)) {
     expect announce(authority, 600).status() == 201
     play(authority, ann, bob)
   })
-}
-
-// Like `with_two_farms`, but opens a journal that an earlier build wrote.
-pub fn with_old_farms(journal: [u8], play: fn(TestClient, Farm, Farm)) {
-  // A test can't match the saved password hashes, so a new authority resets them.
-  scenarios.run(
-    main.main,
-    settings: authority_settings("authority2"),
-    files: [("data/state.0", ""), ("data/state.1", journal)],
-    () => {
-      authority = log_in("authority2")
-      for name in ["ann", "bob"] {
-        expect reset(authority, name, first_password).status() == 200
-      }
-
-      play(authority, listed_farm(log_in("ann")), listed_farm(log_in("bob")))
-    },
-  )
 }

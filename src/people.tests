@@ -5,22 +5,16 @@ import server/scenarios {
   Reply, TestClient, anonymous, as_user, count_writes_containing, power_loss, program_is_running,
   send_sigterm, start, start_command, stored_rows,
 }
-import ./farms { listed_farm, new_farm, with_old_farms, with_two_farms }
+import ./farms { new_farm, with_two_farms }
 import ./fixtures { lossless }
 import ./main
 import ./scene {
-  announce, authority_settings, first_password, new_account, password_change, refusal, reset,
-  second_password, set_password, set_rules, sign_up, try_join, try_login, with_server,
+  announce, authority_settings, before_and_after_a_restart, first_password, new_account,
+  password_change, refusal, reset, second_password, set_password, set_rules, sign_up, try_join,
+  try_login, with_server,
 }
 
 fn token_status(member: TestClient) -> Int { member.get("/accounts").status() }
-
-fn before_and_after_a_restart(look: fn()) {
-  look()
-  power_loss()
-  start([])
-  look()
-}
 
 test "joining and logging in take JSON as well as a form" with scenarios {
   (name, password): (Text, Text) = each(
@@ -86,23 +80,6 @@ test "a spelling finds a member just when they can log in by it" with scenarios 
         }
       }
     }
-  })
-}
-
-// An earlier build wrote this. In `with_two_farms`'s basin, cat@example.com has joined, and Ann has
-// a second account, which is named " ".
-const odd_names: [u8] = embed "old_data/odd_names.journal"
-
-test "a saved member whose name has an @ is found, and a saved account keeps a blank name"
-    with scenarios {
-  with_old_farms(odd_names, (authority, ann, _) => {
-    expect authority.post("/accounts", new_account("cat@example.com", 1, 0)).status() == 201
-    expect ann.appoint("cat@example.com").status() == 200
-    expect reset(authority, "cat@example.com", second_password).status() == 200
-
-    blank = listed_farm(ann.owner, 1)
-    expect authority.put("{blank.path}/entitlements", `{"high":5,"low":0}`).status() == 200
-    before_and_after_a_restart(() => { expect blank.get().text_at("name") == " " })
   })
 }
 

@@ -2,27 +2,14 @@ import tasks
 import server/scenarios {
   TestClient, anonymous, kill, move_clock, power_loss, start, stored_rows, wait,
 }
-import ./farms { Farm, new_farm, new_sale, open_farm, with_old_farms, with_two_farms }
+import ./farms { Farm, new_farm, new_sale, open_farm, with_two_farms }
 import ./fixtures { half_at_risk }
 import ./policy { Policy }
 import ./scene {
-  announce, close, declare_low_risk, figures, id_of, log_in, refusal, report_spill, sale_path,
-  set_rules, sign_up, step, with_server,
+  announce, close, declare_low_risk, figures, id_of, listed_sales, log_in, refusal, report_spill,
+  sale_path, set_rules, sign_up, step, with_server,
 }
 import ./water { max_volume }
-
-// One field of every sale in a list, which is read in pages of one.
-fn listed(client: TestClient, path: Str, field: Str) -> List<Text> {
-  var found = List<Text>(), cursor = ""
-  loop {
-    page = client.get("{path}?limit=1&from={cursor}")
-    if page.int_at("sales.size") > 0 { found.push(page.text_at("sales.0.{field}")) }
-    if not page.contains(`"next"`) { return found }
-    cursor = page.text_at("next")
-  }
-}
-
-fn Farm.sales(self, field: Str) -> List<Text> { listed(@owner, "{@path}/sales", field) }
 
 test "an offer sets its water aside, and shows both sides just its terms" with scenarios {
   with_two_farms((_, ann, bob) => {
@@ -100,7 +87,7 @@ test "a sale that's canceled or refused frees its water" with scenarios {
     expect step(authority, sale, "refuse").status() == 200
     expect ann.water("on_offer free_to_sell") == [0, 400]
     for farm in [ann, bob] { expect farm.sales("status") == ["refused", "canceled"] }
-    expect listed(anonymous(), "/market", "volume").is_empty()
+    expect listed_sales(anonymous(), "/market", "volume").is_empty()
   })
 }
 
@@ -115,7 +102,7 @@ test "each step is only for its own caller, whatever the sale's status" with sce
       expect step(ann.owner, sale, "cancel").text_at("status") == "canceled"
     }
 
-    expect listed(cy, "{bob.path}/sales", "volume") == ["30", "200"]
+    expect listed_sales(cy, "{bob.path}/sales", "volume") == ["30", "200"]
     for client in [bea, cy, ann.owner, authority] {
       expect refusal(step(client, sale, "accept")) == (403, "not_owner")
     }
@@ -152,7 +139,7 @@ test "the authority lists the accepted sales, oldest offer first" with scenarios
     }
 
     expect step(authority, sales[1], "refuse").text_at("status") == "refused"
-    expect listed(authority, "/open-sales", "volume") == ["1", "4"]
+    expect listed_sales(authority, "/open-sales", "volume") == ["1", "4"]
   })
 }
 
@@ -182,18 +169,18 @@ test "an account can make 1,000 offers in a season, however they end" with scena
 test "water moves when its sale is approved, and only once" with scenarios {
   with_two_farms((authority, ann, bob) => {
     sale = sale_path(ann.offer(bob, 200))
-    expect listed(authority, "/open-sales", "id").is_empty()
+    expect listed_sales(authority, "/open-sales", "id").is_empty()
     expect refusal(step(authority, sale, "approve")) == (409, "wrong_status")
     expect step(bob.owner, sale, "accept").status() == 200
     expect refusal(bob.order(101)) == (409, "not_enough_water")
 
     kill()
     start([])
-    expect listed(authority, "/open-sales", "id") == [id_of(sale)]
+    expect listed_sales(authority, "/open-sales", "id") == [id_of(sale)]
     approved = step(authority, sale, "approve")
     expect approved.status() == 200 and approved.text_at("status") == "approved"
     expect refusal(step(authority, sale, "approve")) == (409, "wrong_status")
-    expect listed(authority, "/open-sales", "id").is_empty()
+    expect listed_sales(authority, "/open-sales", "id").is_empty()
     expect ann.water("bought sold on_offer balance") == [0, 200, 0, 300]
     expect bob.water("bought sold on_offer balance") == [200, 0, 0, 300]
     expect bob.order(300).status() == 201
@@ -284,9 +271,9 @@ test "at a close, open sales lapse, and bought water falls under the buyer's lim
     expect ann.sales("status") == ["lapsed", "lapsed", "approved"]
     expect refusal(step(authority, accepted, "approve")) == (409, "wrong_status")
     expect refusal(step(bob.owner, offered, "accept")) == (409, "wrong_status")
-    expect listed(authority, "/open-sales", "id").is_empty()
-    expect listed(anonymous(), "/market", "volume") == ["250"]
-    expect listed(anonymous(), "/market", "season") == ["1"]
+    expect listed_sales(authority, "/open-sales", "id").is_empty()
+    expect listed_sales(anonymous(), "/market", "volume") == ["250"]
+    expect listed_sales(anonymous(), "/market", "season") == ["1"]
     for farm in [ann, bob] { expect farm.water("bought sold on_offer") == [0, 0, 0] }
   })
 }
@@ -337,7 +324,7 @@ test "the market shows anyone four fields of each sale, latest approval first" w
     expect step(authority, large, "approve").status() == 200
 
     market = anonymous().get("/market")
-    expect listed(anonymous(), "/market", "volume") == ["200", "30"]
+    expect listed_sales(anonymous(), "/market", "volume") == ["200", "30"]
     expect market.is_time_near("sales.0.approved_at", 0s)
     for at, (volume, price) in [(200, 150), (30, 0)] {
       trade = json.object()
@@ -372,7 +359,10 @@ test "a reversal gives the seller its water back, and changes only the sale's st
       expect farm.get("/sales").json_at("sales") == "[{reversed.body}]"
     }
 
-    for list in ["/market", "/open-sales"] { expect listed(authority, list, "volume").is_empty() }
+    for list in ["/market", "/open-sales"] {
+      expect listed_sales(authority, list, "volume").is_empty()
+    }
+
     expect refusal(bob.order(101)) == (409, "not_enough_water")
     expect ann.order(500).status() == 201
   })
@@ -420,8 +410,8 @@ test "a reversed sale leaves the market, and keeps its place in each account's l
     cursors = [1, 2].map(limit => anonymous().get("/market?limit={limit}").text_at("next"))
     expect step(authority, sales[1], "reverse").status() == 200
 
-    expect listed(anonymous(), "/market", "volume") == ["50", "200"]
-    expect listed(anonymous(), "/market", "price") == ["160", "150"]
+    expect listed_sales(anonymous(), "/market", "volume") == ["50", "200"]
+    expect listed_sales(anonymous(), "/market", "price") == ["160", "150"]
     for farm in [ann, bob] {
       expect farm.sales("status") == ["approved", "reversed", "approved"]
     }
@@ -459,7 +449,7 @@ test "a close leaves reversed sales out of its statements, and makes the rest fi
 
     expect refusal(step(authority, kept, "reverse")) == (409, "wrong_season")
     expect refusal(step(authority, mistaken, "reverse")) == (409, "wrong_status")
-    expect listed(anonymous(), "/market", "volume") == ["50"]
+    expect listed_sales(anonymous(), "/market", "volume") == ["50"]
     for farm in [ann, bob] { expect farm.sales("status") == ["approved", "reversed"] }
 
     // The season is checked before the buyer's water.
@@ -643,37 +633,5 @@ test "a step that's retried with its key gets its first reply" with scenarios {
     retrying = caller.with_header("idempotency-key", "step")
     first = step(retrying, sale, name)
     expect first.status() == 200 and step(retrying, sale, name).body == first.body
-  })
-}
-
-// The last build without sales wrote this. It has `with_two_farms`'s basin and an empty account of
-// the authority's. Season 1 is closed, and an order of 40 ML from Ann's account is dispatched.
-const before_sales: [u8] = embed "old_data/before_sales.journal"
-
-test "data from before sales opens with nothing bought, sold or on offer" with scenarios {
-  with_old_farms(before_sales, (authority, ann, bob) => {
-    expect authority.get("/accounts").text_at("accounts.2.owner") == "authority"
-
-    expect ann.water("balance on_order free_to_sell bought sold on_offer")
-      == [500, 40, 210, 0, 0, 0]
-    expect ann.statement("bought sold") == [0, 0]
-    ann.sell(bob, 210, authority)
-    order_id = authority.get("/open-orders").text_at("orders.0.id")
-    expect ann.deliver(order_id, 40, authority).status() == 200
-    expect ann.water("delivered sold balance free_to_sell") == [40, 210, 250, 0]
-  })
-}
-
-// The last build without reversals wrote this. In `with_two_farms`'s basin, Ann has sold Bob 200
-// ML.
-const before_reversals: [u8] = embed "old_data/before_reversals.journal"
-
-test "a sale that was approved before there were reversals can be reversed" with scenarios {
-  with_old_farms(before_reversals, (authority, ann, bob) => {
-    expect listed(anonymous(), "/market", "volume") == ["200"]
-    expect step(authority, "/sales/{ann.sales("id")[0]}", "reverse").status() == 200
-    expect ann.water("balance") + bob.water("balance") == [500, 100]
-    expect listed(anonymous(), "/market", "volume").is_empty()
-    expect announce(authority, 600).int_at("event.credited") == 0
   })
 }

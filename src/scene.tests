@@ -1,6 +1,6 @@
 // Helpers for the tests that run the real server on a simulated network, disk and clock.
 import json
-import server/scenarios { Reply, TestClient, anonymous, as_user }
+import server/scenarios { Reply, TestClient, anonymous, as_user, power_loss, start }
 import ./fixtures { lossless }
 import ./main
 import ./policy { Policy }
@@ -94,4 +94,22 @@ pub fn refusal(reply: Reply) -> (Int, Text) { (reply.status(), reply.text_at("er
 // The numbers in the reply's `object` that have these names, which are separated by spaces.
 pub fn figures(reply: Reply, object: Str, names: Str) -> List<Int> {
   names.words().map(name => reply.int_at("{object}.{name}"))
+}
+
+// One field of every sale in a list, which is read in pages of one.
+pub fn listed_sales(client: TestClient, path: Str, field: Str) -> List<Text> {
+  var found = List<Text>(), cursor = ""
+  loop {
+    page = client.get("{path}?limit=1&from={cursor}")
+    if page.int_at("sales.size") > 0 { found.push(page.text_at("sales.0.{field}")) }
+    if not page.contains(`"next"`) { return found }
+    cursor = page.text_at("next")
+  }
+}
+
+pub fn before_and_after_a_restart(look: fn()) {
+  look()
+  power_loss()
+  start([])
+  look()
 }
