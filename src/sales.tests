@@ -1,4 +1,5 @@
-import server/scenarios { anonymous, kill, move_clock, start, wait }
+// reversals.tests and sale_races.tests have the other tests of sales.
+import server/scenarios { anonymous, kill, move_clock, start, stored_rows, wait }
 import ./farms { Farm, new_farm, new_sale, open_farm, with_two_farms }
 import ./fixtures { half_at_risk }
 import ./policy { Policy }
@@ -7,6 +8,8 @@ import ./scene {
   sale_path, set_rules, sign_up, step, with_server,
 }
 import ./water { max_volume }
+
+// ## Offers
 
 test "an offer sets its water aside, and shows both sides just its terms" with scenarios {
   with_two_farms((_, ann, bob) => {
@@ -56,37 +59,30 @@ test "an offer needs its owner, good terms, another account and free water" with
   })
 }
 
-test "an account lists its sales on either side, newest offer first" with scenarios {
+test "an account can make 1,000 offers in a season, however they end" with scenarios {
+  set_time_limit(120s)
   with_two_farms((authority, ann, bob) => {
-    paddock = open_farm(authority, ann.owner, 0)
-    _ = [ann.offer(bob, 1), bob.offer(ann, 2), ann.offer(paddock, 3), bob.offer(paddock, 4)]
-    expect ann.sales("volume") == ["3", "2", "1"]
-    expect bob.sales("volume") == ["4", "2", "1"]
-    expect paddock.sales("volume") == ["4", "3"]
-  })
-}
-
-test "a sale that's canceled or refused frees its water" with scenarios {
-  with_two_farms((authority, ann, bob) => {
-    _ = ann.order(100)
-    expect step(bob.owner, sale_path(ann.offer(bob, 400)), "cancel").status() == 200
-    expect ann.water("free_to_sell") == [400]
-
-    retrying = ann.used_by(ann.owner.with_header("idempotency-key", "offer"))
-    sale = sale_path(retrying.offer(bob, 400))
-    expect sale_path(retrying.offer(bob, 400)) == sale
-    expect step(bob.owner, sale, "accept").status() == 200
-    for farm in [ann, bob] {
-      expect refusal(step(farm.owner, sale, "cancel")) == (409, "wrong_status")
+    for number in 0..1000 {
+      sale = sale_path(ann.offer(bob, 1))
+      if number % 4 == 0 { expect step(ann.owner, sale, "cancel").status() == 200 }
+      if number % 8 == 1 { expect step(authority, sale, "refuse").status() == 200 }
+      if number % 8 == 5 {
+        _ = [step(bob.owner, sale, "accept"), step(authority, sale, "approve")]
+        expect step(authority, sale, "reverse").status() == 200
+      }
     }
 
-    expect ann.water("on_offer free_to_sell") == [400, 0]
-    expect step(authority, sale, "refuse").status() == 200
-    expect ann.water("on_offer free_to_sell") == [0, 400]
-    for farm in [ann, bob] { expect farm.sales("status") == ["refused", "canceled"] }
-    expect listed_sales(anonymous(), "/market", "volume").is_empty()
+    expect ann.water("free_to_sell") == [0]
+    expect refusal(ann.offer(bob, 1)) == (409, "too_many_sales")
+    expect refusal(ann.offer(ann, 1)) == (422, "bad_buyer")
+    expect bob.offer(ann, 1).status() == 201
+
+    _ = close(authority, 1)
+    expect ann.offer(bob, 1).status() == 201
   })
 }
+
+// ## Steps
 
 test "each step is only for its own caller, whatever the sale's status" with scenarios {
   is_over = each(false, true)
@@ -128,62 +124,6 @@ test "each step is only for its own caller, whatever the sale's status" with sce
   })
 }
 
-test "the authority lists the accepted sales, oldest offer first" with scenarios {
-  with_two_farms((authority, ann, bob) => {
-    sales = [1, 2, 3, 4].map(volume => sale_path(ann.offer(bob, volume)))
-    for at in [3, 1, 0] {
-      expect step(bob.owner, sales[at], "accept").text_at("status") == "accepted"
-    }
-
-    expect step(authority, sales[1], "refuse").text_at("status") == "refused"
-    expect listed_sales(authority, "/open-sales", "volume") == ["1", "4"]
-  })
-}
-
-test "an account can make 1,000 offers in a season, however they end" with scenarios {
-  set_time_limit(120s)
-  with_two_farms((authority, ann, bob) => {
-    for number in 0..1000 {
-      sale = sale_path(ann.offer(bob, 1))
-      if number % 4 == 0 { expect step(ann.owner, sale, "cancel").status() == 200 }
-      if number % 8 == 1 { expect step(authority, sale, "refuse").status() == 200 }
-      if number % 8 == 5 {
-        _ = [step(bob.owner, sale, "accept"), step(authority, sale, "approve")]
-        expect step(authority, sale, "reverse").status() == 200
-      }
-    }
-
-    expect ann.water("free_to_sell") == [0]
-    expect refusal(ann.offer(bob, 1)) == (409, "too_many_sales")
-    expect refusal(ann.offer(ann, 1)) == (422, "bad_buyer")
-    expect bob.offer(ann, 1).status() == 201
-
-    _ = close(authority, 1)
-    expect ann.offer(bob, 1).status() == 201
-  })
-}
-
-test "water moves when its sale is approved, and only once" with scenarios {
-  with_two_farms((authority, ann, bob) => {
-    sale = sale_path(ann.offer(bob, 200))
-    expect listed_sales(authority, "/open-sales", "id").is_empty()
-    expect refusal(step(authority, sale, "approve")) == (409, "wrong_status")
-    expect step(bob.owner, sale, "accept").status() == 200
-    expect refusal(bob.order(101)) == (409, "not_enough_water")
-
-    kill()
-    start([])
-    expect listed_sales(authority, "/open-sales", "id") == [id_of(sale)]
-    approved = step(authority, sale, "approve")
-    expect approved.status() == 200 and approved.text_at("status") == "approved"
-    expect refusal(step(authority, sale, "approve")) == (409, "wrong_status")
-    expect listed_sales(authority, "/open-sales", "id").is_empty()
-    expect ann.water("bought sold on_offer balance") == [0, 200, 0, 300]
-    expect bob.water("bought sold on_offer balance") == [200, 0, 0, 300]
-    expect bob.order(300).status() == 201
-  })
-}
-
 test "each step is taken from just the statuses that allow it" with scenarios {
   (history, status, allowed) = each(
     ("", "offered", "accept cancel refuse"),
@@ -211,12 +151,15 @@ test "each step is taken from just the statuses that allow it" with scenarios {
 
     if is_closed { expect close(authority, 1).status() == 201 }
 
-    has_lapsed = is_closed and status is "offered" | "accepted"
+    is_open = status is "offered" | "accepted"
+    has_lapsed = is_open and is_closed
     expect ann.sales("status")[0] == if has_lapsed { "lapsed" } else { status }
+    expect ann.water("on_offer") == [if is_open and not is_closed { 10 * sales.size } else { 0 }]
     for at, (name, client) in callers {
+      before = stored_rows()
       reply = step(client, sales[at], name)
       if has_lapsed or not allowed.contains(name) {
-        expect refusal(reply) == (409, "wrong_status")
+        expect refusal(reply) == (409, "wrong_status") and stored_rows() == before
       } else if is_closed {
         expect refusal(reply) == (409, "wrong_season")
       } else {
@@ -225,6 +168,138 @@ test "each step is taken from just the statuses that allow it" with scenarios {
     }
   })
 }
+
+test "a sale that's canceled or refused frees its water" with scenarios {
+  with_two_farms((authority, ann, bob) => {
+    _ = ann.order(100)
+    expect step(bob.owner, sale_path(ann.offer(bob, 400)), "cancel").status() == 200
+    expect ann.water("free_to_sell") == [400]
+
+    retrying = ann.used_by(ann.owner.with_header("idempotency-key", "offer"))
+    sale = sale_path(retrying.offer(bob, 400))
+    expect sale_path(retrying.offer(bob, 400)) == sale
+    expect step(bob.owner, sale, "accept").status() == 200
+    for farm in [ann, bob] {
+      expect refusal(step(farm.owner, sale, "cancel")) == (409, "wrong_status")
+    }
+
+    expect ann.water("on_offer free_to_sell") == [400, 0]
+    expect step(authority, sale, "refuse").status() == 200
+    expect ann.water("on_offer free_to_sell") == [0, 400]
+    for farm in [ann, bob] { expect farm.sales("status") == ["refused", "canceled"] }
+    expect listed_sales(anonymous(), "/market", "volume").is_empty()
+  })
+}
+
+test "water moves when its sale is approved, and only once" with scenarios {
+  with_two_farms((authority, ann, bob) => {
+    sale = sale_path(ann.offer(bob, 200))
+    expect listed_sales(authority, "/open-sales", "id").is_empty()
+    expect refusal(step(authority, sale, "approve")) == (409, "wrong_status")
+    expect step(bob.owner, sale, "accept").status() == 200
+    expect refusal(bob.order(101)) == (409, "not_enough_water")
+
+    kill()
+    start([])
+    expect listed_sales(authority, "/open-sales", "id") == [id_of(sale)]
+    approved = step(authority, sale, "approve")
+    expect approved.status() == 200 and approved.text_at("status") == "approved"
+    expect refusal(step(authority, sale, "approve")) == (409, "wrong_status")
+    expect listed_sales(authority, "/open-sales", "id").is_empty()
+    expect ann.water("bought sold on_offer balance") == [0, 200, 0, 300]
+    expect bob.water("bought sold on_offer balance") == [200, 0, 0, 300]
+    expect bob.order(300).status() == 201
+  })
+}
+
+test "bought water can be resold at once, even to an account with no entitlements" with scenarios {
+  with_two_farms((authority, ann, bob) => {
+    di = new_farm(authority, "di", 0)
+    ann.sell(bob, 200, authority)
+    bob.sell(di, 300, authority)
+    expect bob.water("bought sold balance") == [200, 300, 0]
+
+    di.consume(120, authority)
+    _ = close(authority, 1)
+    expect di.statement("bought delivered carryover.over_limit carryover.carried")
+      == [300, 120, 180, 0]
+  })
+}
+
+test "an account can buy 1,000,000,000 ML in a season, whatever it resells" with scenarios {
+  with_server(() => {
+    authority = log_in("authority")
+    (ann, bob) = (new_farm(authority, "ann", max_volume), new_farm(authority, "bob", max_volume))
+    set_rules(authority)
+    _ = announce(authority, max_volume, max_volume)
+
+    ann.sell(bob, max_volume - 1, authority)
+    bob.sell(ann, 2, authority)
+    too_much = ann.agree(bob, 2)
+    expect refusal(step(authority, too_much, "approve")) == (409, "too_much_water")
+    expect ann.sales("status")[0] == "accepted" and ann.water("on_offer") == [2]
+
+    ann.sell(bob, 1, authority)
+    expect bob.water("bought balance") == [max_volume, 2 * max_volume - 2]
+    expect step(authority, too_much, "refuse").status() == 200
+    expect refusal(step(authority, too_much, "approve")) == (409, "wrong_status")
+  })
+}
+
+// ## Lists
+
+test "an account lists its sales on either side, newest offer first" with scenarios {
+  with_two_farms((authority, ann, bob) => {
+    paddock = open_farm(authority, ann.owner, 0)
+    _ = [ann.offer(bob, 1), bob.offer(ann, 2), ann.offer(paddock, 3), bob.offer(paddock, 4)]
+    expect ann.sales("volume") == ["3", "2", "1"]
+    expect bob.sales("volume") == ["4", "2", "1"]
+    expect paddock.sales("volume") == ["4", "3"]
+  })
+}
+
+test "the authority lists the accepted sales, oldest offer first" with scenarios {
+  with_two_farms((authority, ann, bob) => {
+    sales = [1, 2, 3, 4].map(volume => sale_path(ann.offer(bob, volume)))
+    for at in [3, 1, 0] {
+      expect step(bob.owner, sales[at], "accept").text_at("status") == "accepted"
+    }
+
+    expect step(authority, sales[1], "refuse").text_at("status") == "refused"
+    expect listed_sales(authority, "/open-sales", "volume") == ["1", "4"]
+  })
+}
+
+test "the market shows anyone four fields of each sale, latest approval first" with scenarios {
+  clock_change = each(0s, -30m)
+  with_two_farms((authority, ann, bob) => {
+    cy = sign_up("cy")
+    _ = bob.appoint("cy")
+    (large, gift) = (ann.agree(bob, 200), ann.agree(bob, 30, 0))
+    wait(1h)
+    expect step(authority, gift, "approve").status() == 200
+    move_clock(clock_change)
+    expect step(authority, large, "approve").status() == 200
+
+    market = anonymous().get("/market")
+    expect listed_sales(anonymous(), "/market", "volume") == ["200", "30"]
+    expect market.is_time_near("sales.0.approved_at", 0s)
+    for at, (volume, price) in [(200, 150), (30, 0)] {
+      trade = json.object()
+        .put("season", 1)
+        .put("approved_at", market.text_at("sales.{at}.approved_at"))
+        .put("volume", volume)
+        .put("price", price)
+      expect market.json_at("sales.{at}") == trade.finish()
+    }
+
+    for (client, farm) in [(ann.owner, bob), (bob.owner, ann), (cy, ann)] {
+      expect client.get(farm.path).status() == 404
+    }
+  })
+}
+
+// ## Announcements, spills and closes
 
 test "a sale changes no announcement's result" with scenarios {
   with_two_farms((authority, ann, bob) => {
@@ -272,82 +347,5 @@ test "at a close, open sales lapse, and bought water falls under the buyer's lim
     expect listed_sales(anonymous(), "/market", "volume") == ["250"]
     expect listed_sales(anonymous(), "/market", "season") == ["1"]
     for farm in [ann, bob] { expect farm.water("bought sold on_offer") == [0, 0, 0] }
-  })
-}
-
-test "bought water can be resold at once, even to an account with no entitlements" with scenarios {
-  with_two_farms((authority, ann, bob) => {
-    di = new_farm(authority, "di", 0)
-    ann.sell(bob, 200, authority)
-    bob.sell(di, 300, authority)
-    expect bob.water("bought sold balance") == [200, 300, 0]
-
-    di.consume(120, authority)
-    _ = close(authority, 1)
-    expect di.statement("bought delivered carryover.over_limit carryover.carried")
-      == [300, 120, 180, 0]
-  })
-}
-
-test "an account can buy 1,000,000,000 ML in a season, whatever it resells" with scenarios {
-  with_server(() => {
-    authority = log_in("authority")
-    (ann, bob) = (new_farm(authority, "ann", max_volume), new_farm(authority, "bob", max_volume))
-    set_rules(authority)
-    _ = announce(authority, max_volume, max_volume)
-
-    ann.sell(bob, max_volume - 1, authority)
-    bob.sell(ann, 2, authority)
-    too_much = ann.agree(bob, 2)
-    expect refusal(step(authority, too_much, "approve")) == (409, "too_much_water")
-    expect ann.sales("status")[0] == "accepted" and ann.water("on_offer") == [2]
-
-    ann.sell(bob, 1, authority)
-    expect bob.water("bought balance") == [max_volume, 2 * max_volume - 2]
-    expect step(authority, too_much, "refuse").status() == 200
-    expect refusal(step(authority, too_much, "approve")) == (409, "wrong_status")
-  })
-}
-
-test "the market shows anyone four fields of each sale, latest approval first" with scenarios {
-  clock_change = each(0s, -30m)
-  with_two_farms((authority, ann, bob) => {
-    cy = sign_up("cy")
-    _ = bob.appoint("cy")
-    (large, gift) = (ann.agree(bob, 200), ann.agree(bob, 30, 0))
-    wait(1h)
-    expect step(authority, gift, "approve").status() == 200
-    move_clock(clock_change)
-    expect step(authority, large, "approve").status() == 200
-
-    market = anonymous().get("/market")
-    expect listed_sales(anonymous(), "/market", "volume") == ["200", "30"]
-    expect market.is_time_near("sales.0.approved_at", 0s)
-    for at, (volume, price) in [(200, 150), (30, 0)] {
-      trade = json.object()
-        .put("season", 1)
-        .put("approved_at", market.text_at("sales.{at}.approved_at"))
-        .put("volume", volume)
-        .put("price", price)
-      expect market.json_at("sales.{at}") == trade.finish()
-    }
-
-    for (client, farm) in [(ann.owner, bob), (bob.owner, ann), (cy, ann)] {
-      expect client.get(farm.path).status() == 404
-    }
-  })
-}
-
-test "a sale that was never approved can't be reversed" with scenarios {
-  with_two_farms((authority, ann, bob) => {
-    sales = List.filled_by(4, _ => sale_path(ann.offer(bob, 10)))
-    expect step(bob.owner, sales[1], "accept").status() == 200
-    expect step(bob.owner, sales[2], "cancel").status() == 200
-    expect step(authority, sales[3], "refuse").status() == 200
-    for sale in sales {
-      expect refusal(step(authority, sale, "reverse")) == (409, "wrong_status")
-    }
-
-    expect ann.water("on_offer") == [20]
   })
 }
