@@ -268,21 +268,63 @@ fn expect_refused_start(name: Str, password: Str, at_fault: Setting) {
   expect not said.contains("listening") and stored_rows() == before
 }
 
-test "a start with a member's name or a bad password is refused" with scenarios {
+// The first authority's token and password still work, and Ann is still an ordinary member.
+fn expect_same_logins(authority: TestClient, ann: TestClient) {
+  set_rules(authority)
+  expect try_login("authority").status() == 200
+  expect ann.put("/rules", json.encode(lossless)).status() == 403
+}
+
+test "a start with the working authority's name, or none, changes no login" with scenarios {
+  (name, password) = each(("authority", second_password), ("Authority", second_password), ("", ""))
   with_two_farms((authority, ann, _) => {
-    expect_refused_start("ann", first_password, :name)
-    expect_refused_start("authority2", "x", :password)
-    for (name, password) in [("", ""), ("Authority", second_password)] {
-      start(authority_settings(name, password))
-      set_rules(authority)
-      expect try_login("authority", first_password).status() == 200
-      expect ann.owner.put("/rules", json.encode(lossless)).status() == 403
-    }
+    start(authority_settings(name, password))
+    expect_same_logins(authority, ann.owner)
   })
 }
 
-test "an authority's name can have an @, and a start with a shut-out one's is refused"
+test "a start with a member's name or a bad password is refused, and changes no login"
     with scenarios {
+  (name, password, at_fault) = each(
+    ("ann", first_password, Setting.name),
+    ("authority2", "x", Setting.password),
+    ("authority2", "", Setting.password),
+  )
+  with_two_farms((authority, ann, _) => {
+    expect_refused_start(name, password, at_fault)
+    start([])
+    expect_same_logins(authority, ann.owner)
+  })
+}
+
+test "a start that adds an authority shuts out the earlier one for good" with scenarios {
+  with_server(() => {
+    (first, ann) = (scene.log_in("authority"), sign_up("ann"))
+    start(["AUTHORITY_NAME=authority2"])
+    second = scene.log_in("authority2")
+
+    // Case doesn't matter in the name that's shut out, or in the one that works.
+    for (shut_out, working) in [
+      ("authority", "authority2"),
+      ("Authority", "Authority2"),
+      ("AUTHORITY", "AUTHORITY2"),
+      ("aUTHORITY", "aUTHORITY2"),
+    ] {
+      set_rules(second)
+      expect reset(second, "authority", first_password).status() == 403
+      expect [first, ann].map(token_status) == [401, 200]
+      expect refusal(try_login("authority", first_password)) == (403, "shut_out")
+      power_loss()
+      expect_refused_start(shut_out, first_password, :name)
+      start(["AUTHORITY_NAME={working}"])
+    }
+
+    start(["AUTHORITY_NAME=authority3"])
+    expect [first, second, scene.log_in("authority3")].map(token_status) == [401, 401, 200]
+  })
+}
+
+test "an authority's name can have an @" with scenarios {
   with_two_farms((first, ann, _) => {
     start(authority_settings("ops@example.com"))
     expect token_status(first) == 401
@@ -291,51 +333,8 @@ test "an authority's name can have an @, and a start with a shut-out one's is re
       == (422, "owner_is_authority")
     expect reset(ops, "ops@example.com", second_password).status() == 403
 
-    expect_refused_start("authority", first_password, :name)
     start(authority_settings("ops@example.com"))
     expect ann.used_by(ops).water("balance") == [500]
-  })
-}
-
-test "a start that adds an authority shuts out the earlier one for good" with scenarios {
-  with_server(() => {
-    (first, ann) = (scene.log_in("authority"), sign_up("ann"))
-    expect_refused_start("ann", first_password, :name)
-    start([])
-    set_rules(first)
-    expect ann.put("/rules", json.encode(lossless)).status() == 403
-
-    start(["AUTHORITY_NAME=authority2"])
-    second = scene.log_in("authority2")
-    for earlier in ["authority", "Authority", "AUTHORITY", "aUTHORITY"] {
-      set_rules(second)
-      expect reset(second, "authority", first_password).status() == 403
-      expect [first, ann].map(token_status) == [401, 200]
-      expect refusal(try_login("authority", first_password)) == (403, "shut_out")
-      power_loss()
-      expect_refused_start(earlier, first_password, :name)
-      start(["AUTHORITY_NAME={earlier}2"])
-    }
-
-    start(["AUTHORITY_NAME=authority3"])
-    expect [first, second, scene.log_in("authority3")].map(token_status) == [401, 401, 200]
-  })
-}
-
-test "a start that adds nobody shuts out nobody" with scenarios {
-  (name, password) =
-    each(("authority", second_password), ("authority2", "x"), ("authority2", ""), ("", ""))
-  with_server(() => {
-    authority = scene.log_in("authority")
-    if name == "authority2" {
-      expect_refused_start(name, password, :password)
-      start([])
-    } else {
-      start(authority_settings(name, password))
-    }
-
-    set_rules(authority)
-    expect try_login("authority", first_password).status() == 200
   })
 }
 
