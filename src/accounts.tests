@@ -53,6 +53,13 @@ test "an account's name can't be blank, but can have spaces around it" with scen
   })
 }
 
+test "an account's name can't have 201 characters" with scenarios {
+  with_two_farms((authority, _, _) => {
+    reply = open_named(authority, "x".repeat(201))
+    expect reply.status() == 400 and reply.text_at("field") == "name"
+  })
+}
+
 // Every character that has Unicode's White_Space property.
 const white_space = "\t\n\u{B}\u{C}\r \u{85}\u{A0}\u{1680}\u{2028}\u{2029}\u{202F}\u{205F}\u{3000}"
   + "\u{2000}\u{2001}\u{2002}\u{2003}\u{2004}\u{2005}\u{2006}\u{2007}\u{2008}\u{2009}\u{200A}"
@@ -118,6 +125,23 @@ test "an account has at most 20 brokers, and is listed once if its owner is one"
       _ = sign_up("broker{number}")
       expect ann.appoint("broker{number}").status() == if number <= 20 { 200 } else { 409 }
     }
+  })
+}
+
+test "with 20 brokers, one can be appointed again, and a dismissal makes room" with scenarios {
+  with_two_farms((_, ann, _) => {
+    for number in 1..=20 {
+      expect ann.appoint(sign_up("broker{number}").name).status() == 200
+    }
+
+    again = ann.appoint("broker1")
+    expect again.status() == 200 and again.int_at("brokers.size") == 20
+    expect refusal(ann.appoint("bob")) == (409, "too_many_brokers")
+
+    broker = "{ann.path}/brokers/{again.text_at("brokers.0.id")}"
+    expect ann.owner.delete(broker).status() == 204
+    expect ann.owner.delete(broker).status() == 404
+    expect ann.appoint("bob").status() == 200
   })
 }
 

@@ -28,6 +28,11 @@ pub fn listed_farm(owner: TestClient, at: Int = 0) -> Farm {
 // The same account, with another client sending its owner's requests.
 pub fn Farm.used_by(self, client: TestClient) -> Farm { Farm { ..self, owner: client } }
 
+// The same account, with an idempotency key on its owner's requests.
+pub fn Farm.with_key(self, key: Str) -> Farm {
+  @used_by(@owner.with_header("idempotency-key", key))
+}
+
 // Reads the account, or something under it, such as "/orders".
 pub fn Farm.get(self, rest: Str = "") -> Reply { @owner.get("{@path}{rest}") }
 

@@ -16,6 +16,15 @@ import ./scene {
   with_server,
 }
 
+test "a server with no data shows anyone an empty first season" with scenarios {
+  scenarios.run(main, () => {
+    expect anonymous().get("/healthz").status() == 200
+    expect anonymous().get("/season").body == `{"season":1,"announced":{"high":0,"low":0}}`
+    expect anonymous().get("/notices").body == `{"notices":[]}`
+    expect anonymous().get("/market").body == `{"sales":[]}`
+  })
+}
+
 // Runs a scene in a basin's second season. Every irrigator's account is opened here, since one
 // that's opened in mid-season has no water to order.
 fn with_basin(play: fn()) {
@@ -266,9 +275,7 @@ test "a write is refused whole if it has anything that its route doesn't take" (
 // Sends an order and a spill at the same time, each with an idempotency key.
 fn order_and_spill(authority: TestClient, farm: Farm) -> List<Reply> {
   tasks.map_index(2, i => {
-    if i == 0 {
-      return farm.used_by(farm.owner.with_header("idempotency-key", "order")).order(10)
-    }
+    if i == 0 { return farm.with_key("order").order(10) }
 
     report_spill(authority.with_header("idempotency-key", "spill"), 30)
   })

@@ -1,7 +1,7 @@
 import tasks
 import server/scenarios { TestClient, kill, start }
-import ./farms { Farm, new_farm }
-import ./scene { announce, close, log_in, refusal, set_rules, with_server }
+import ./farms { Farm, new_farm, water_in, with_two_farms }
+import ./scene { announce, close, figures, log_in, refusal, set_rules, with_server }
 
 // Runs a scene with the authority and Ann's account, which has `volume` in it.
 fn with_farm(volume: Int, play: fn(TestClient, Farm)) {
@@ -82,6 +82,29 @@ test "a season doesn't close until the water that's been sent is charged" with s
     expect closed.status() == 201 and closed.int_at("event.carried") == 100
     expect ann.get("/orders").text_at("orders.0.status") == "lapsed"
     expect refusal(ann.dispatch(waiting, authority)) == (409, "order_closed")
+  })
+}
+
+test "an order is found only under its own account, and open ones are listed oldest first"
+    with scenarios {
+  with_two_farms((authority, ann, bob) => {
+    id = bob.order(7).text_at("id")
+    _ = [ann.order(8), bob.order(9)]
+    replies = [ann.dispatch(id, authority), ann.deliver(id, 7, authority), ann.cancel(id)]
+    expect replies.map(reply => reply.status()) == [404, 404, 404]
+
+    open = authority.get("/open-orders")
+    expect figures(open, "orders", "size 0.volume 1.volume 2.volume") == [3, 7, 8, 9]
+    for at in 0..3 { expect open.text_at("orders.{at}.status") == "open" }
+  })
+}
+
+test "an idempotency key covers one request of one member" with scenarios {
+  with_two_farms((_, ann, bob) => {
+    expect bob.with_key("one key").order(10).status() == 201
+    expect refusal(bob.with_key("one key").order(11)) == (409, "key_reused")
+    expect ann.with_key("one key").order(20).status() == 201
+    expect water_in([ann, bob], "on_order") == [20, 10]
   })
 }
 

@@ -33,6 +33,14 @@ test "joining and logging in take JSON as well as a form" with scenarios {
   })
 }
 
+test "logging out ends that session for good, and no other" with scenarios {
+  with_two_farms((_, ann, _) => {
+    second = scene.log_in("ann")
+    expect second.post("/logout", "").status() == 204
+    before_and_after_a_restart(() => { expect [second, ann.owner].map(token_status) == [401, 200] })
+  })
+}
+
 test "a member whose name has an @ can own an account, be a broker and be reset" with scenarios {
   with_two_farms((authority, ann, _) => {
     (cat, broker) = (sign_up("cat@example.com"), sign_up("J@M Farms"))
@@ -172,7 +180,7 @@ test "a reset is carried out each time, whatever its idempotency key" with scena
       expect passwords.map(password => try_login("ann", password).status()) == [401, 401, 200]
     })
 
-    returned = ann.used_by(scene.log_in("ann", third).with_header("idempotency-key", "order"))
+    returned = ann.used_by(scene.log_in("ann", third)).with_key("order")
     for _ in 0..2 { expect returned.order(10).status() == 201 }
     expect returned.water("on_order") == [10]
   })

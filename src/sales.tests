@@ -175,7 +175,7 @@ test "a sale that's canceled or refused frees its water" with scenarios {
     expect step(bob.owner, sale_path(ann.offer(bob, 400)), "cancel").status() == 200
     expect ann.water("free_to_sell") == [400]
 
-    retrying = ann.used_by(ann.owner.with_header("idempotency-key", "offer"))
+    retrying = ann.with_key("offer")
     sale = sale_path(retrying.offer(bob, 400))
     expect sale_path(retrying.offer(bob, 400)) == sale
     expect step(bob.owner, sale, "accept").status() == 200

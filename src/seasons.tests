@@ -41,6 +41,23 @@ test "an announcement needs rules and an entitlement" with scenarios {
   })
 }
 
+test "rules with a figure that's out of range or missing are refused, and change nothing"
+    with scenarios {
+  with_two_farms((authority, _, _) => {
+    rules = json.encode(half_at_risk)
+    for (field, body) in [
+      ("at_risk_percent", rules.replace(`"at_risk_percent":50`, `"at_risk_percent":101`)),
+      ("reserve", rules.replace(`"reserve":0,`, "")),
+    ] {
+      reply = authority.put("/rules", body)
+      expect reply.status() == 400 and reply.text_at("field") == field
+    }
+
+    expect anonymous().get("/season").json_at("rules") == rules
+    expect anonymous().get("/notices").int_at("notices.size") == 2
+  })
+}
+
 test "a preview saves nothing" with scenarios {
   with_server(() => {
     authority = log_in("authority")
@@ -214,6 +231,19 @@ test "a spill takes at-risk water, and leaves allocations, orders and deliveries
     expect ann.deliver(waiting, 80, authority).status() == 200
     _ = close(authority, 2)
     expect ann.statement("spilled") == [100]
+  })
+}
+
+test "once the risk is declared low, there's nothing more to spill or release" with scenarios {
+  with_two_farms((authority, ann, bob) => {
+    expect close(authority, 1).status() == 201
+    expect report_spill(authority, 60).int_at("event.forfeited") == 60
+    expect declare_low_risk(authority).int_at("event.released") == 240
+
+    (spill, declaration) = (report_spill(authority, 100), declare_low_risk(authority))
+    expect spill.status() == 201 and spill.int_at("event.forfeited") == 0
+    expect declaration.status() == 201 and declaration.int_at("event.released") == 0
+    expect ann.water("spilled usable") == [50, 450] and bob.water("spilled usable") == [10, 90]
   })
 }
 
