@@ -1,16 +1,18 @@
 // Rules that would have to read every row, so they're proved for every change and never run.
 part of state
 
-// What's true of a new basin, and stays true after every change.
-spec fn State.is_valid(self) -> Bool {
+// Each of these is true of a new basin, and `State.rules` proves that every change keeps it true.
+pub proof fn new_basin_passes_the_audit() {
+  claim State {}.allocations_match_percentages()
+  claim State {}.orders_add_up() and State {}.dispatches_are_current()
+  claim State {}.on_offer_adds_up() and State {}.sold_adds_up() and State {}.bought_adds_up()
+}
+
+// Every account's allocation is what its entitlements yield at the announced percentages.
+spec fn State.allocations_match_percentages(self) -> Bool {
   every id: Text {
     if @accounts.row(id) is some(account) { account.holding.is_allocated(@announced) }
   }
-}
-
-pub proof fn new_state_is_valid() {
-  claim State {}.is_valid() and State {}.orders_add_up() and State {}.dispatches_are_current()
-  claim State {}.offers_add_up() and State {}.sales_add_up() and State {}.purchases_add_up()
 }
 
 // No water that's been sent is left behind in a closed season, where it couldn't be charged.
@@ -67,20 +69,21 @@ spec fn State.has_no_future_sales(self) -> Bool {
 }
 
 // Each account's `on_offer` is the total of its offered and accepted sales.
-spec fn State.offers_add_up(self) -> Bool {
+spec fn State.on_offer_adds_up(self) -> Bool {
   @has_no_future_sales() and every id: Text {
     (@accounts.row(id)?.holding.on_offer else 0) == total_on_offer(@sales.entries(), id, @season)
   }
 }
 
-// Its `sold` and `bought` are the totals of this season's approved sales.
-spec fn State.sales_add_up(self) -> Bool {
+// Each account's `sold` is the total of this season's approved sales from it.
+spec fn State.sold_adds_up(self) -> Bool {
   @has_no_future_sales() and every id: Text {
     (@accounts.row(id)?.holding.sold else 0) == total_sold(@sales.entries(), id, @season)
   }
 }
 
-spec fn State.purchases_add_up(self) -> Bool {
+// Each account's `bought` is the total of this season's approved sales to it.
+spec fn State.bought_adds_up(self) -> Bool {
   @has_no_future_sales() and every id: Text {
     (@accounts.row(id)?.holding.bought else 0) == total_bought(@sales.entries(), id, @season)
   }
@@ -120,15 +123,16 @@ spec fn sales_only_move_water(before: State, after: State) -> Bool {
 spec fn balance_of(account: Account) -> Int { account.holding.balance() }
 
 // Each notice that a change publishes says what that change did to the accounts.
-spec fn notices_are_true(before: State, after: State) -> Bool {
+spec fn notices_describe_change(before: State, after: State) -> Bool {
   every id: Text {
     if before.notices.row(id) is none and after.notices.row(id) is some(notice) {
-      notice.season == before.season and is_true(notice.event, before, after)
+      notice.season == before.season and describes_change(notice.event, before, after)
     }
   }
 }
 
-pub spec fn is_true(event: Event, before: State, after: State) -> Bool {
+// Whether the event's figures are those of the change from `before` to `after`.
+pub spec fn describes_change(event: Event, before: State, after: State) -> Bool {
   match event {
     :rules(policy) => after.policy == policy
     :announcement(announcement) => announcement.is_covered(before, after)
@@ -172,13 +176,13 @@ spec fn Spill.is_shared_fairly(self, before: State, after: State) -> Bool {
 }
 
 pub spec fn Closing.adds_up(self, before: State, after: State) -> Bool {
-  after.statements.sum_change(before.statements, over_limit_in) == @over_limit
-    and after.statements.sum_change(before.statements, evaporated_in) == @evaporated
-    and after.statements.sum_change(before.statements, carried_in) == @carried
-    and after.statements.sum_change(before.statements, at_risk_in) == @at_risk
+  after.statements.sum_change(before.statements, over_limit_of) == @over_limit
+    and after.statements.sum_change(before.statements, evaporated_of) == @evaporated
+    and after.statements.sum_change(before.statements, carried_of) == @carried
+    and after.statements.sum_change(before.statements, at_risk_of) == @at_risk
 }
 
-spec fn over_limit_in(statement: Statement) -> Int { statement.carryover.over_limit }
-spec fn evaporated_in(statement: Statement) -> Int { statement.carryover.evaporated }
-spec fn carried_in(statement: Statement) -> Int { statement.carryover.carried }
-spec fn at_risk_in(statement: Statement) -> Int { statement.carryover.at_risk }
+spec fn over_limit_of(statement: Statement) -> Int { statement.carryover.over_limit }
+spec fn evaporated_of(statement: Statement) -> Int { statement.carryover.evaporated }
+spec fn carried_of(statement: Statement) -> Int { statement.carryover.carried }
+spec fn at_risk_of(statement: Statement) -> Int { statement.carryover.at_risk }

@@ -6,7 +6,8 @@ import ./holding { Holding }
 import ./policy { Policy, Reading }
 import ./spill
 import ./state {
-  Account, Announcement, Closing, Event, LowSpillRisk, Spill, State, is_carried_over, is_true,
+  Account, Announcement, Closing, Event, LowSpillRisk, Spill, State, describes_change,
+  is_carried_over,
 }
 import ./water { Megalitres, Percentages }
 
@@ -74,7 +75,7 @@ pub fn announce(edit state: State, reading: Reading) -> Event {
     })
 
   claim if succeeds { result is :announcement(made) and made.reading == reading }
-  claim if succeeds { is_true(result, was, state) }
+  claim if succeeds { describes_change(result, was, state) }
 
   supply = required_policy(state).supply(reading)
   var holdings = load_holdings(state)
@@ -132,7 +133,7 @@ pub fn close_season(edit state: State, season: Int) -> Event {
   }
 
   claim if succeeds { only_adds_statements(was, state) }
-  claim if succeeds { is_true(result, was, state) }
+  claim if succeeds { describes_change(result, was, state) }
 
   if season != state.season {
     fail error.conflict("The current season is {state.season}.", code: "wrong_season")

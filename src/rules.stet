@@ -1,5 +1,5 @@
 // The rules that every change to the stored data has to pass. Each is tested as a change is saved,
-// and one that has a `proved require` is also proved for every route, including any added later.
+// and its `proved require` proves it for every route, including any added later.
 part of state
 
 pub State is saved_state.Stored {
@@ -99,6 +99,8 @@ pub State is saved_state.Stored {
     )
     proved require kept_carryover
 
+    // `keeps_rule` would need this proved from any rows at all. It only holds if the accounts
+    // already matched the percentages, so it's guarded here, and proved on that condition below.
     is_as_announced = yields_as_announced(before, after)
     tx.guard_rule("every entitlement yields what's announced", is_as_announced)
 
@@ -110,14 +112,17 @@ pub State is saved_state.Stored {
 
     // These proofs need to know about the rows that a change doesn't read.
     if not tx.skips_proof {
-      proved require if before.is_valid() { is_as_announced and after.is_valid() }
+      proved require if before.allocations_match_percentages() {
+        is_as_announced and after.allocations_match_percentages()
+      }
+
       proved require if before.orders_add_up() { after.orders_add_up() }
       proved require if before.dispatches_are_current() { after.dispatches_are_current() }
-      proved require if before.offers_add_up() { after.offers_add_up() }
-      proved require if before.sales_add_up() { after.sales_add_up() }
-      proved require if before.purchases_add_up() { after.purchases_add_up() }
+      proved require if before.on_offer_adds_up() { after.on_offer_adds_up() }
+      proved require if before.sold_adds_up() { after.sold_adds_up() }
+      proved require if before.bought_adds_up() { after.bought_adds_up() }
       proved require sales_only_move_water(before, after)
-      proved require notices_are_true(before, after)
+      proved require notices_describe_change(before, after)
     }
   }
 }
@@ -370,7 +375,7 @@ fn yields_as_announced(before: State, after: State) -> Bool {
 }
 
 fn State.all_are_allocated(self) -> Bool {
-  claim if @is_valid() { result }
+  claim if @allocations_match_percentages() { result }
 
   @accounts.all().values().all(account => account.holding.is_allocated(@announced))
 }
