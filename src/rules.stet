@@ -81,8 +81,14 @@ pub State is saved_state.Stored {
     )
     proved require kept_as_offered
 
+    kept_transfers = tx.keeps_rule(
+      "a change to a sale moves just the water that it approves or reverses",
+      not changes_a_sale(before, after) or transfers_follow_approvals(before, after),
+    )
+    proved require kept_transfers
+
     kept_usable = tx.keeps_rule(
-      "within a season, usable water leaves only by delivery, or moves by an approval or a reversal",
+      "within a season, usable water leaves only by delivery, or in a change to a sale",
       usable_water_is_safe(before, after),
     )
     proved require kept_usable
@@ -237,6 +243,12 @@ fn sales_keep_their_terms(before: State, after: State) -> Bool {
   })
 }
 
+fn changes_a_sale(before: State, after: State) -> Bool {
+  not after.sales.all_changes(before.sales, (_, _, _) => false)
+}
+
+// This takes two passes over the changed accounts, which would make an announcement a fifth slower.
+// So it's only for a change to a sale, and `usable_water_is_safe` lets no other change trade water.
 fn transfers_follow_approvals(before: State, after: State) -> Bool {
   sellers_give = after.sales.totals_match(
     before.sales,
@@ -260,15 +272,12 @@ fn transfers_follow_approvals(before: State, after: State) -> Bool {
 fn usable_water_is_safe(before: State, after: State) -> Bool {
   if after.season != before.season { return true }
 
-  // Matching the totals takes two more passes over the accounts, which would slow an announcement.
-  changes_a_sale = not after.sales.all_changes(before.sales, (_, _, _) => false)
-  if changes_a_sale and not transfers_follow_approvals(before, after) { return false }
-
+  may_trade = changes_a_sale(before, after)
   after.accounts.all_changes(before.accounts, (_, was, now) => {
     later = now?.holding else return true
     earlier = was?.holding else return later.sold == 0 and later.bought == 0
     (sold, bought) = (later.sold - earlier.sold, later.bought - earlier.bought)
-    (changes_a_sale or (sold == 0 and bought == 0))
+    (may_trade or (sold == 0 and bought == 0))
       and later.usable() + later.delivered + sold >= earlier.usable() + earlier.delivered + bought
   })
 }

@@ -303,9 +303,14 @@ test "a sale keeps its terms, is never removed, and only changes in its own seas
 }
 
 test "water is sold and bought just as a sale is approved or reversed" {
-  rule = "moves by an approval or a reversal"
   (from, to) = each((Stage.accepted, approved), (approved, Stage.reversed))
   (decides, debits, credits) = (each(true, false), each(true, false), each(true, false))
+  rule = if decides {
+    "just the water that it approves or reverses"
+  } else {
+    "in a change to a sale"
+  }
+
   done = with_sale(some(to))
   allowed = is_allowed_in(with_sale(some(from)), rule, "authority", state => {
     if decides { state.sales.put("sale", Sale { ..ten_to_bo, stage: to }) }
