@@ -17,7 +17,7 @@ pub fn carry(
   // Every megalitre is accounted for.
   claim result.over_limit + result.evaporated + result.carried == unused
 
-  // The limit is kept, and takes no more than it has to.
+  // The limit is kept, and takes nothing that either season's entitlements have room for.
   spec limit_hundredths =
     max(in_force.high + in_force.low, next.high + next.low) * policy.carryover_limit_percent
   claim (unused - result.over_limit) * 100 <= limit_hundredths

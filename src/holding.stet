@@ -48,7 +48,7 @@ pub fn Holding.set_entitlements(edit self, entitlements: Entitlements, announced
   claim self == Holding { ..old self, entitlements: @entitlements, next_entitlements: entitlements }
 
   @next_entitlements = entitlements
-  if announced.high == 0 { @entitlements = entitlements }
+  if announced == Percentages {} { @entitlements = entitlements }
 }
 
 // All the water that's in the account.
@@ -169,14 +169,7 @@ pub fn Holding.take_back_from(edit self, edit buyer: Holding, volume: Megalitres
 
 // Whether nothing has changed since `was` but what's on offer, sold and bought.
 pub spec fn Holding.only_trades(self, was: Holding) -> Bool {
-  @entitlements == was.entitlements
-    and @next_entitlements == was.next_entitlements
-    and @carried_in == was.carried_in
-    and @allocated == was.allocated
-    and @delivered == was.delivered
-    and @spilled == was.spilled
-    and @on_order == was.on_order
-    and @at_risk == was.at_risk
+  self == Holding { ..was, on_offer: @on_offer, sold: @sold, bought: @bought }
 }
 
 // What was at risk as the season began. That's lost once the risk is declared low, but then no
@@ -199,15 +192,7 @@ pub fn Holding.forfeit(edit self, share: Int) {
 pub spec fn Holding.only_forfeits(self, was: Holding) -> Bool {
   0 <= @spilled - was.spilled
     and @spilled - was.spilled == was.at_risk - @at_risk
-    and @carried_in == was.carried_in
-    and @allocated == was.allocated
-    and @bought == was.bought
-    and @sold == was.sold
-    and @delivered == was.delivered
-    and @on_order == was.on_order
-    and @on_offer == was.on_offer
-    and @entitlements == was.entitlements
-    and @next_entitlements == was.next_entitlements
+    and self == Holding { ..was, spilled: @spilled, at_risk: @at_risk }
 }
 
 // This holding, with its at-risk water made usable.
@@ -240,13 +225,6 @@ pub fn Holding.close_season(edit self, policy: Policy) -> Statement {
   claim @balance() == result.carryover.carried and @balance() <= (old self).balance()
   claim @at_risk == result.carryover.at_risk
 
-  // Nothing is lost to the limit while this season's entitlements, or the next's, have room for it.
-  spec kept = (old self).balance() - result.carryover.over_limit
-  claim if result.carryover.over_limit > 0 {
-    not has_room_for(kept + 1, old @entitlements, policy)
-      and not has_room_for(kept + 1, old @next_entitlements, policy)
-  }
-
   // The entitlements that were waiting come into force, and the new season's totals start at zero.
   claim @entitlements == old @next_entitlements and @next_entitlements == @entitlements
   claim @allocated == 0 and @delivered == 0 and @spilled == 0 and @on_order == 0 and @on_offer == 0
@@ -269,8 +247,4 @@ pub fn Holding.close_season(edit self, policy: Policy) -> Statement {
   }
 
   statement
-}
-
-spec fn has_room_for(volume: Int, entitlements: Entitlements, policy: Policy) -> Bool {
-  volume * 100 <= (entitlements.high + entitlements.low) * policy.carryover_limit_percent
 }
