@@ -10,6 +10,7 @@ import server/http
 import server/members
 import server/saved_state
 import ./accounts
+import ./authority
 import ./orders
 import ./people
 import ./sales
@@ -59,7 +60,7 @@ fn main() {
   // Check the settings first, since opening the data may upgrade it, and that can't be undone.
   http_config.validate(host)
   with saved_state.Store = database.open() {
-    people.appoint_authority()
+    authority.appoint()
     cores.each(config.core_count(port), _ => {
       http.serve(
         host,

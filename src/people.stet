@@ -2,13 +2,11 @@
 // register of accounts has to keep saying who owns each one.
 import error
 import json { Json }
-import settings
 import unicode
 import server/account { Password }
 import server/http { Anyone, NoLimit, Request, Response, SignedIn, Staff }
 import server/members
-import server/rules
-import server/saved_state { Draft, Tx }
+import server/saved_state { Tx }
 import server/verbs { Verbs }
 import ./inputs { NoQuery }
 import ./state { Person, authority_role, database }
@@ -23,63 +21,6 @@ pub fn add_routes(edit router: http.Router<Text>) {
     group.write("POST /password", change_password)
     group.write("POST /password-resets", reset_password)
   })
-}
-
-// Adds the authority that the settings name, if that name is new, and in the same change shuts out
-// every earlier one. They keep their role, so that a reset or a new account still refuses them.
-// Fails if it can't be added, since the earlier one's login may have been stolen.
-pub fn appoint_authority() {
-  if name_to_appoint() is some(name) { refuse_bad_settings(name) }
-
-  members.add_admin_from_env_with(
-    "AUTHORITY_NAME",
-    "AUTHORITY_PASSWORD",
-    database,
-    authority_role,
-    (Draft { tx, .. }, added) => {
-      for member in tx.members.list().items {
-        if member.role >= authority_role and member.id != added.id {
-          members.disable(edit tx, member.id, members.allowed_by_app(), database)
-        }
-      }
-    },
-  )
-
-  // The library only logs a warning, even if the disk failed.
-  if name_to_appoint() is not none {
-    fail error.other(
-      "the login in AUTHORITY_NAME couldn't be saved. Check the disk that DATA is on"
-    )
-  }
-}
-
-// AUTHORITY_NAME, unless it's unset or is already the working authority's.
-fn name_to_appoint() -> Text? {
-  name = try settings.text("AUTHORITY_NAME")
-  is_working = database.members().any_by_name(name) is some(member)
-    and member.role >= authority_role
-    and not member.disabled
-  if is_working { none } else { copy Str(name) }
-}
-
-// Tries the library's rules for a new login, and names the setting that breaks one. Saves nothing.
-fn refuse_bad_settings(name: Str) {
-  database.change(rules.no_caller(), (_, tx) => {
-    tx.rollback()
-    _ = members.add_account(edit tx, name, members.no_password(), database)
-  }) catch e {
-    match e.server_kind() {
-      :name_taken => fail settings.invalid(
-        "AUTHORITY_NAME",
-        "a member or a shut-out authority has that name. Choose another",
-      )
-      :bad_name | :name_size =>
-        fail settings.invalid("AUTHORITY_NAME", "a login can't have that name. Choose another")
-      else => fail e
-    }
-  }
-
-  _ = account.hash_env_password("AUTHORITY_PASSWORD", account.PasswordRules {})
 }
 
 fn join(_: Anyone<NoLimit>, request: Request) -> Response {

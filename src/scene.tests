@@ -35,6 +35,8 @@ pub fn log_in(name: Str, password: Str = first_password) -> TestClient {
   as_user(name).with_login(try_login(name, password))
 }
 
+pub fn token_status(member: TestClient) -> Int { member.get("/accounts").status() }
+
 pub fn password_change(password: Str, new_password: Str) -> Text {
   json.object().put("password", password).put("new_password", new_password).finish()
 }
