@@ -11,8 +11,8 @@ import server/members
 import server/saved_state
 import ./accounts
 import ./authority
+import ./logins
 import ./orders
-import ./people
 import ./sales
 import ./seasons
 import ./state { authority_role, database }
@@ -35,7 +35,7 @@ claim never uses saved_state.Database.state except [
 ]
 
 fn add_routes(edit router: http.Router<Text>) {
-  people.add_routes(edit router)
+  logins.add_routes(edit router)
   accounts.add_routes(edit router)
   orders.add_routes(edit router)
   sales.add_routes(edit router)
