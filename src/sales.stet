@@ -6,6 +6,7 @@ import json { Json }
 import server/http { Anyone, Created, Reply, Request, Response, SignedIn, Staff }
 import server/verbs { Verbs }
 import ./access { is_owned_by, is_shown_to, sale_is_shown_to }
+import ./holding { Holding }
 import ./inputs { NoBody, NoQuery }
 import ./paging { PageQuery }
 import ./state { Approval, OrderVolume, Price, Sale, Stage, State, database, max_offers_per_season }
@@ -126,13 +127,9 @@ fn take_step(edit state: State, id: Str, take sale: Sale, stage: Stage) -> Respo
     fail error.conflict("That sale's status doesn't allow that.", code: "wrong_status")
   }
 
-  if sale.season != state.season {
-    fail error.conflict("That sale's season has closed.", code: "wrong_season")
-  }
-
   match stage {
     :offered | :accepted => {}
-    :canceled | :refused => free_water(edit state, sale)
+    :canceled | :refused => withdraw_offer(edit state, sale)
     :approved(_) => transfer_water(edit state, sale)
     :reversed => return_water(edit state, sale)
   }
@@ -142,31 +139,44 @@ fn take_step(edit state: State, id: Str, take sale: Sale, stage: Stage) -> Respo
   http.json_of(200, view(id, sale, state.season))
 }
 
-fn free_water(edit state: State, sale: Sale) {
+fn withdraw_offer(edit state: State, sale: Sale) {
   var seller = state.party(sale.seller)
   seller.holding.withdraw_offer(sale.volume)
   state.accounts.put(sale.seller, seller)
 }
 
 fn transfer_water(edit state: State, sale: Sale) {
-  var seller = state.party(sale.seller), buyer = state.party(sale.buyer)
-  if not seller.holding.sell_to(edit buyer.holding, sale.volume) {
-    fail error.conflict("An account can buy {max_volume} ML in a season.", code: "too_much_water")
-  }
-
-  state.accounts.put(sale.seller, seller)
-  state.accounts.put(sale.buyer, buyer)
+  edit_both_sides(edit state, sale, (seller, buyer) => {
+    if not seller.sell_to(edit buyer, sale.volume) {
+      fail error.conflict("An account can buy {max_volume} ML in a season.", code: "too_much_water")
+    }
+  })
 }
 
 fn return_water(edit state: State, sale: Sale) {
-  var seller = state.party(sale.seller), buyer = state.party(sale.buyer)
-  if not seller.holding.take_back_from(edit buyer.holding, sale.volume) {
-    fail error.conflict(
-      "The buyer has only {buyer.holding.free_to_sell()} ML free to give back.",
-      code: "not_enough_water",
-    )
+  // No other step needs this test, since the others start from statuses that lapse at a close.
+  if sale.season != state.season {
+    fail error.conflict("That sale's season has closed.", code: "wrong_season")
   }
 
+  edit_both_sides(edit state, sale, (seller, buyer) => {
+    if not seller.take_back_from(edit buyer, sale.volume) {
+      fail error.conflict(
+        "The buyer has only {buyer.free_to_sell()} ML free to give back.",
+        code: "not_enough_water",
+      )
+    }
+  })
+}
+
+// Passes the seller's holding and the buyer's to `change`, and saves both.
+fn edit_both_sides(
+  edit state: State,
+  sale: Sale,
+  change: fn(edit Holding, edit Holding) fails error.Error,
+) {
+  var seller = state.party(sale.seller), buyer = state.party(sale.buyer)
+  change(edit seller.holding, edit buyer.holding)
   state.accounts.put(sale.seller, seller)
   state.accounts.put(sale.buyer, buyer)
 }
