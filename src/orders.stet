@@ -7,8 +7,8 @@ import server/verbs { Verbs }
 import ./access { is_owned_by, is_shown_to }
 import ./inputs { NoBody, NoQuery }
 import ./paging { PageQuery }
-import ./state { Order, OrderVolume, State, database, max_orders_per_season }
-import ./water { Megalitres }
+import ./state { Order, State, database, max_orders_per_season }
+import ./water { Megalitres, PositiveVolume }
 
 pub fn add_routes(edit router: http.Router<Text>) {
   router.write("POST /accounts/:id/orders", place_order)
@@ -51,7 +51,7 @@ spec fn can_order(state: State, id: Str, volume: Int) -> Bool {
   volume <= account.holding.free_to_sell() and placed < max_orders_per_season
 }
 
-data NewOrder is Json { volume: OrderVolume }
+data NewOrder is Json { volume: PositiveVolume }
 
 fn place_order(
   caller: SignedIn<Text>,

@@ -9,8 +9,8 @@ import ./access { is_owned_by, is_shown_to, sale_is_shown_to }
 import ./holding { Holding }
 import ./inputs { NoBody, NoQuery }
 import ./paging { PageQuery }
-import ./state { Approval, OrderVolume, Price, Sale, Stage, State, database, max_offers_per_season }
-import ./water { max_volume }
+import ./state { Approval, Price, Sale, Stage, State, database, max_offers_per_season }
+import ./water { PositiveVolume, max_volume }
 
 pub fn add_routes(edit router: http.Router<Text>) {
   router.write("POST /accounts/:id/sales", offer_sale)
@@ -58,7 +58,7 @@ fn view(id: Str, sale: Sale, current_season: Int) -> SaleView {
   SaleView { id, seller, buyer, season, offered_at, volume, price, status }
 }
 
-data NewSale is Json { buyer: Text, volume: OrderVolume, price: Price }
+data NewSale is Json { buyer: Text, volume: PositiveVolume, price: Price }
 
 spec fn can_offer(state: State, id: Str, buyer: Str, volume: Int) -> Bool {
   account = state.accounts.row(id) else return false

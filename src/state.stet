@@ -9,7 +9,7 @@ import ./carryover { Carryover }
 import ./fair_shares
 import ./holding { Holding, Statement }
 import ./policy { Policy, Reading }
-import ./water { Entitlements, Megalitres, Percentages, max_volume }
+import ./water { Entitlements, Megalitres, Percentages, PositiveVolume }
 
 // The role of the authority's staff. Irrigators and brokers have role 0.
 pub const authority_role = 1
@@ -54,10 +54,14 @@ pub AccountIndexes is store.Indexes<Text, Account> {
 
 pub const max_orders_per_season = 1_000
 
-pub type OrderVolume = Int where 1 <= it <= max_volume
 pub type Outcome = pending | dispatched | canceled | delivered(Megalitres)
 
-pub data Order { season: Int, placed_at: Moment, volume: OrderVolume, outcome: Outcome = :pending }
+pub data Order {
+  season: Int,
+  placed_at: Moment,
+  volume: PositiveVolume,
+  outcome: Outcome = :pending,
+}
 
 // A pending order lapses with its season. That isn't stored, so closing a season needn't visit
 // orders.
@@ -105,7 +109,7 @@ pub data Sale {
   buyer: Text,
   season: Int,
   offered_at: Moment,
-  volume: OrderVolume,
+  volume: PositiveVolume,
   price: Price,
   stage: Stage = :offered,
 } where seller != buyer

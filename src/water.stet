@@ -6,6 +6,9 @@ pub const max_volume = 1_000_000_000
 
 pub type Megalitres = Int where 0 <= it <= max_volume
 
+// The volume of an order or a sale.
+pub type PositiveVolume = Int where 1 <= it <= max_volume
+
 // Water in one account, which holds at most a full carryover, a full allocation of each class, and
 // the most that it can buy.
 pub type Held = Int where 0 <= it <= 5 * max_volume
