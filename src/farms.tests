@@ -36,6 +36,7 @@ pub fn Farm.with_key(self, key: Str) -> Farm {
 // Reads the account, or something under it, such as "/orders".
 pub fn Farm.get(self, rest: Str = "") -> Reply { @owner.get("{@path}{rest}") }
 
+// The figures with these names, which are separated by spaces.
 pub fn Farm.water(self, names: Str) -> List<Int> { figures(@get(), "water", names) }
 
 // One figure of each of these accounts.
